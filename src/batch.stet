@@ -1,0 +1,123 @@
+// Reads a batch file, which has a leg on each line, as `group,amount`.
+
+import ./amount { AmountError, Cents }
+
+// Lines are numbered from 1, as in an editor.
+pub data Leg { line: Int, group: Str, cents: Cents }
+
+// A line that couldn't be read as a leg, and so counts toward no group.
+pub data UnparsedLine {
+  line: Int,
+  // The line without the whitespace around it. Bytes that aren't UTF-8 are replaced by U+FFFD.
+  text: Text,
+  reason: LineError,
+}
+
+// Why a line isn't a leg.
+pub type LineError = not_two_fields | bad_group | bad_amount(AmountError)
+
+LineError is Shown {
+  fn text(self) -> Text {
+    match self {
+      :not_two_fields => "the line isn't a group and an amount with one comma between them"
+      :bad_group => "the group is empty, has a quotation mark or isn't UTF-8"
+      :bad_amount(reason) => "{reason}"
+    }
+  }
+}
+
+pub data Batch { legs: List<Leg>, unparsed: List<UnparsedLine> }
+
+const byte_order_mark = "\u{feff}"
+const header = "group,amount"
+
+pub spec fn lines_of(contents: [u8]) -> List<List<u8>> {
+  (contents.strip_prefix(byte_order_mark) else contents).parts('\n')
+}
+
+// Whether a line is blank, or is the header at the top of the file.
+pub spec fn is_filler(number: Int, line: [u8]) -> Bool {
+  line.trim().size == 0 or (number == 1 and line.trim().equals_no_case_ascii(header))
+}
+
+spec fn group_field(line: [u8]) -> [u8] { line.cut(',').0.trim() }
+spec fn amount_field(line: [u8]) -> [u8] { (line.cut(',').1 else []).trim() }
+
+pub spec fn is_leg(line: [u8]) -> Bool {
+  group = group_field(line)
+  group.size > 0
+    and is_utf8(group)
+    and not group.has('"')
+    and line.cut(',').1 is some(rest)
+    and not rest.has(',')
+    and amount.is_amount(amount_field(line))
+}
+
+pub spec fn spells(line: [u8], leg: Leg) -> Bool {
+  leg.group == group_field(line) and amount.spelled_cents(amount_field(line)) == leg.cents
+}
+
+pub spec fn are_in_file_order(legs: [Leg]) -> Bool {
+  every later in 0..legs.size {
+    every earlier in 0..later { legs[earlier].line < legs[later].line }
+  }
+}
+
+// Whether these are all of the legs that the lines spell, and no others.
+pub spec fn are_legs_of(lines: [List<u8>], legs: [Leg]) -> Bool {
+  are_in_file_order(legs)
+    and legs.map(leg => leg.line) == range_list(1, lines.size + 1).filter(number => {
+      not is_filler(number, lines[number - 1]) and is_leg(lines[number - 1])
+    })
+    and every leg in legs {
+      1 <= leg.line <= lines.size and spells(lines[leg.line - 1], leg)
+    }
+}
+
+// Whether these are all of the lines that are neither legs nor filler, and no others.
+pub spec fn are_unparsed_of(lines: [List<u8>], unparsed: [UnparsedLine]) -> Bool {
+  unparsed.map(each => each.line) == range_list(1, lines.size + 1).filter(number => {
+    not is_filler(number, lines[number - 1]) and not is_leg(lines[number - 1])
+  })
+}
+
+pub fn parse(contents: [u8]) -> Batch {
+  claim are_legs_of(lines_of(contents), result.legs)
+  claim are_unparsed_of(lines_of(contents), result.unparsed)
+
+  lines = (contents.strip_prefix(byte_order_mark) else contents).split('\n').list()
+  spec all = lines_of(contents)
+  var legs = List<Leg>(), unparsed = List<UnparsedLine>()
+  for at, line in lines {
+    invariant are_legs_of(all[..at], legs)
+    invariant are_unparsed_of(all[..at], unparsed)
+
+    number = at + 1
+    text = line.trim()
+    if text.is_empty() or (number == 1 and text.equals_no_case_ascii(header)) { continue }
+    leg = parse_leg(number, line) catch reason {
+      unparsed.push(UnparsedLine { line: number, text: text.utf8_lossy(), reason })
+      continue
+    }
+
+    legs.push(leg)
+  }
+
+  Batch { legs, unparsed }
+}
+
+fn parse_leg(number: Int, line: [u8]) -> Leg fails LineError {
+  claim succeeds == is_leg(line)
+  claim if succeeds { result.line == number and spells(line, result) }
+
+  (before_comma, after_comma) = line.cut(',')
+  rest = after_comma else fail :not_two_fields
+  if rest.has(',') { fail :not_two_fields }
+
+  // There's no quoting. If a quotation mark were part of the name, "A" and A would be two groups.
+  group = before_comma.trim().utf8() else fail :bad_group
+  if group.is_empty() or group.has('"') { fail :bad_group }
+
+  cents = amount.parse(rest.trim()) catch reason { fail :bad_amount(reason) }
+  Leg { line: number, group, cents }
+}

@@ -1,0 +1,36 @@
+fn leg(line: Int, group: Str, cents: Cents) -> Leg { Leg { line, group, cents } }
+
+test "legs keep their line numbers past a header and blank lines" {
+  batch = parse("\u{feff}Group,Amount\r\nfees,-0.05\r\n\r\n  café 7 ,\t12 \n \nfees,0.05")
+  expect batch.legs == [leg(2, "fees", -5), leg(4, "café 7", 1200), leg(6, "fees", 5)]
+  expect batch.unparsed.is_empty()
+}
+
+test "a file needs no header, and may be empty" {
+  expect parse("\u{feff}a,1\n").legs == [leg(1, "a", 100)]
+  expect parse(each("", "\n", "group,amount\n")) == Batch { legs: [], unparsed: [] }
+}
+
+test "a bad line is reported with its reason, and the lines after it are still read" {
+  (text, reason) = each(
+    ("a 1.00", LineError.not_two_fields),
+    ("a,1,000.00", LineError.not_two_fields),
+    (",1.00", LineError.bad_group),
+    (`"a",1.00`, LineError.bad_group),
+    ("a,", LineError.bad_amount(:not_a_number)),
+    ("group,amount", LineError.bad_amount(:not_a_number)),
+    ("a,1.005", LineError.bad_amount(:too_many_places)),
+  )
+
+  contents = "a,1\n{text}\r\na,2\n"
+  batch = parse(contents)
+  expect batch.legs == [leg(1, "a", 100), leg(3, "a", 200)]
+  expect batch.unparsed == [UnparsedLine { line: 2, text, reason }]
+}
+
+test "bytes that aren't UTF-8 spoil only their own line" {
+  contents = concat(["caf", [0xe9], ",1\na,2"])
+  batch = parse(contents)
+  expect batch.legs == [leg(2, "a", 200)]
+  expect batch.unparsed == [UnparsedLine { line: 1, text: "caf\u{fffd},1", reason: :bad_group }]
+}
