@@ -1,0 +1,56 @@
+import random
+
+test smallest_subset {
+  []                     => []
+  [500, -500]            => []
+  [0, 0]                 => []
+  [700]                  => [0]
+  [500, -500, 7]         => [2]
+  [500, -500, 500]       => [0]
+  [3, 4, -7, 7]          => [3]
+  [0, 5, 0, -4]          => [1, 3]
+  [1, 2, 3, 4, -100, 95] => [0, 3]
+  [-1000, 300, 300, 401] => [0, 1, 2, 3]
+}
+
+test "sums beyond 64 bits are exact" {
+  most = Int.max_value()
+  expect smallest_subset([most, most, 2]) == [0, 1, 2]
+  expect smallest_subset([most, most, most, -most]) == [0, 1]
+  expect smallest_subset([-most, -most, most, most]).is_empty()
+}
+
+// Tries every subset, and keeps the best one whose removal leaves a sum of zero.
+fn by_brute_force(amounts: [Cents]) -> List<Int> {
+  var best = List.filled_by(amounts.size, at => at)
+  for bits in 0..1 << amounts.size {
+    var removed = List<Int>(), kept = i128(0)
+    for at, cents in amounts {
+      if ((bits >> at) & 1) == 1 { removed.push(at) } else { kept += cents }
+    }
+
+    if kept == 0 and (removed.size, removed) < (best.size, best) { best = removed }
+  }
+
+  best
+}
+
+test "agrees with brute force on every short list of small amounts" {
+  for code in 0..7.pow(5) {
+    amounts = List<Cents>.filled_by(5, at => code / 7.pow(at) % 7 - 3)
+    expect smallest_subset(amounts) == by_brute_force(amounts)
+  }
+}
+
+test "agrees with brute force on random groups" (seed: u64) {
+  var rng = random.new(seed)
+  spread = rng.choice([4, 30, 300, 5000]) else panic("there are choices")
+  amounts = List<Cents>.filled_by(rng.below(13), _ => rng.below(2 * spread + 1) - spread)
+  expect smallest_subset(amounts) == by_brute_force(amounts)
+}
+
+type ShortList = List<Cents> where it.size <= 10
+
+test "agrees with brute force on any amounts" (amounts: ShortList) {
+  expect smallest_subset(amounts) == by_brute_force(amounts)
+}
