@@ -1,0 +1,20 @@
+import ./batch
+
+fn imbalances(contents: Str) -> List<Imbalance> { imbalances_in(batch.parse(contents).legs) }
+
+test "groups are judged apart, and come in the order of their first legs" {
+  expect imbalances("z,1\nok,5\na,-1\nz,-1\nok,-5\nz,0.05\nOK,2") == [
+    Imbalance { group: "z", net_cents: 5, lines_to_remove: [6] },
+    Imbalance { group: "a", net_cents: -100, lines_to_remove: [3] },
+    Imbalance { group: "OK", net_cents: 200, lines_to_remove: [7] },
+  ]
+}
+
+test "a group that balances keeps every line, even those that cancel or are zero" {
+  expect imbalances("a,0.10\na,0.20\na,-0.30\na,0\na,4\na,-4\nb,0.00").is_empty()
+}
+
+test "a net beyond 64 bits is exact" {
+  expect imbalances("a,92233720368547758.07\na,92233720368547758.07\na,0.02")
+    == [Imbalance { group: "a", net_cents: 1 << 64, lines_to_remove: [1, 2, 3] }]
+}
