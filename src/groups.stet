@@ -34,10 +34,34 @@ pub spec fn are_imbalances_of(legs: [Leg], imbalances: [Imbalance]) -> Bool {
     }
 }
 
+spec fn is_removed(imbalances: [Imbalance], line: Int) -> Bool {
+  any imbalance in imbalances { imbalance.lines_to_remove.has(line) }
+}
+
+spec fn kept_cents(legs: [Leg], imbalances: [Imbalance], group: Str) -> Int {
+  legs_in(legs, group).filter(leg => not is_removed(imbalances, leg.line)).sum(leg => leg.cents)
+}
+
+// Whether every group sums to zero once all the reported lines are deleted from the file.
+pub spec fn lets_batch_settle(legs: [Leg], imbalances: [Imbalance]) -> Bool {
+  every leg in legs { kept_cents(legs, imbalances, leg.group) == 0 }
+}
+
+// Whether every reported line is a leg of a group that doesn't balance.
+pub spec fn spares_good_lines(legs: [Leg], imbalances: [Imbalance]) -> Bool {
+  every line: Int {
+    if is_removed(imbalances, line) {
+      (any leg in legs { leg.line == line })
+        and every leg in legs { leg.line != line or net_of(legs, leg.group) != 0 }
+    }
+  }
+}
+
 // The groups come in the order of their first legs.
 pub fn imbalances_in(legs: [Leg]) -> List<Imbalance> {
   proved require are_in_file_order(legs)
   claim are_imbalances_of(legs, result)
+  claim lets_batch_settle(legs, result) and spares_good_lines(legs, result)
 
   var imbalances = List<Imbalance>()
   groups = legs.group_by(leg => leg.group)
@@ -61,10 +85,64 @@ pub fn imbalances_in(legs: [Leg]) -> List<Imbalance> {
     imbalances.push(Imbalance { group, net_cents, lines_to_remove: removal.best_lines(members) })
   }
 
+  proof removals_do_no_harm(legs, imbalances)
   imbalances
 }
 
 proof fn group_is_in_file_order(legs: [Leg], group: Str) {
   require are_in_file_order(legs)
   claim are_in_file_order(legs_in(legs, group))
+}
+
+proof fn removals_do_no_harm(legs: [Leg], imbalances: [Imbalance]) {
+  require are_in_file_order(legs), are_imbalances_of(legs, imbalances)
+  claim lets_batch_settle(legs, imbalances) by {
+    prove every leg in legs { kept_cents(legs, imbalances, leg.group) == 0 } by {
+      group_settles(legs, imbalances, leg)
+    }
+  }
+
+  claim spares_good_lines(legs, imbalances) by {
+    prove every imbalance in imbalances { names_own_legs(legs, imbalance) } by {
+      lines_are_its_own(legs, imbalance)
+    }
+  }
+}
+
+proof fn group_settles(legs: [Leg], imbalances: [Imbalance], leg: Leg) {
+  require are_in_file_order(legs), are_imbalances_of(legs, imbalances), legs.has(leg)
+  claim kept_cents(legs, imbalances, leg.group) == 0
+
+  members = legs_in(legs, leg.group)
+  prove every imbalance in imbalances { names_own_legs(legs, imbalance) } by {
+    lines_are_its_own(legs, imbalance)
+  }
+
+  if imbalances.first_where(imbalance => imbalance.group == leg.group) is some(own) {
+    filter_same(
+      members,
+      each => not is_removed(imbalances, each.line),
+      each => not own.lines_to_remove.has(each.line),
+    )
+  } else {
+    filter_all(members, each => not is_removed(imbalances, each.line))
+  }
+}
+
+spec fn names_own_legs(legs: [Leg], imbalance: Imbalance) -> Bool {
+  (every line in imbalance.lines_to_remove {
+    any leg in legs { leg.line == line }
+  })
+    and every leg in legs {
+      if imbalance.lines_to_remove.has(leg.line) { leg.group == imbalance.group }
+    }
+}
+
+proof fn lines_are_its_own(legs: [Leg], imbalance: Imbalance) {
+  require are_in_file_order(legs), is_imbalance_of(legs, imbalance)
+  claim names_own_legs(legs, imbalance)
+
+  prove every line in imbalance.lines_to_remove {
+    any leg in legs_in(legs, imbalance.group) { leg.line == line }
+  }
 }
