@@ -3,7 +3,47 @@
 must be proved
 must only panic explicitly
 
+import io
+import system
 import ./src/amount { AmountError, Cents }
+import ./src/batch { UnparsedLine }
+import ./src/groups { Imbalance }
+
+pub data Report {
+  // The groups that don't balance, in the order of their first legs.
+  imbalances: List<Imbalance>,
+  // The lines that couldn't be read, in file order. Mend these first, since a group may be out of
+  // balance only because one of them is its leg.
+  unparsed: List<UnparsedLine>,
+}
+
+// Reads the batch file at `path`, and finds the fewest lines to remove from each group that doesn't
+// net to zero. The file has a leg on each line, as `group,amount`, and lines are numbered from 1.
+// It fails only if the file can't be read.
+export fn find_imbalances(path: Str) waits -> Report fails io.Error {
+  claim never uses files except [files.read]
+  claim succeeds == (io.read returned _)
+  claim if succeeds {
+    any io.read(file, _) returned contents {
+      file == system.any_path(path) and result == reconcile(contents)
+    }
+  }
+
+  reconcile(io.read(system.any_path(path)))
+}
+
+fn reconcile(contents: [u8]) -> Report {
+  spec lines = batch.lines_of(contents)
+  spec legs = batch.parse(contents).legs
+
+  claim batch.are_legs_of(lines, legs) and batch.are_unparsed_of(lines, result.unparsed)
+  claim groups.are_imbalances_of(legs, result.imbalances)
+  claim groups.lets_batch_settle(legs, result.imbalances)
+  claim groups.spares_good_lines(legs, result.imbalances)
+
+  parsed = batch.parse(contents)
+  Report { imbalances: groups.imbalances_in(parsed.legs), unparsed: parsed.unparsed }
+}
 
 // Reads an amount such as "-0.05" as exact cents, just as it would be read in a batch file.
 export fn parse_cents(text: Str) -> Cents fails AmountError {

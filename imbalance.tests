@@ -1,2 +1,62 @@
+import system { FakeDisk }
+
+with Fs, Disk, FileInfo, FileControl = FakeDisk.new()
+
 expect parse_cents("-0.05") == -5
 expect parse_cents("0.005") fails :too_many_places
+
+const nightly = """
+  group,amount
+  rent,-1200.00
+  fees,-0.05
+  rent,1200.00
+  cards,-30.00
+  cards,10.00
+  fees,0.05
+  cards,20.00
+  cards,10.00
+  fx,1.005
+  """
+
+test "a batch file is reported with its imbalances and its bad lines" {
+  Fs.files["nightly.csv"] = copy nightly.bytes
+  expect find_imbalances("nightly.csv") == Report {
+    imbalances: [Imbalance { group: "cards", net_cents: 1000, lines_to_remove: [6] }],
+    unparsed: [UnparsedLine { line: 10, text: "fx,1.005", reason: :bad_amount(:too_many_places) }],
+  }
+}
+
+test "a file that's missing is a failure, and not an empty report" {
+  expect find_imbalances("nightly.csv") fails io.Error { reason: :missing, .. }
+}
+
+test "a failing disk never gives a wrong report" {
+  Fs.files["nightly.csv"] = copy nightly.bytes
+  expected = reconcile(nightly)
+  simulate(() => {
+    report = find_imbalances("nightly.csv") catch _ { return }
+    expect report == expected
+  })
+}
+
+test "a group is judged without its unparsed lines" {
+  report = reconcile("a,-1.00\na,1.000")
+  expect report.imbalances == [Imbalance { group: "a", net_cents: -100, lines_to_remove: [1] }]
+  expect report.unparsed.map(each => each.line) == [2]
+}
+
+type Group = north | south | east
+type SmallCents = Int where -9 <= it <= 9
+type Legs = List<(Group, SmallCents)> where it.size <= 30
+
+test "with the reported lines blanked, a batch has nothing to report" (legs: Legs) {
+  var lines = legs.map(((group, cents)) => {
+    "{group.name},{if cents < 0 { "-" } else { "" }}0.0{cents.abs()}"
+  })
+
+  for imbalance in reconcile(lines.join("\n")).imbalances {
+    for line in imbalance.lines_to_remove { lines[line - 1] = "" }
+  }
+
+  expect reconcile(lines.join("\n")) == Report { imbalances: [], unparsed: [] }
+}
