@@ -1,0 +1,60 @@
+//! Calls the library as the reconciliation tool would, on real files.
+mod common;
+
+use common::batch_file;
+use std::thread;
+use stet_imbalance::stet::{block_on, Error};
+use stet_imbalance::*;
+
+#[test]
+fn a_report_has_the_imbalances_and_the_unparsed_lines() {
+    let path = batch_file("mixed", b"a,-0.05\r\nb,2\r\na,0.05\r\nb,-2\r\nb,2\r\nc,1.005\r\n\xff,1");
+    let report = block_on(find_imbalances(&path)).unwrap();
+    assert_eq!(
+        report.imbalances,
+        [Imbalance { group: "b".into(), net_cents: 200, lines_to_remove: vec![2] }]
+    );
+
+    let too_many_places = LineError::BadAmount(AmountError::TooManyPlaces);
+    assert_eq!(
+        report.unparsed,
+        [
+            UnparsedLine { line: 6, text: "c,1.005".into(), reason: too_many_places },
+            UnparsedLine { line: 7, text: "\u{fffd},1".into(), reason: LineError::BadGroup },
+        ]
+    );
+}
+
+#[test]
+fn a_net_may_be_larger_than_any_amount() {
+    let path = batch_file("huge", "a,-92233720368547758.07\n".repeat(3));
+    let report = block_on(find_imbalances(&path)).unwrap();
+    assert_eq!(report.imbalances[0].net_cents, -3 * i128::from(i64::MAX));
+}
+
+#[test]
+fn a_file_that_cannot_be_read_is_a_failure() {
+    let reason = |path| block_on(find_imbalances(path)).unwrap_err().failed().unwrap().reason;
+    assert_eq!(reason("no-such-batch.csv"), SystemFsError::Missing);
+    assert_eq!(reason(env!("CARGO_TARGET_TMPDIR")), SystemFsError::IsFolder);
+}
+
+#[test]
+fn amounts_are_exact_and_never_rounded() {
+    assert_eq!(parse_cents("-0.05").unwrap(), -5);
+    assert!(matches!(parse_cents("0.050"), Err(Error::Failed(AmountError::TooManyPlaces))));
+}
+
+#[test]
+fn threads_reconcile_their_own_batches_at_the_same_time() {
+    thread::scope(|scope| {
+        for pairs in 1..=8 {
+            scope.spawn(move || {
+                let contents = "a,1\na,-1\n".repeat(pairs * 500) + "a,0.07";
+                let path = batch_file(&format!("thread-{pairs}"), contents);
+                let report = block_on(find_imbalances(&path)).unwrap();
+                assert_eq!(report.imbalances[0].lines_to_remove, [pairs as i64 * 1000 + 1]);
+            });
+        }
+    });
+}
