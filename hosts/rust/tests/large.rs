@@ -1,0 +1,70 @@
+//! Large batches, and the shapes of group that a plain search would never finish.
+mod common;
+
+use common::batch_file;
+use std::time::Duration;
+use stet_imbalance::{find_imbalances, stet, Imbalance};
+
+/// Repeatable amounts, in cents from `low` up to but not including `high`.
+fn amounts(count: usize, low: i64, high: i64) -> Vec<i64> {
+    let mut state = count as u64;
+    let mut next = || {
+        state = state.wrapping_mul(6364136223846793005).wrapping_add(1442695040888963407);
+        low + (state >> 16) as i64 % (high - low)
+    };
+    (0..count).map(|_| next()).collect()
+}
+
+fn with_balancing_debit(mut credits: Vec<i64>) -> Vec<i64> {
+    credits.push(-credits.iter().sum::<i64>());
+    credits
+}
+
+fn line(group: usize, cents: i64) -> String {
+    let sign = if cents < 0 { "-" } else { "" };
+    format!("g{group},{sign}{}.{:02}\n", cents.abs() / 100, cents.abs() % 100)
+}
+
+fn imbalances(name: &str, contents: String) -> Vec<Imbalance> {
+    let path = batch_file(name, contents);
+    let limits = stet::Limits::new().time(Duration::from_secs(60));
+    let report = stet::block_on(limits.over(find_imbalances(&path))).unwrap();
+    assert_eq!(report.unparsed, []);
+    report.imbalances
+}
+
+/// Returns the lines to remove from a batch of one group, having checked that they balance it.
+fn removed(name: &str, legs: &[i64]) -> Vec<i64> {
+    let contents = legs.iter().map(|&cents| line(0, cents)).collect();
+    let lines = imbalances(name, contents).remove(0).lines_to_remove;
+    let sum: i64 = lines.iter().map(|&line| legs[line as usize - 1]).sum();
+    assert_eq!(sum, legs.iter().sum());
+    lines
+}
+
+#[test]
+fn a_million_lines_in_small_groups() {
+    let mut contents = String::new();
+    for (group, &cents) in amounts(250_000, 100, 1_000_000).iter().enumerate() {
+        let stray = if group % 10 == 0 { 7 } else { 0 };
+        contents.extend([cents, 25, stray, -cents - 25].map(|leg| line(group, leg)));
+    }
+
+    let found: Vec<_> = imbalances("small-groups", contents).into_iter().map(|each| each.lines_to_remove).collect();
+    assert_eq!(found, (0..25_000).map(|at| vec![at * 40 + 3]).collect::<Vec<_>>());
+}
+
+#[test]
+fn one_mistyped_leg_among_a_million() {
+    let credits = amounts(500_000, 1, 1 << 44);
+    let mut legs: Vec<i64> = credits.iter().flat_map(|&cents| [cents, -cents]).collect();
+    legs[999_000] += 123_456_789;
+    assert_eq!(removed("mistyped", &legs), [999_001, 999_002]);
+}
+
+#[test]
+fn six_stray_legs_among_two_hundred() {
+    let mut legs = with_balancing_debit(amounts(193, -(1 << 46), 1 << 46));
+    legs.extend(amounts(6, -(1 << 46), 1 << 46));
+    assert_eq!(removed("strays", &legs), [195, 196, 197, 198, 199, 200]);
+}

@@ -1,0 +1,151 @@
+// Lists the sums that a few amounts can make, so that a search can look up its last few choices
+// instead of trying them. Meeting in the middle like this takes a search for k of n amounts from
+// about n^k steps to n^(k/2).
+
+import ./amount { Cents }
+import ./subsets { can_reach }
+
+// For each sum, the last position from which the amounts can still make it.
+type Layer = Map<i128, Size>
+
+// A table this large takes a few hundred megabytes. Past it the search is slower, but as exact.
+const max_entries = 1 << 23
+
+pub type SumTable {
+  pub readonly amounts: [Cents],
+  // The layer at index k has the sums of k or fewer amounts.
+  layers: List<Layer>,
+  // How many more steps the search takes before a layer is added, or none if the table is full.
+  steps_until_growth: Int?,
+}
+  claim @layers.size > 0
+  claim every count, layer in @layers { misses_nothing(@amounts, count, layer) }
+
+spec fn misses_nothing(amounts: [Cents], count: Int, layer: Layer) -> Bool {
+  fits(amounts, layer) and every sum: i128 {
+    every start in 0..=amounts.size {
+      if can_reach(amounts, start, count, sum) { lists(layer, sum, start) }
+    }
+  }
+}
+
+spec fn is_small(sum: Int, count: Int) -> Bool { -(count << 63) <= sum <= count << 63 }
+
+spec fn lists(layer: Layer, sum: Int, start: Int) -> Bool {
+  -(1 << 120) <= sum <= 1 << 120 and layer.get(i128(sum)) is some(last) and start <= last
+}
+
+pub fn SumTable.new(amounts: [Cents]) -> SumTable {
+  claim result.amounts == amounts
+
+  SumTable { amounts, layers: [only_zero(amounts)], steps_until_growth: amounts.size }
+}
+
+// Whether it's certain that no `count` or fewer amounts from `start` on add up to `target`.
+pub fn SumTable.rules_out(self, start: Size, count: Size, target: i128) -> Bool {
+  require start <= @amounts.size
+  claim if result { not can_reach(@amounts, start, count, target) }
+
+  layer = @layers.get(count) else return false
+  last = layer.get(target) else return true
+  last < start
+}
+
+// Counts a step of the search. A layer is added only once the search has taken as many steps as
+// the layer costs to build, so an easy group never pays for a large table.
+pub fn SumTable.count_step(edit self) {
+  claim @amounts == old @amounts
+
+  steps = @steps_until_growth else return
+  if steps > 0 {
+    @steps_until_growth = steps - 1
+    return
+  }
+
+  layer = next_layer(@amounts, @layers.size - 1, @layers[@layers.size - 1])
+  cost = layer.values().sum(last => i128(last))
+  @layers.push(layer)
+  has_room = @layers.sum(each => i128(each.size)) + cost <= max_entries
+  @steps_until_growth = if has_room { Int(cost) } else { none }
+}
+
+fn only_zero(amounts: [Cents]) -> Layer {
+  claim misses_nothing(amounts, 0, result)
+
+  var layer = Layer()
+  layer[0] = amounts.size
+  layer
+}
+
+// Puts each amount in front of each sum that the amounts after it can make.
+fn next_layer(amounts: [Cents], count: Int, layer: Layer) -> Layer {
+  proved require count >= 0 and misses_nothing(amounts, count, layer)
+  claim misses_nothing(amounts, count + 1, result)
+
+  var next = only_zero(amounts)
+  for sum, last in layer {
+    invariant fits(amounts, next) and lists(next, 0, amounts.size)
+    invariant every done, end in layer { _rest.has(done) or extends(amounts, next, done, end) }
+
+    spec before = next
+    for at, cents in amounts[..last] {
+      invariant fits(amounts, next) and extends(amounts, next, sum, at)
+      invariant every key, start in before { lists(next, key, start) }
+
+      edit latest = next.get_or_insert(sum + cents, at)
+      latest = max(latest, at)
+    }
+  }
+
+  prove every sum: i128 {
+    every start in 0..=amounts.size {
+      if can_reach(amounts, start, count + 1, sum) { lists(next, sum, start) }
+    }
+  } by {
+    extended_sum_is_listed(amounts, count, layer, next, start, sum)
+  }
+
+  next
+}
+
+spec fn fits(amounts: [Cents], layer: Layer) -> Bool {
+  every sum, last in layer { last <= amounts.size and is_small(sum, amounts.size - last) }
+}
+
+spec fn extends(amounts: [Cents], next: Layer, sum: Int, end: Int) -> Bool {
+  every at in 0..min(end, amounts.size) { lists(next, sum + amounts[at], at) }
+}
+
+proof fn extended_sum_is_listed(
+  amounts: [Cents],
+  count: Int,
+  layer: Layer,
+  next: Layer,
+  start: Int,
+  sum: Int,
+) {
+  require misses_nothing(amounts, count, layer), lists(next, 0, amounts.size)
+  require every done, end in layer { extends(amounts, next, done, end) }
+  require 0 <= start <= amounts.size <= 1 << 56
+  decreases amounts.size - start
+  claim if can_reach(amounts, start, count + 1, sum) { lists(next, sum, start) }
+
+  if sum == 0 or start == amounts.size { return }
+  rest = sum - amounts[start]
+  if can_reach(amounts, start + 1, count, rest) {
+    reachable_is_small(amounts, start + 1, count, rest)
+    prove lists(layer, rest, start + 1)
+  } else {
+    extended_sum_is_listed(amounts, count, layer, next, start + 1, sum)
+  }
+}
+
+proof fn reachable_is_small(amounts: [Cents], start: Int, count: Int, sum: Int) {
+  require 0 <= start <= amounts.size
+  decreases amounts.size - start
+  claim if can_reach(amounts, start, count, sum) { is_small(sum, amounts.size - start) }
+
+  if start == amounts.size { return }
+  reachable_is_small(amounts, start + 1, count - 1, sum - amounts[start])
+  reachable_is_small(amounts, start + 1, count, sum)
+}
