@@ -1,8 +1,8 @@
 // Finds the fewest amounts that add up to the same as all of them do.
 
 import ./amount { Cents }
+import ./pruner { Pruner }
 import ./subsets { can_reach, earliest }
-import ./sum_table { SumTable }
 
 // Returns their positions in order. Of several such sets, it's the one that comes first.
 pub fn smallest_subset(amounts: [Cents]) -> List<Int> {
@@ -16,10 +16,10 @@ pub fn smallest_subset(amounts: [Cents]) -> List<Int> {
   if target == 0 { return [] }
   proof subsets.all_reach_their_sum(amounts, 0)
 
-  var sums = SumTable(amounts)
+  var pruner = Pruner(amounts)
   var best: List<Int>? = none, too_few = 0, enough = amounts.size
   while too_few + 1 < enough {
-    invariant sums.amounts == amounts and 0 <= too_few < enough <= amounts.size
+    invariant pruner.amounts == amounts and 0 <= too_few < enough <= amounts.size
     invariant can_reach(amounts, 0, enough, net) and not can_reach(amounts, 0, too_few, net)
     invariant if best is some(found) {
       found.size == enough and found == earliest(amounts, 0, enough, net)
@@ -30,7 +30,7 @@ pub fn smallest_subset(amounts: [Cents]) -> List<Int> {
     // A search costs much more for each amount that it may take, so small counts are tried one by
     // one. Large ones grow by a quarter until one is enough, and then the gap is halved.
     count = min(too_few + 1 + too_few / 4, (too_few + enough) / 2)
-    if first_subset(amounts, count, target, edit sums) is some(found) {
+    if first_subset(amounts, count, target, edit pruner) is some(found) {
       proof subsets.earliest_within(amounts, 0, count, net, found.size)
       prove too_few < found.size by {
         if found.size <= too_few {
@@ -52,22 +52,22 @@ pub fn smallest_subset(amounts: [Cents]) -> List<Int> {
 
 // Returns the positions of the earliest `count` or fewer amounts that add up to `target`. It's a
 // depth-first search, which keeps its own stack since it may go as deep as the list is long.
-fn first_subset(amounts: [Cents], count: Size, target: i128, edit sums: SumTable) -> List<Int>? {
-  proved require sums.amounts == amounts
+fn first_subset(amounts: [Cents], count: Size, target: i128, edit pruner: Pruner) -> List<Int>? {
+  proved require pruner.amounts == amounts
   proved require -(1 << 111) <= target <= 1 << 111
-  claim sums.amounts == amounts
+  claim pruner.amounts == amounts
   claim (result is not none) == can_reach(amounts, 0, count, target)
   claim if result is some(found) { found == earliest(amounts, 0, count, target) }
 
   var taken = List<Int>(), next = 0, rest = target
   while rest != 0 {
-    invariant sums.amounts == amounts
+    invariant pruner.amounts == amounts
     invariant is_on_track(amounts, count, target, taken, next, rest)
 
-    sums.count_step()
+    pruner.count_step()
     if next < amounts.size
         and taken.size < count
-        and not sums.rules_out(next, count - taken.size, rest) {
+        and not pruner.rules_out(next, count - taken.size, rest) {
       rest -= amounts[next]
       taken.push(next)
       next += 1

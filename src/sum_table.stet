@@ -41,6 +41,9 @@ pub fn SumTable.new(amounts: [Cents]) -> SumTable {
   SumTable { amounts, layers: [only_zero(amounts)], steps_until_growth: amounts.size }
 }
 
+// The most amounts whose sums the table has.
+pub fn SumTable.depth(self) -> Int { @layers.size - 1 }
+
 // Whether it's certain that no `count` or fewer amounts from `start` on add up to `target`.
 pub fn SumTable.rules_out(self, start: Size, count: Size, target: i128) -> Bool {
   require start <= @amounts.size
@@ -62,7 +65,7 @@ pub fn SumTable.count_step(edit self) {
     return
   }
 
-  layer = next_layer(@amounts, @layers.size - 1, @layers[@layers.size - 1])
+  layer = next_layer(@amounts, @depth(), @layers[@depth()])
   cost = layer.values().sum(last => i128(last))
   @layers.push(layer)
   has_room = @layers.sum(each => i128(each.size)) + cost <= max_entries

@@ -68,3 +68,12 @@ fn six_stray_legs_among_two_hundred() {
     legs.extend(amounts(6, -(1 << 46), 1 << 46));
     assert_eq!(removed("strays", &legs), [195, 196, 197, 198, 199, 200]);
 }
+
+#[test]
+fn a_payroll_with_a_slip_balances_only_when_it_is_empty() {
+    for slip in [900, -900] {
+        let mut legs = with_balancing_debit(amounts(100_000, 100_000, 300_000));
+        legs[50_000] += slip;
+        assert_eq!(removed("payroll", &legs).len(), legs.len());
+    }
+}

@@ -1,0 +1,63 @@
+// Tells the search which of its branches lead nowhere. The answer never depends on how many it
+// spots, so long as it rules out no branch that does lead to the target.
+
+import ./amount { Cents }
+import ./ceiling { Ceiling }
+import ./subsets { can_reach }
+import ./sum_table { SumTable }
+
+pub type Pruner {
+  pub readonly amounts: [Cents],
+  sums: SumTable,
+  ceiling: Ceiling,
+  // A ceiling on the negated amounts is a floor under the real ones.
+  floor: Ceiling,
+}
+  claim @sums.amounts == @amounts and @ceiling.amounts == @amounts
+  claim are_negated(@amounts, @floor.amounts)
+
+pub fn Pruner.new(amounts: [Cents]) -> Pruner {
+  claim result.amounts == amounts
+
+  Pruner {
+    amounts,
+    sums: SumTable(amounts),
+    ceiling: Ceiling(amounts),
+    floor: Ceiling(amounts.map(cents => -cents)),
+  }
+}
+
+// Whether it's certain that no `count` or fewer amounts from `start` on add up to `target`.
+pub fn Pruner.rules_out(self, start: Size, count: Size, target: i128) -> Bool {
+  require start <= @amounts.size, count > 0
+  proved require -(1 << 120) <= target <= 1 << 120
+  claim if result { not can_reach(@amounts, start, count, target) }
+
+  // With one amount more than the table covers, the search itself is as quick as a scan.
+  may_scan = count > @sums.depth() + 1
+
+  proof negated_reach(@amounts, @floor.amounts, start, count, target)
+  @ceiling.rules_out(start, count, target, may_scan)
+    or @floor.rules_out(start, count, -target, may_scan)
+    or @sums.rules_out(start, count, target)
+}
+
+pub fn Pruner.count_step(edit self) {
+  claim @amounts == old @amounts
+
+  @sums.count_step()
+}
+
+spec fn are_negated(amounts: [Cents], negated: [Cents]) -> Bool {
+  negated.size == amounts.size and every at, cents in amounts { negated[at] == -cents }
+}
+
+proof fn negated_reach(amounts: [Cents], negated: [Cents], start: Int, count: Int, target: Int) {
+  require are_negated(amounts, negated), 0 <= start <= amounts.size
+  decreases amounts.size - start
+  claim can_reach(amounts, start, count, target) == can_reach(negated, start, count, -target)
+
+  if start == amounts.size { return }
+  negated_reach(amounts, negated, start + 1, count - 1, target - amounts[start])
+  negated_reach(amounts, negated, start + 1, count, target)
+}
