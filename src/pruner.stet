@@ -3,6 +3,7 @@
 
 import ./amount { Cents }
 import ./ceiling { Ceiling }
+import ./dead_ends { DeadEnds }
 import ./subsets { can_reach }
 import ./sum_table { SumTable }
 
@@ -12,8 +13,11 @@ pub type Pruner {
   ceiling: Ceiling,
   // A ceiling on the negated amounts is a floor under the real ones.
   floor: Ceiling,
+  dead_ends: DeadEnds,
 }
-  claim @sums.amounts == @amounts and @ceiling.amounts == @amounts
+  claim @sums.amounts == @amounts
+    and @ceiling.amounts == @amounts
+    and @dead_ends.amounts == @amounts
   claim are_negated(@amounts, @floor.amounts)
 
 pub fn Pruner.new(amounts: [Cents]) -> Pruner {
@@ -24,6 +28,7 @@ pub fn Pruner.new(amounts: [Cents]) -> Pruner {
     sums: SumTable(amounts),
     ceiling: Ceiling(amounts),
     floor: Ceiling(amounts.map(cents => -cents)),
+    dead_ends: DeadEnds(amounts),
   }
 }
 
@@ -37,15 +42,23 @@ pub fn Pruner.rules_out(self, start: Size, count: Size, target: i128) -> Bool {
   may_scan = count > @sums.depth() + 1
 
   proof negated_reach(@amounts, @floor.amounts, start, count, target)
-  @ceiling.rules_out(start, count, target, may_scan)
+  @sums.rules_out(start, count, target)
+    or @dead_ends.rules_out(start, count, target)
+    or @ceiling.rules_out(start, count, target, may_scan)
     or @floor.rules_out(start, count, -target, may_scan)
-    or @sums.rules_out(start, count, target)
 }
 
 pub fn Pruner.count_step(edit self) {
   claim @amounts == old @amounts
 
   @sums.count_step()
+}
+
+pub fn Pruner.add_dead_end(edit self, start: Size, count: Size, target: i128) {
+  proved require not can_reach(@amounts, start, count, target)
+  claim @amounts == old @amounts
+
+  @dead_ends.add(start, count, target)
 }
 
 spec fn are_negated(amounts: [Cents], negated: [Cents]) -> Bool {

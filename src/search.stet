@@ -73,6 +73,9 @@ fn first_subset(amounts: [Cents], count: Size, target: i128, edit pruner: Pruner
       next += 1
     } else {
       last = try taken.pop()
+
+      // A branch that ended at its first step isn't worth remembering.
+      if next > last + 1 { pruner.add_dead_end(last + 1, count - taken.size - 1, rest) }
       rest += amounts[last]
       next = last + 1
     }

@@ -77,3 +77,13 @@ fn a_payroll_with_a_slip_balances_only_when_it_is_empty() {
         assert_eq!(removed("payroll", &legs).len(), legs.len());
     }
 }
+
+#[test]
+fn subscriptions_at_three_prices() {
+    let prices = amounts(300, 0, 3).into_iter().map(|tier| [999, 1999, 4999][tier as usize]);
+    let mut legs = with_balancing_debit(prices.collect());
+
+    // Each price is a cent short of a multiple of 10.00, so only 40 of them can make up 999.60.
+    legs[300] += 99_960;
+    assert_eq!(removed("subscriptions", &legs).len(), 40);
+}
