@@ -20,25 +20,31 @@ pub type Ceiling {
 
 type Gain = Int where it >= 0
 
+const no_cap = 0x7fff_ffff_ffff_ffff
+
 spec fn describes(suffix: Suffix, amounts: [Cents], start: Int) -> Bool {
   require 0 <= start <= amounts.size
 
-  suffix.total_gain == excess(amounts, start, 0)
-    and suffix.least_gain > 0
-    and suffix.least_loss > 0
-    and every at in start..amounts.size {
-      amounts[at] >= suffix.least_gain or amounts[at] <= -suffix.least_loss or amounts[at] == 0
-    }
+  suffix.total_gain == excess(amounts, start, 0, no_cap) and has_least(suffix, amounts, start)
 }
 
-// How far the amounts from `start` on stand above `level`, in all.
-spec fn excess(amounts: [Cents], start: Int, level: Int) -> Int {
+spec fn has_least(suffix: Suffix, amounts: [Cents], start: Int) -> Bool {
+  require 0 <= start <= amounts.size
+
+  suffix.least_gain > 0 and suffix.least_loss > 0 and every at in start..amounts.size {
+    amounts[at] >= suffix.least_gain or amounts[at] <= -suffix.least_loss or amounts[at] == 0
+  }
+}
+
+// How far the amounts from `start` on stand above `level`, in all, leaving out those above `cap`.
+spec fn excess(amounts: [Cents], start: Int, level: Int, cap: Int) -> Int {
   require 0 <= start <= amounts.size
   decreases amounts.size - start
   claim 0 <= result and (level < 0 or result <= (amounts.size - start) << 63)
 
   if start == amounts.size { return 0 }
-  max(amounts[start] - level, 0) + excess(amounts, start + 1, level)
+  own = if level < amounts[start] <= cap { amounts[start] - level } else { 0 }
+  own + excess(amounts, start + 1, level, cap)
 }
 
 pub fn Ceiling.new(take amounts: List<Cents>) -> Ceiling {
@@ -76,26 +82,46 @@ pub fn Ceiling.rules_out(self, start: Size, count: Size, target: i128, may_scan:
 
   suffix = @suffixes[@amounts.size - start]
 
-  // A target that's below every gain takes a loss, which the gains then have to make up.
-  takes_a_loss = target != 0 and target < suffix.least_gain
-  gain_count = if takes_a_loss { count - 1 } else { count }
-  needed = if takes_a_loss { target + suffix.least_loss } else { target }
-
+  // Either a loss is taken, and the other amounts make it up, or only gains are, and then none of
+  // them is above the target.
+  with_loss = target + suffix.least_loss
+  needs_loss = target != 0 and target < suffix.least_gain
   proof ceiling_holds(@amounts, start, count, target, 0, suffix)
-  if needed > suffix.total_gain { return true }
-  if not may_scan or needed <= suffix.greatest_gain { return false }
+  if (if needs_loss { with_loss } else { target }) > suffix.total_gain { return true }
+  if not may_scan or with_loss <= suffix.greatest_gain { return false }
 
-  // This bound holds at any level. At this one, it's just the sum of the largest gains.
-  level = @ranked_gain(start, gain_count)
-  proof ceiling_holds(@amounts, start, count, target, level, suffix)
-  needed > i128(gain_count) * level + excess_over(@amounts, start, level)
+  cap = Int(target.clamp(0, no_cap))
+  gains_only = if needs_loss { Bound { level: 0, total: 0 } } else { @bound(start, count, cap) }
+  if not needs_loss and target <= gains_only.total { return false }
+
+  any_gains = @bound(start, count - 1, no_cap)
+  proof ceiling_holds(@amounts, start, count, target, any_gains.level, suffix)
+  proof capped_ceiling_holds(
+    @amounts, start, count, target, cap, gains_only.level, any_gains.level, suffix,
+  )
+  with_loss > any_gains.total
 }
 
-// Returns the gain from `start` on that has `rank` larger ones, or 0 if there are too few.
-fn Ceiling.ranked_gain(self, start: Size, rank: Size) -> Gain {
+// A bound on the sum of some gains, in which each counts as `level` plus whatever it has above
+// that.
+data Bound { level: Gain, total: i128 }
+
+// Bounds the sum of `count` gains from `start` on, leaving out those above `cap`. Any level gives a
+// true bound, and the one that's chosen makes it just the sum of the largest gains.
+fn Ceiling.bound(self, start: Size, count: Size, cap: Int) -> Bound {
+  require start <= @amounts.size
+  claim result.total == count * result.level + excess(@amounts, start, result.level, cap)
+
+  level = @ranked_gain(start, count, cap)
+  Bound { level, total: i128(count) * level + excess_over(@amounts, start, level, cap) }
+}
+
+// Of the gains from `start` on that are within `cap`, returns the one that has `rank` larger ones,
+// or 0 if there are too few.
+fn Ceiling.ranked_gain(self, start: Size, rank: Size, cap: Int) -> Gain {
   var larger = 0
   for (at, gain) in @ranked {
-    if at < start { continue }
+    if at < start or gain > cap { continue }
     if larger == rank { return gain }
     larger += 1
   }
@@ -103,15 +129,15 @@ fn Ceiling.ranked_gain(self, start: Size, rank: Size) -> Gain {
   0
 }
 
-fn excess_over(amounts: [Cents], start: Size, level: Gain) -> i128 {
+fn excess_over(amounts: [Cents], start: Size, level: Gain, cap: Int) -> i128 {
   require start <= amounts.size
-  claim result == excess(amounts, start, level)
+  claim result == excess(amounts, start, level, cap)
 
   var total = i128(0)
   for at in reverse start..amounts.size {
-    invariant total == excess(amounts, at, level)
+    invariant total == excess(amounts, at, level, cap)
 
-    total += max(amounts[at], level) - level
+    total += if amounts[at] <= cap { max(amounts[at], level) - level } else { 0 }
   }
 
   total
@@ -127,21 +153,48 @@ proof fn ceiling_holds(
   suffix: Suffix,
 ) {
   require 0 <= start <= amounts.size, count >= 0, level >= 0
-  require suffix.least_gain > 0
-  require every at in start..amounts.size {
-    amounts[at] >= suffix.least_gain or amounts[at] <= -suffix.least_loss or amounts[at] == 0
-  }
+  require has_least(suffix, amounts, start)
 
   decreases amounts.size - start
   claim if can_reach(amounts, start, count, target) {
-    target <= count * level + excess(amounts, start, level)
+    target <= count * level + excess(amounts, start, level, no_cap)
   }
 
   claim if can_reach(amounts, start, count, target) and target != 0 and target < suffix.least_gain {
-    target + suffix.least_loss <= (count - 1) * level + excess(amounts, start, level)
+    target + suffix.least_loss <= (count - 1) * level + excess(amounts, start, level, no_cap)
   }
 
   if start == amounts.size or count == 0 { return }
   ceiling_holds(amounts, start + 1, count - 1, target - amounts[start], level, suffix)
   ceiling_holds(amounts, start + 1, count, target, level, suffix)
+}
+
+// An amount above the target can only be taken along with a loss.
+proof fn capped_ceiling_holds(
+  amounts: [Cents],
+  start: Int,
+  count: Int,
+  target: Int,
+  cap: Int,
+  capped_level: Int,
+  level: Int,
+  suffix: Suffix,
+) {
+  require 0 <= start <= amounts.size, count >= 0, capped_level >= 0, level >= 0
+  require target <= cap or cap == no_cap
+  require has_least(suffix, amounts, start)
+  decreases amounts.size - start
+  claim if can_reach(amounts, start, count, target) {
+    target <= count * capped_level + excess(amounts, start, capped_level, cap)
+      or target + suffix.least_loss <= (count - 1) * level + excess(amounts, start, level, no_cap)
+  }
+
+  if start == amounts.size or count == 0 { return }
+  rest = target - amounts[start]
+  capped_ceiling_holds(amounts, start + 1, count, target, cap, capped_level, level, suffix)
+  if 0 <= amounts[start] <= cap {
+    capped_ceiling_holds(amounts, start + 1, count - 1, rest, cap, capped_level, level, suffix)
+  } else {
+    ceiling_holds(amounts, start + 1, count - 1, rest, level, suffix)
+  }
 }

@@ -14,3 +14,8 @@ test "a target below every gain has to pay for a loss" {
   ceiling = Ceiling([40, 10, 30, -79])
   expect ceiling.rules_out(0, 3, 1, true) and not ceiling.rules_out(0, 4, 1, true)
 }
+
+test "a gain above the target doesn't count, unless a loss can offset it" {
+  expect Ceiling([10, 500, 30, 20, -900]).rules_out(0, 2, 51, true)
+  expect not Ceiling([10, 500, 30, 20, -449]).rules_out(0, 2, 51, true)
+}

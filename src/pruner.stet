@@ -32,20 +32,21 @@ pub fn Pruner.new(amounts: [Cents]) -> Pruner {
   }
 }
 
-// Whether it's certain that no `count` or fewer amounts from `start` on add up to `target`.
-pub fn Pruner.rules_out(self, start: Size, count: Size, target: i128) -> Bool {
+// Whether it's certain that no `count` or fewer amounts from `start` on add up to `target`. It
+// takes constant time, unless `may_scan` lets it pass over the amounts.
+pub fn Pruner.rules_out(self, start: Size, count: Size, target: i128, may_scan: Bool) -> Bool {
   require start <= @amounts.size, count > 0
   proved require -(1 << 120) <= target <= 1 << 120
   claim if result { not can_reach(@amounts, start, count, target) }
 
   // With one amount more than the table covers, the search itself is as quick as a scan.
-  may_scan = count > @sums.depth() + 1
+  scans = may_scan and count > @sums.depth() + 1
 
   proof negated_reach(@amounts, @floor.amounts, start, count, target)
   @sums.rules_out(start, count, target)
     or @dead_ends.rules_out(start, count, target)
-    or @ceiling.rules_out(start, count, target, may_scan)
-    or @floor.rules_out(start, count, -target, may_scan)
+    or @ceiling.rules_out(start, count, target, scans)
+    or @floor.rules_out(start, count, -target, scans)
 }
 
 pub fn Pruner.count_step(edit self) {

@@ -59,7 +59,7 @@ fn first_subset(amounts: [Cents], count: Size, target: i128, edit pruner: Pruner
   claim (result is not none) == can_reach(amounts, 0, count, target)
   claim if result is some(found) { found == earliest(amounts, 0, count, target) }
 
-  var taken = List<Int>(), next = 0, rest = target
+  var taken = List<Int>(), next = 0, rest = target, may_scan = true
   while rest != 0 {
     invariant pruner.amounts == amounts
     invariant is_on_track(amounts, count, target, taken, next, rest)
@@ -67,15 +67,19 @@ fn first_subset(amounts: [Cents], count: Size, target: i128, edit pruner: Pruner
     pruner.count_step()
     if next < amounts.size
         and taken.size < count
-        and not pruner.rules_out(next, count - taken.size, rest) {
+        and not pruner.rules_out(next, count - taken.size, rest, may_scan) {
       rest -= amounts[next]
       taken.push(next)
       next += 1
+      may_scan = true
     } else {
       last = try taken.pop()
 
-      // A branch that ended at its first step isn't worth remembering.
-      if next > last + 1 { pruner.add_dead_end(last + 1, count - taken.size - 1, rest) }
+      // A branch that ended at its first step isn't worth remembering, and passing over the amount
+      // that began it seldom tightens a bound.
+      went_deeper = next > last + 1
+      if went_deeper { pruner.add_dead_end(last + 1, count - taken.size - 1, rest) }
+      may_scan = went_deeper
       rest += amounts[last]
       next = last + 1
     }

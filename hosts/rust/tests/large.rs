@@ -87,3 +87,12 @@ fn subscriptions_at_three_prices() {
     legs[300] += 99_960;
     assert_eq!(removed("subscriptions", &legs).len(), 40);
 }
+
+#[test]
+fn a_payroll_with_one_credit_far_too_large() {
+    let mut legs = with_balancing_debit(amounts(1000, 100_000, 300_000));
+    legs[500] += 5_000_001;
+
+    // That credit is itself above the net, and 16 of the others are at most 48,000.00.
+    assert_eq!(removed("outlier", &legs).len(), 17);
+}
