@@ -2,6 +2,7 @@
 // one debit can only be removed along with nearly all of its credits.
 
 import ./amount { Cents }
+import ./ranking { Ranking, excess }
 import ./subsets { can_reach }
 
 // The amounts from some position on. A gain is a positive amount, and a loss is the size of a
@@ -9,16 +10,14 @@ import ./subsets { can_reach }
 data Suffix { least_gain: Cents, least_loss: Cents, greatest_gain: Cents, total_gain: i128 }
 
 pub type Ceiling {
-  pub readonly amounts: List<Cents>,
+  pub readonly ranking: Ranking,
   // One for each position, counted from the end.
   suffixes: List<Suffix>,
-  // The gains with their positions, largest first. Only the search's speed depends on these.
-  ranked: List<(Int, Gain)>,
 }
-  claim @suffixes.size == @amounts.size + 1
-  claim every size, suffix in @suffixes { describes(suffix, @amounts, @amounts.size - size) }
-
-type Gain = Int where it >= 0
+  claim @suffixes.size == @ranking.amounts.size + 1
+  claim every size, suffix in @suffixes {
+    describes(suffix, @ranking.amounts, @ranking.amounts.size - size)
+  }
 
 const no_cap = 0x7fff_ffff_ffff_ffff
 
@@ -36,23 +35,12 @@ spec fn has_least(suffix: Suffix, amounts: [Cents], start: Int) -> Bool {
   }
 }
 
-// How far the amounts from `start` on stand above `level`, in all, leaving out those above `cap`.
-spec fn excess(amounts: [Cents], start: Int, level: Int, cap: Int) -> Int {
-  require 0 <= start <= amounts.size
-  decreases amounts.size - start
-  claim 0 <= result and (level < 0 or result <= (amounts.size - start) << 63)
-
-  if start == amounts.size { return 0 }
-  own = if level < amounts[start] <= cap { amounts[start] - level } else { 0 }
-  own + excess(amounts, start + 1, level, cap)
-}
-
 pub fn Ceiling.new(take amounts: List<Cents>) -> Ceiling {
-  claim result.amounts == old amounts
+  claim result.ranking.amounts == old amounts
 
   most = Int.max_value()
   var suffix = Suffix { least_gain: most, least_loss: most, greatest_gain: 0, total_gain: 0 }
-  var suffixes: List<Suffix> = [suffix], ranked = List<(Int, Gain)>()
+  var suffixes: List<Suffix> = [suffix]
   for at, cents in reverse amounts {
     invariant suffixes.size == amounts.size - at + 1 and describes(suffix, amounts, at)
     invariant every size, each in suffixes { describes(each, amounts, amounts.size - size) }
@@ -61,7 +49,6 @@ pub fn Ceiling.new(take amounts: List<Cents>) -> Ceiling {
       suffix.least_gain = min(suffix.least_gain, cents)
       suffix.greatest_gain = max(suffix.greatest_gain, cents)
       suffix.total_gain += cents
-      ranked.push((at, cents))
     } else if cents < 0 {
       suffix.least_loss = min(suffix.least_loss, -cents)
     }
@@ -69,78 +56,40 @@ pub fn Ceiling.new(take amounts: List<Cents>) -> Ceiling {
     suffixes.push(suffix)
   }
 
-  ranked.sort_by_int(((_, gain)) => -gain)
-  Ceiling { amounts, suffixes, ranked }
+  Ceiling { ranking: Ranking(amounts), suffixes }
 }
 
 // Whether it's certain that no `count` or fewer amounts from `start` on add up to `target`. It
 // takes constant time, unless `may_scan` lets it pass over the amounts for a tighter bound.
 pub fn Ceiling.rules_out(self, start: Size, count: Size, target: i128, may_scan: Bool) -> Bool {
-  require start <= @amounts.size, count > 0
-  proved require -(1 << 120) <= target <= 1 << 120
-  claim if result { not can_reach(@amounts, start, count, target) }
+  spec amounts = @ranking.amounts
 
-  suffix = @suffixes[@amounts.size - start]
+  require start <= @ranking.amounts.size, count > 0
+  proved require -(1 << 120) <= target <= 1 << 120
+  claim if result { not can_reach(amounts, start, count, target) }
+
+  suffix = @suffixes[@ranking.amounts.size - start]
 
   // Either a loss is taken, and the other amounts make it up, or only gains are, and then none of
   // them is above the target.
   with_loss = target + suffix.least_loss
   needs_loss = target != 0 and target < suffix.least_gain
-  proof ceiling_holds(@amounts, start, count, target, 0, suffix)
+  proof ceiling_holds(amounts, start, count, target, 0, suffix)
   if (if needs_loss { with_loss } else { target }) > suffix.total_gain { return true }
   if not may_scan or with_loss <= suffix.greatest_gain { return false }
 
   cap = Int(target.clamp(0, no_cap))
-  gains_only = if needs_loss { Bound { level: 0, total: 0 } } else { @bound(start, count, cap) }
-  if not needs_loss and target <= gains_only.total { return false }
-
-  any_gains = @bound(start, count - 1, no_cap)
-  proof ceiling_holds(@amounts, start, count, target, any_gains.level, suffix)
-  proof capped_ceiling_holds(
-    @amounts, start, count, target, cap, gains_only.level, any_gains.level, suffix,
-  )
-  with_loss > any_gains.total
-}
-
-// A bound on the sum of some gains, in which each counts as `level` plus whatever it has above
-// that.
-data Bound { level: Gain, total: i128 }
-
-// Bounds the sum of `count` gains from `start` on, leaving out those above `cap`. Any level gives a
-// true bound, and the one that's chosen makes it just the sum of the largest gains.
-fn Ceiling.bound(self, start: Size, count: Size, cap: Int) -> Bound {
-  require start <= @amounts.size
-  claim result.total == count * result.level + excess(@amounts, start, result.level, cap)
-
-  level = @ranked_gain(start, count, cap)
-  Bound { level, total: i128(count) * level + excess_over(@amounts, start, level, cap) }
-}
-
-// Of the gains from `start` on that are within `cap`, returns the one that has `rank` larger ones,
-// or 0 if there are too few.
-fn Ceiling.ranked_gain(self, start: Size, rank: Size, cap: Int) -> Gain {
-  var larger = 0
-  for (at, gain) in @ranked {
-    if at < start or gain > cap { continue }
-    if larger == rank { return gain }
-    larger += 1
+  spec var capped_level = 0
+  if not needs_loss {
+    gains_only = @ranking.largest(start, count, cap)
+    if target <= gains_only.total { return false }
+    spec capped_level = gains_only.level
   }
 
-  0
-}
-
-fn excess_over(amounts: [Cents], start: Size, level: Gain, cap: Int) -> i128 {
-  require start <= amounts.size
-  claim result == excess(amounts, start, level, cap)
-
-  var total = i128(0)
-  for at in reverse start..amounts.size {
-    invariant total == excess(amounts, at, level, cap)
-
-    total += if amounts[at] <= cap { max(amounts[at], level) - level } else { 0 }
-  }
-
-  total
+  others = @ranking.largest(start, count - 1, no_cap)
+  proof ceiling_holds(amounts, start, count, target, others.level, suffix)
+  proof capped_ceiling_holds(amounts, start, count, target, cap, capped_level, others.level, suffix)
+  with_loss > others.total
 }
 
 // Each amount that's taken adds at most `level`, plus whatever it has above that.

@@ -16,9 +16,9 @@ pub type Pruner {
   dead_ends: DeadEnds,
 }
   claim @sums.amounts == @amounts
-    and @ceiling.amounts == @amounts
+    and @ceiling.ranking.amounts == @amounts
     and @dead_ends.amounts == @amounts
-  claim are_negated(@amounts, @floor.amounts)
+  claim are_negated(@amounts, @floor.ranking.amounts)
 
 pub fn Pruner.new(amounts: [Cents]) -> Pruner {
   claim result.amounts == amounts
@@ -42,7 +42,7 @@ pub fn Pruner.rules_out(self, start: Size, count: Size, target: i128, may_scan: 
   // With one amount more than the table covers, the search itself is as quick as a scan.
   scans = may_scan and count > @sums.depth() + 1
 
-  proof negated_reach(@amounts, @floor.amounts, start, count, target)
+  proof negated_reach(@amounts, @floor.ranking.amounts, start, count, target)
   @sums.rules_out(start, count, target)
     or @dead_ends.rules_out(start, count, target)
     or @ceiling.rules_out(start, count, target, scans)
