@@ -39,8 +39,8 @@ pub fn Pruner.rules_out(self, start: Size, count: Size, target: i128, may_scan: 
   proved require -(1 << 120) <= target <= 1 << 120
   claim if result { not can_reach(@amounts, start, count, target) }
 
-  // With one amount more than the table covers, the search itself is as quick as a scan.
-  scans = may_scan and count > @sums.depth() + 1
+  // Where the table reaches, it's exact, and a scan could add nothing.
+  scans = may_scan and count > @sums.depth()
 
   proof negated_reach(@amounts, @floor.ranking.amounts, start, count, target)
   @sums.rules_out(start, count, target)

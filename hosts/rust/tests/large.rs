@@ -90,9 +90,20 @@ fn subscriptions_at_three_prices() {
 
 #[test]
 fn a_payroll_with_one_credit_far_too_large() {
-    let mut legs = with_balancing_debit(amounts(1000, 100_000, 300_000));
-    legs[500] += 5_000_001;
+    let mut legs = with_balancing_debit(amounts(100_000, 100_000, 300_000));
+    legs[50_000] += 5_000_001;
 
     // That credit is itself above the net, and 16 of the others are at most 48,000.00.
     assert_eq!(removed("outlier", &legs).len(), 17);
+}
+
+#[test]
+fn a_payroll_with_two_debits_gives_up_the_smaller() {
+    let credits = amounts(500, 100_000, 300_000);
+    let mut legs = with_balancing_debit(credits[..300].to_vec());
+    legs.extend(with_balancing_debit(credits[300..].to_vec()));
+    legs[0] += 900;
+
+    let lines = removed("two-debits", &legs);
+    assert!(lines.contains(&502) && !lines.contains(&301));
 }
