@@ -6,16 +6,19 @@ import ./ceiling { Ceiling }
 import ./dead_ends { DeadEnds }
 import ./subsets { can_reach }
 import ./sum_table { SumTable }
+import ./tail_table { TailTable }
 
 pub type Pruner {
   pub readonly amounts: [Cents],
   sums: SumTable,
+  tails: TailTable,
   ceiling: Ceiling,
   // A ceiling on the negated amounts is a floor under the real ones.
   floor: Ceiling,
   dead_ends: DeadEnds,
 }
   claim @sums.amounts == @amounts
+    and @tails.amounts == @amounts
     and @ceiling.ranking.amounts == @amounts
     and @dead_ends.amounts == @amounts
   claim are_negated(@amounts, @floor.ranking.amounts)
@@ -26,6 +29,7 @@ pub fn Pruner.new(amounts: [Cents]) -> Pruner {
   Pruner {
     amounts,
     sums: SumTable(amounts),
+    tails: TailTable(amounts),
     ceiling: Ceiling(amounts),
     floor: Ceiling(amounts.map(cents => -cents)),
     dead_ends: DeadEnds(amounts),
@@ -43,7 +47,8 @@ pub fn Pruner.rules_out(self, start: Size, count: Size, target: i128, may_scan: 
   scans = may_scan and count > @sums.depth()
 
   proof negated_reach(@amounts, @floor.ranking.amounts, start, count, target)
-  @sums.rules_out(start, count, target)
+  @tails.rules_out(start, count, target)
+    or @sums.rules_out(start, count, target)
     or @dead_ends.rules_out(start, count, target)
     or @ceiling.rules_out(start, count, target, scans)
     or @floor.rules_out(start, count, -target, scans)
@@ -53,6 +58,7 @@ pub fn Pruner.count_step(edit self) {
   claim @amounts == old @amounts
 
   @sums.count_step()
+  @tails.count_step()
 }
 
 pub fn Pruner.add_dead_end(edit self, start: Size, count: Size, target: i128) {

@@ -111,3 +111,16 @@ proof fn count_is_spare(amounts: [Cents], start: Int, count: Int, target: Int) {
     amounts.size - start,
   )
 }
+
+// Whether `count` amounts could have this sum. Even 2^56 of them are far within an i128.
+pub spec fn is_small(sum: Int, count: Int) -> Bool { -(count << 63) <= sum <= count << 63 }
+
+pub proof fn reachable_is_small(amounts: [Cents], start: Int, count: Int, sum: Int) {
+  require 0 <= start <= amounts.size
+  decreases amounts.size - start
+  claim if can_reach(amounts, start, count, sum) { is_small(sum, amounts.size - start) }
+
+  if start == amounts.size { return }
+  reachable_is_small(amounts, start + 1, count - 1, sum - amounts[start])
+  reachable_is_small(amounts, start + 1, count, sum)
+}

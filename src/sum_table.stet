@@ -3,7 +3,7 @@
 // about n^k steps to n^(k/2).
 
 import ./amount { Cents }
-import ./subsets { can_reach }
+import ./subsets { can_reach, is_small }
 
 // For each sum, the last position from which the amounts can still make it.
 type Layer = Map<i128, Size>
@@ -28,8 +28,6 @@ spec fn misses_nothing(amounts: [Cents], count: Int, layer: Layer) -> Bool {
     }
   }
 }
-
-spec fn is_small(sum: Int, count: Int) -> Bool { -(count << 63) <= sum <= count << 63 }
 
 spec fn lists(layer: Layer, sum: Int, start: Int) -> Bool {
   -(1 << 120) <= sum <= 1 << 120 and layer.get(i128(sum)) is some(last) and start <= last
@@ -136,19 +134,9 @@ proof fn extended_sum_is_listed(
   if sum == 0 or start == amounts.size { return }
   rest = sum - amounts[start]
   if can_reach(amounts, start + 1, count, rest) {
-    reachable_is_small(amounts, start + 1, count, rest)
+    subsets.reachable_is_small(amounts, start + 1, count, rest)
     prove lists(layer, rest, start + 1)
   } else {
     extended_sum_is_listed(amounts, count, layer, next, start + 1, sum)
   }
-}
-
-proof fn reachable_is_small(amounts: [Cents], start: Int, count: Int, sum: Int) {
-  require 0 <= start <= amounts.size
-  decreases amounts.size - start
-  claim if can_reach(amounts, start, count, sum) { is_small(sum, amounts.size - start) }
-
-  if start == amounts.size { return }
-  reachable_is_small(amounts, start + 1, count - 1, sum - amounts[start])
-  reachable_is_small(amounts, start + 1, count, sum)
 }

@@ -107,3 +107,10 @@ fn a_payroll_with_two_debits_gives_up_the_smaller() {
     let lines = removed("two-debits", &legs);
     assert!(lines.contains(&502) && !lines.contains(&301));
 }
+
+#[test]
+fn thirty_six_unrelated_legs_with_a_slip() {
+    let mut legs = with_balancing_debit(amounts(35, -(1 << 46), 1 << 46));
+    legs[0] += 9;
+    assert_eq!(removed("unrelated", &legs).len(), 36);
+}

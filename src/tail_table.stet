@@ -1,0 +1,104 @@
+// Lists every sum that the last few amounts can make. Where most of a group's n legs have to go,
+// this takes the search from about 2^n steps to 2^(n/2).
+
+import ./amount { Cents }
+import ./subsets { can_reach, is_small }
+
+// For each sum, the fewest amounts that make it.
+type Layer = Map<i128, Size>
+
+// Past this, the search is slower, but as exact.
+const max_entries = 1 << 22
+
+pub type TailTable {
+  pub readonly amounts: [Cents],
+  // The layer at index k has the sums of the last k amounts.
+  layers: List<Layer>,
+  // How many more steps the search takes before a layer is added, or none if the table is full.
+  steps_until_growth: Int?,
+}
+  claim 0 < @layers.size <= @amounts.size + 1
+  claim every size, layer in @layers { misses_nothing(@amounts, @amounts.size - size, layer) }
+
+spec fn misses_nothing(amounts: [Cents], start: Int, layer: Layer) -> Bool {
+  fits(layer, amounts.size - start) and every sum: i128 {
+    every count: Size {
+      if can_reach(amounts, start, count, sum) { lists(layer, sum, count) }
+    }
+  }
+}
+
+spec fn fits(layer: Layer, size: Int) -> Bool {
+  every sum, fewest in layer { fewest <= size and is_small(sum, size) }
+}
+
+spec fn lists(layer: Layer, sum: Int, count: Int) -> Bool {
+  -(1 << 120) <= sum <= 1 << 120 and layer.get(i128(sum)) is some(fewest) and fewest <= count
+}
+
+pub fn TailTable.new(amounts: [Cents]) -> TailTable {
+  claim result.amounts == amounts
+
+  var only_zero = Layer()
+  only_zero[0] = 0
+  TailTable { amounts, layers: [only_zero], steps_until_growth: amounts.size }
+}
+
+// Whether it's certain that no `count` or fewer amounts from `start` on add up to `target`.
+pub fn TailTable.rules_out(self, start: Size, count: Size, target: i128) -> Bool {
+  require start <= @amounts.size
+  claim if result { not can_reach(@amounts, start, count, target) }
+
+  layer = @layers.get(@amounts.size - start) else return false
+  fewest = layer.get(target) else return true
+  fewest > count
+}
+
+// Counts a step of the search, which pays for the layers as it does in a SumTable.
+pub fn TailTable.count_step(edit self) {
+  claim @amounts == old @amounts
+
+  steps = @steps_until_growth else return
+  if steps > 0 {
+    @steps_until_growth = steps - 1
+    return
+  }
+
+  start = @amounts.size - @layers.size
+  if start < 0 { return }
+  layer = next_layer(@amounts, start, @layers[@layers.size - 1])
+  cost = 2 * layer.size
+  @layers.push(layer)
+  has_room = @layers.sum(each => i128(each.size)) + cost <= max_entries
+  @steps_until_growth = if has_room { cost } else { none }
+}
+
+// Adds the amount at `start` to each sum of those after it.
+fn next_layer(amounts: [Cents], start: Size, layer: Layer) -> Layer {
+  require start < amounts.size
+  proved require misses_nothing(amounts, start + 1, layer)
+  claim misses_nothing(amounts, start, result)
+
+  cents = amounts[start]
+  var next = layer
+  for sum, fewest in layer {
+    invariant fits(next, amounts.size - start)
+    invariant every each, count in layer {
+      lists(next, each, count) and (_rest.has(each) or lists(next, each + cents, count + 1))
+    }
+
+    edit known = next.get_or_insert(sum + cents, fewest + 1)
+    known = min(known, fewest + 1)
+  }
+
+  prove every sum: i128 {
+    every count: Size {
+      if can_reach(amounts, start, count, sum) { lists(next, sum, count) }
+    }
+  } by {
+    subsets.reachable_is_small(amounts, start + 1, count - 1, sum - cents)
+    prove lists(layer, sum, count) or lists(layer, sum - cents, count - 1)
+  }
+
+  next
+}
