@@ -40,6 +40,7 @@ fn reconcile(contents: [u8]) -> Report {
   claim groups.are_imbalances_of(legs, result.imbalances)
   claim groups.lets_batch_settle(legs, result.imbalances)
   claim groups.spares_good_lines(legs, result.imbalances)
+  claim terminates
 
   parsed = batch.parse(contents)
   Report { imbalances: groups.imbalances_in(parsed.legs), unparsed: parsed.unparsed }

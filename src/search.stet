@@ -63,6 +63,7 @@ fn first_subset(amounts: [Cents], count: Size, target: i128, edit pruner: Pruner
   while rest != 0 {
     invariant pruner.amounts == amounts
     invariant is_on_track(amounts, count, target, taken, next, rest)
+    decreases steps_from(amounts.size - next) + taken.sum(at => steps_from(amounts.size - at - 1))
 
     pruner.count_step()
     if next < amounts.size
@@ -87,6 +88,13 @@ fn first_subset(amounts: [Cents], count: Size, target: i128, edit pruner: Pruner
 
   proof track_leads_to_earliest(amounts, count, target, taken, next, rest)
   taken
+}
+
+// The most steps that a branch takes, if it has this many amounts left to choose from.
+spec fn steps_from(remaining: Int) -> Int {
+  claim result >= 1
+
+  if remaining <= 0 { 1 } else { 1 + 2 * steps_from(remaining - 1) }
 }
 
 // Whether a search that has taken these positions, and needs `rest` from `next` on, has passed over

@@ -114,3 +114,12 @@ fn thirty_six_unrelated_legs_with_a_slip() {
     legs[0] += 9;
     assert_eq!(removed("unrelated", &legs).len(), 36);
 }
+
+#[test]
+fn a_time_limit_stops_a_group_that_is_too_hard() {
+    let legs = amounts(200, -(1 << 46), 1 << 46).into_iter();
+    let path = batch_file("too-hard", legs.map(|cents| line(0, cents)).collect::<String>());
+    let limits = stet::Limits::new().time(Duration::from_millis(200));
+    let result = stet::block_on(limits.over(find_imbalances(&path)));
+    assert!(matches!(result, Err(stet::Error::Call(stop)) if stop.kind == stet::ErrorKind::TimedOut));
+}
