@@ -50,7 +50,8 @@ fn a_million_lines_in_small_groups() {
         contents.extend([cents, 25, stray, -cents - 25].map(|leg| line(group, leg)));
     }
 
-    let found: Vec<_> = imbalances("small-groups", contents).into_iter().map(|each| each.lines_to_remove).collect();
+    let found: Vec<_> =
+        imbalances("small-groups", contents).into_iter().map(|each| each.lines_to_remove).collect();
     assert_eq!(found, (0..25_000).map(|at| vec![at * 40 + 3]).collect::<Vec<_>>());
 }
 
@@ -121,5 +122,7 @@ fn a_time_limit_stops_a_group_that_is_too_hard() {
     let path = batch_file("too-hard", legs.map(|cents| line(0, cents)).collect::<String>());
     let limits = stet::Limits::new().time(Duration::from_millis(200));
     let result = stet::block_on(limits.over(find_imbalances(&path)));
-    assert!(matches!(result, Err(stet::Error::Call(stop)) if stop.kind == stet::ErrorKind::TimedOut));
+    assert!(
+        matches!(result, Err(stet::Error::Call(stop)) if stop.kind == stet::ErrorKind::TimedOut)
+    );
 }
