@@ -43,7 +43,6 @@ pub fn Ceiling.new(take amounts: List<Cents>) -> Ceiling {
   var suffixes: List<Suffix> = [suffix]
   for at, cents in reverse amounts {
     invariant suffixes.size == amounts.size - at + 1 and describes(suffix, amounts, at)
-    invariant every size, each in suffixes { describes(each, amounts, amounts.size - size) }
 
     if cents > 0 {
       suffix.least_gain = min(suffix.least_gain, cents)

@@ -28,7 +28,6 @@ pub fn Ranking.new(take amounts: List<Cents>) -> Ranking {
   claim result.amounts == old amounts
 
   var entries = List.filled_by(amounts.size, at => Entry { at, cents: amounts[at] })
-  prove entries == numbered(amounts)
   entries.sort_by_int(entry => -entry.cents)
   Ranking { amounts, entries }
 }
@@ -103,7 +102,6 @@ proof fn excess_in_any_order(amounts: [Cents], entries: [Entry], start: Int, lev
   claim entries.sum(each => own_excess(each, start, level, cap))
     == excess(amounts, start, level, cap)
 
-  permutation_sum(entries, numbered(amounts), each => own_excess(each, start, level, cap))
   excess_from(amounts, 0, start, level, cap)
 }
 

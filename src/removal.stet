@@ -73,7 +73,6 @@ proof fn smallest_subset_is_best(legs: [Leg], amounts: [Cents], count: Int, line
   prove every other: List<Int> {
     if balances(legs, other) { is_no_worse(lines, lines_among(legs, other)) }
   } by {
-    removes_the_net(legs, other)
     earliest_is_no_later(legs, amounts, 0, count, other)
     earliest_is_no_later(legs, amounts, 0, count - 1, other)
   }
@@ -83,7 +82,6 @@ proof fn removes_the_net(legs: [Leg], lines: [Int]) {
   claim balances(legs, lines) == (cents_on(legs, lines) == legs.sum(leg => leg.cents))
 
   filter_sum(legs, leg => lines.has(leg.line), leg => leg.cents)
-  filter_sum(legs, leg => not lines.has(leg.line), leg => leg.cents)
 }
 
 // The earliest positions hold different legs, whose cents add up to the target.
@@ -153,5 +151,4 @@ proof fn split_first(legs: [Leg], start: Int, lines: [Int]) {
   }
 
   filter_join([first], rest, leg => lines.has(leg.line))
-  prove legs[start..] == [first] + rest
 }

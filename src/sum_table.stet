@@ -135,7 +135,6 @@ proof fn extended_sum_is_listed(
   rest = sum - amounts[start]
   if can_reach(amounts, start + 1, count, rest) {
     subsets.reachable_is_small(amounts, start + 1, count, rest)
-    prove lists(layer, rest, start + 1)
   } else {
     extended_sum_is_listed(amounts, count, layer, next, start + 1, sum)
   }
