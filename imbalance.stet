@@ -19,7 +19,8 @@ pub data Report {
 
 // Reads the batch file at `path`, and finds the fewest lines to remove from each group that doesn't
 // net to zero. The file has a leg on each line, as `group,amount`, and lines are numbered from 1.
-// It fails only if the file can't be read.
+// It fails only if the file can't be read. A hard group can take longer than anyone would wait, so
+// call it with a time limit.
 export fn find_imbalances(path: Str) waits -> Report fails io.Error {
   claim never uses files except [files.read]
   claim succeeds == (io.read returned _)
@@ -41,6 +42,9 @@ fn reconcile(contents: [u8]) -> Report {
   claim groups.lets_batch_settle(legs, result.imbalances)
   claim groups.spares_good_lines(legs, result.imbalances)
   claim terminates
+
+  // The `must` line takes the search's sums for counters, and would let them overflow.
+  claim never panics
 
   parsed = batch.parse(contents)
   Report { imbalances: groups.imbalances_in(parsed.legs), unparsed: parsed.unparsed }
