@@ -10,7 +10,9 @@
   that leg is missing, so mend the unparsed lines before you remove any others.
 - **What should happen when a group takes too long?** The problem is subset sum, for which no method
   is fast on every input. SPEC.md asks for the smallest set and gives no limit, so the library never
-  gives up or settles for a larger set.
+  gives up or settles for a larger set. The caller can set a time limit, but then one hard group
+  costs the whole report. If the team would rather get the other groups, with that one marked as
+  undecided, rule 1 needs that exception.
 
 ## Rules that must always hold
 1. Removing the returned lines makes every group sum to zero cents.
@@ -21,3 +23,14 @@
    never rounded.
 6. No line is silently lost: one that holds anything but the header is either counted as a leg or
    reported as unparsed.
+
+## Other rules
+- If nothing less balances a group, all of its lines are returned, since an empty group nets to zero.
+- Group names are compared byte for byte, so `fees` and `Fees` are two groups. A name has to be
+  UTF-8, and can't be empty.
+- ASCII whitespace around a name or an amount is ignored.
+- Lines end in LF or CR LF, and a byte order mark at the start of the file is ignored.
+- The header is optional, may be in any case, and is only recognized on line 1.
+- An amount may have a `+`, leading zeros, or no digits on one side of its point, as in `.5` or `5.`.
+- An amount beyond ±92233720368547758.07 is reported as unparsed. A group's net has no such limit.
+- An empty file gives an empty report.

@@ -1,4 +1,98 @@
 # Payment batch imbalance finder
 
-A library for Rust that reads a batch file of debit and credit legs, and finds the smallest set of
-lines whose removal makes every settlement group net to zero.
+A library for Rust that reads a batch file of debit and credit legs. For each settlement group that
+doesn't net to zero, it returns the fewest lines whose removal balances it. It also returns the
+lines that it couldn't parse.
+
+## Try it
+
+    stet release --lib rust imbalance.stet --cancelable -o dist/rust
+    cargo run --quiet --manifest-path hosts/rust/Cargo.toml -- examples/nightly.csv
+
+That builds the crate, and runs the small caller in hosts/rust, which prints:
+
+    line 14 "fx,1.005": the amount has more than two decimal places
+    group "cards" nets to 10.00: remove line 6
+    group "wires" nets to -18.00: remove lines 11, 13
+
+It exits with 0 for a clean batch, 1 if there's something to mend, and 2 if it has no answer. A
+second argument is a time limit in seconds.
+
+## Call it
+
+Add `stet_imbalance = { path = "dist/rust" }` to your dependencies.
+
+```rust
+use stet_imbalance::{find_imbalances, stet};
+
+fn main() -> Result<(), Box<dyn std::error::Error>> {
+    // In async code, write `find_imbalances(path).await?`. Any executor will do.
+    let report = stet::block_on(find_imbalances("examples/nightly.csv"))?;
+    for bad in &report.unparsed {
+        println!("line {}: {}", bad.line, bad.reason);
+    }
+    for found in &report.imbalances {
+        println!("{} is off by {} cents: {:?}", found.group, found.net_cents, found.lines_to_remove);
+    }
+    Ok(())
+}
+```
+
+**Mend the unparsed lines first.** They count toward no group, so a group may be reported only
+because one of its legs couldn't be read. `parse_cents("-0.05")` reads one amount by itself.
+
+## The batch file
+
+Each line is a leg, as `group,amount`, where a debit is negative. Lines are numbered from 1, and a
+group's legs needn't be together. Blank lines are skipped, and so is a first line of `group,amount`.
+There's no quoting, so a group's name can't have a comma or a quotation mark. An amount is a plain
+decimal with at most two places, so `1.005`, `1.500`, `1e3` and `1,000.00` are all rejected.
+
+## How long it takes
+
+Finding the smallest set is the subset sum problem, so some groups are too hard for any exact
+search. The library never settles for a worse answer. **Give the call a time limit,** as
+hosts/rust/src/main.rs does, and keep it off a busy event loop, since it reads and searches on the
+thread that polls it. A call that's stopped returns an error, and no report.
+
+| A batch that we timed | Time |
+|-|-|
+| A million lines, in small groups or in one group with a mistyped leg | under a second |
+| 200 legs, of which six are strays | under a second |
+| One debit and 100,000 credits, with a slip in one | under a second |
+| 36 unrelated legs, which all have to go | under a second |
+| Two debits and 10,000 credits, of which 3,800 have to go | about 7 s |
+| A slip among 60 huge amounts, or an odd cent among 1,000 whole-dollar credits | stopped after two minutes |
+
+The file is held in memory, and the tables for a hard group took up to 600 MB more.
+
+## What's proved
+
+For whatever bytes are read from the file:
+
+- Removing the returned lines makes every group's parsed legs sum to zero cents.
+- No smaller set of lines would balance the same group. Among sets of that size, the one that's
+  returned has the earliest first line, then the earliest second line, and so on.
+- Each unbalanced group is reported once, with its exact net. A group that balances never has a
+  line removed.
+- An amount is read as exactly the cents that it spells, and one with more than two places is
+  rejected. No sum overflows.
+- Every line but the header and blank ones is either counted as the leg that it spells or reported
+  as unparsed, and a valid leg is never reported as unparsed.
+- Given enough memory, parsing and searching always end and never panic, though they aren't proved
+  to end soon. The call fails only if the file can't be read, or is stopped by the caller's limit.
+  It writes no files.
+
+Only tested are the reason and text given for an unparsed line, the order of the groups, the speed,
+and the Rust caller. The tests also compare the search with brute force. test/hosts.sh runs the
+Rust tests, which include large batches.
+
+## Where things are
+
+| File | What it has |
+|-|-|
+| imbalance.stet | What Rust calls |
+| src/amount.stet, src/batch.stet | Reading amounts and lines |
+| src/groups.stet, src/removal.stet | The rules for a whole batch, and for one group |
+| src/search.stet, src/subsets.stet | The search, and the terms that it's proved in |
+| src/pruner.stet, and what it imports | The bounds and tables that make the search fast |
