@@ -73,8 +73,8 @@ For whatever bytes are read from the file:
 - Removing the returned lines makes every group's parsed legs sum to zero cents.
 - No smaller set of lines would balance the same group. Among sets of that size, the one that's
   returned has the earliest first line, then the earliest second line, and so on.
-- Each unbalanced group is reported once, with its exact net. A group that balances never has a
-  line removed.
+- Each unbalanced group is reported once, with its exact net, and the groups come in the order of
+  their first legs. A group that balances never has a line removed.
 - An amount is read as exactly the cents that it spells, and one with more than two places is
   rejected. No sum overflows.
 - Every line but the header and blank ones is either counted as the leg that it spells or reported
@@ -83,7 +83,7 @@ For whatever bytes are read from the file:
   to end soon. The call fails only if the file can't be read, or is stopped by the caller's limit.
   It writes no files.
 
-Only tested are the reason and text given for an unparsed line, the order of the groups, the speed,
+Only tested are the reason and text given for an unparsed line, the speed,
 and the Rust caller. The tests also compare the search with brute force. test/hosts.sh runs the
 Rust tests, which include large batches.
 

@@ -39,6 +39,7 @@ fn reconcile(contents: [u8]) -> Report {
 
   claim batch.are_legs_of(lines, legs) and batch.are_unparsed_of(lines, result.unparsed)
   claim groups.are_imbalances_of(legs, result.imbalances)
+  claim groups.are_in_order_of_first_legs(legs, result.imbalances)
   claim groups.lets_batch_settle(legs, result.imbalances)
   claim groups.spares_good_lines(legs, result.imbalances)
   claim terminates

@@ -34,6 +34,19 @@ pub spec fn are_imbalances_of(legs: [Leg], imbalances: [Imbalance]) -> Bool {
     }
 }
 
+spec fn first_leg_at(legs: [Leg], group: Str) -> Int {
+  legs.find_where(leg => leg.group == group) else legs.size
+}
+
+// Whether each group's first leg comes before that of every group that's reported after it.
+pub spec fn are_in_order_of_first_legs(legs: [Leg], imbalances: [Imbalance]) -> Bool {
+  every later in 0..imbalances.size {
+    every earlier in 0..later {
+      first_leg_at(legs, imbalances[earlier].group) < first_leg_at(legs, imbalances[later].group)
+    }
+  }
+}
+
 spec fn is_removed(imbalances: [Imbalance], line: Int) -> Bool {
   any imbalance in imbalances { imbalance.lines_to_remove.has(line) }
 }
@@ -57,15 +70,21 @@ pub spec fn spares_good_lines(legs: [Leg], imbalances: [Imbalance]) -> Bool {
   }
 }
 
-// The groups come in the order of their first legs.
 pub fn imbalances_in(legs: [Leg]) -> List<Imbalance> {
   proved require are_in_file_order(legs)
-  claim are_imbalances_of(legs, result)
+  claim are_imbalances_of(legs, result) and are_in_order_of_first_legs(legs, result)
   claim lets_batch_settle(legs, result) and spares_good_lines(legs, result)
 
   var imbalances = List<Imbalance>()
-  groups = legs.group_by(leg => leg.group)
+  groups = by_group(legs)
   for group, members in groups {
+    invariant are_in_order_of_first_legs(legs, imbalances)
+    invariant every imbalance in imbalances {
+      every name, _ in _rest {
+        first_leg_at(legs, imbalance.group) < first_leg_at(legs, name)
+      }
+    }
+
     invariant every imbalance in imbalances { is_imbalance_of(legs, imbalance) }
     invariant every imbalance in imbalances { not _rest.has(imbalance.group) }
     invariant every name, _ in groups {
@@ -87,6 +106,39 @@ pub fn imbalances_in(legs: [Leg]) -> List<Imbalance> {
 
   proof removals_do_no_harm(legs, imbalances)
   imbalances
+}
+
+// `group_by` gives the same order, but doesn't claim it, so a proof can't rely on that.
+fn by_group(legs: [Leg]) -> Map<Str, List<Leg>> {
+  claim are_groups_of(legs, result)
+
+  var groups = Map<Str, List<Leg>>()
+  for at, leg in legs {
+    invariant every done in legs[..at] { groups.has(done.group) }
+    invariant every group, members in groups {
+      members == legs_in(legs[..at], group) and first_leg_at(legs, group) < at
+    }
+
+    invariant are_sorted_by_first_leg(legs, groups.keys())
+
+    groups.get_or_insert(leg.group, []).push(leg)
+  }
+
+  groups
+}
+
+spec fn are_groups_of(legs: [Leg], groups: Map<Str, List<Leg>>) -> Bool {
+  (every leg in legs { groups.has(leg.group) })
+    and (every group, members in groups { members == legs_in(legs, group) })
+    and are_sorted_by_first_leg(legs, groups.keys())
+}
+
+spec fn are_sorted_by_first_leg(legs: [Leg], names: [Str]) -> Bool {
+  every later in 0..names.size {
+    every earlier in 0..later {
+      first_leg_at(legs, names[earlier]) < first_leg_at(legs, names[later])
+    }
+  }
 }
 
 proof fn group_is_in_file_order(legs: [Leg], group: Str) {

@@ -18,3 +18,19 @@ test "a net beyond 64 bits is exact" {
   expect imbalances("a,92233720368547758.07\na,92233720368547758.07\na,0.02")
     == [Imbalance { group: "a", net_cents: 1 << 64, lines_to_remove: [1, 2, 3] }]
 }
+
+type Group = rent | fees | cards | wires | fx
+type SmallCents = Int where -3 <= it <= 3
+type Postings = List<(Group, SmallCents)> where it.size <= 30
+
+test "however the legs are mixed, groups come in the order of their first" (postings: Postings) {
+  var legs = List<Leg>(), seen = List<Group>()
+  for at, (group, cents) in postings {
+    legs.push(Leg { line: at + 1, group: group.name, cents })
+    seen.push_unique(group)
+  }
+
+  unbalanced =
+    seen.filter(group => postings.filter(each => each.0 == group).sum(each => each.1) != 0)
+  expect imbalances_in(legs).map(found => found.group) == unbalanced.map(group => "{group.name}")
+}
