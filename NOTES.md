@@ -33,4 +33,6 @@
 - The header is optional, may be in any case, and is only recognized on line 1.
 - An amount may have a `+`, leading zeros, or no digits on one side of its point, as in `.5` or `5.`.
 - An amount beyond ±92233720368547758.07 is reported as unparsed. A group's net has no such limit.
+- A line with several faults is reported for the first of these: it hasn't exactly one comma, its
+  name is bad, its amount isn't a plain decimal, has more than two places, or is too large.
 - An empty file gives an empty report.

@@ -79,13 +79,13 @@ For whatever bytes are read from the file:
   rejected. No sum overflows.
 - Every line but the header and blank ones is either counted as the leg that it spells or reported
   as unparsed, and a valid leg is never reported as unparsed.
+- An unparsed line is reported with its own text, and with the first thing that's wrong with it.
 - Given enough memory, parsing and searching always end and never panic, though they aren't proved
   to end soon. The call fails only if the file can't be read, or is stopped by the caller's limit.
   It writes no files.
 
-Only tested are the reason and text given for an unparsed line, the speed,
-and the Rust caller. The tests also compare the search with brute force. test/hosts.sh runs the
-Rust tests, which include large batches.
+Only tested are the wording of the reasons, the speed, and the Rust caller. The tests also compare
+the search with brute force. test/hosts.sh runs the Rust tests, which include large batches.
 
 ## Where things are
 

@@ -38,6 +38,7 @@ fn reconcile(contents: [u8]) -> Report {
   spec legs = batch.parse(contents).legs
 
   claim batch.are_legs_of(lines, legs) and batch.are_unparsed_of(lines, result.unparsed)
+  claim batch.are_explained(lines, result.unparsed)
   claim groups.are_imbalances_of(legs, result.imbalances)
   claim groups.are_in_order_of_first_legs(legs, result.imbalances)
   claim groups.lets_batch_settle(legs, result.imbalances)
@@ -55,6 +56,7 @@ fn reconcile(contents: [u8]) -> Report {
 export fn parse_cents(text: Str) -> Cents fails AmountError {
   claim succeeds == amount.is_amount(text)
   claim if succeeds { amount.spelled_cents(text) == result }
+  claim if fails reason { amount.is_fault_of(text, reason) }
 
   amount.parse(text)
 }

@@ -38,13 +38,40 @@ pub spec fn is_amount(text: [u8]) -> Bool {
   spelled_cents(text) is some(cents) and -(1 << 63) < cents < 1 << 63
 }
 
+// Whether the text is a decimal number, of any size and with any number of places. This judges each
+// byte where it stands, so that it doesn't share a slip with `parse`, which cuts the text up.
+spec fn is_decimal(text: [u8]) -> Bool {
+  (any c in text { '0' <= c <= '9' }) and every at, c in text {
+    '0' <= c <= '9'
+      or (at == 0 and (c == '-' or c == '+'))
+      or (c == '.' and not text[..at].has('.'))
+  }
+}
+
+spec fn has_third_place(text: [u8]) -> Bool {
+  any at in 0..text.size - 3 { text[at] == '.' }
+}
+
+// Whether this is the first thing that's wrong with the text.
+pub spec fn is_fault_of(text: [u8], reason: AmountError) -> Bool {
+  match reason {
+    :not_a_number => not is_decimal(text)
+    :too_many_places => is_decimal(text) and has_third_place(text)
+    :too_large => is_decimal(text)
+      and not has_third_place(text)
+      and spelled_cents(text) is some(cents)
+      and not -(1 << 63) < cents < 1 << 63
+  }
+}
+
 // `Decimal.read` won't do here, since it accepts "1.500" and "1e3".
 pub fn parse(text: [u8]) -> Cents fails AmountError {
   claim succeeds == is_amount(text)
-  claim if succeeds { spelled_cents(text) == result }
+  claim if succeeds { is_decimal(text) and spelled_cents(text) == result }
+  claim if fails reason { is_fault_of(text, reason) }
 
   // Nothing is ever rounded: a point with three or more bytes after it is always refused.
-  claim if any i in 0..text.size - 3 { text[i] == '.' } { fails }
+  claim if has_third_place(text) { fails }
 
   is_negative = text.starts_with("-")
   unsigned = if is_negative or text.starts_with("+") { text[1..] } else { text }

@@ -43,11 +43,10 @@ pub spec fn is_filler(number: Int, line: [u8]) -> Bool {
 spec fn group_field(line: [u8]) -> [u8] { line.cut(',').0.trim() }
 spec fn amount_field(line: [u8]) -> [u8] { (line.cut(',').1 else []).trim() }
 
+spec fn is_name(group: [u8]) -> Bool { group.size > 0 and is_utf8(group) and not group.has('"') }
+
 pub spec fn is_leg(line: [u8]) -> Bool {
-  group = group_field(line)
-  group.size > 0
-    and is_utf8(group)
-    and not group.has('"')
+  is_name(group_field(line))
     and line.cut(',').1 is some(rest)
     and not rest.has(',')
     and amount.is_amount(amount_field(line))
@@ -55,6 +54,17 @@ pub spec fn is_leg(line: [u8]) -> Bool {
 
 pub spec fn spells(line: [u8], leg: Leg) -> Bool {
   leg.group == group_field(line) and amount.spelled_cents(amount_field(line)) == leg.cents
+}
+
+// Whether this is the first thing that's wrong with the line.
+spec fn is_fault_of(line: [u8], reason: LineError) -> Bool {
+  has_one_comma = line.count_of(',') == 1
+  match reason {
+    :not_two_fields => not has_one_comma
+    :bad_group => has_one_comma and not is_name(group_field(line))
+    :bad_amount(fault) =>
+      has_one_comma and is_name(group_field(line)) and amount.is_fault_of(amount_field(line), fault)
+  }
 }
 
 pub spec fn are_in_file_order(legs: [Leg]) -> Bool {
@@ -81,9 +91,19 @@ pub spec fn are_unparsed_of(lines: [List<u8>], unparsed: [UnparsedLine]) -> Bool
   })
 }
 
+// Whether each unparsed line is quoted as it stands in the file, with the right reason.
+pub spec fn are_explained(lines: [List<u8>], unparsed: [UnparsedLine]) -> Bool {
+  every bad in unparsed {
+    1 <= bad.line <= lines.size
+      and bad.text == lines[bad.line - 1].trim().utf8_lossy()
+      and is_fault_of(lines[bad.line - 1], bad.reason)
+  }
+}
+
 pub fn parse(contents: [u8]) -> Batch {
   claim are_legs_of(lines_of(contents), result.legs)
   claim are_unparsed_of(lines_of(contents), result.unparsed)
+  claim are_explained(lines_of(contents), result.unparsed)
 
   lines = (contents.strip_prefix(byte_order_mark) else contents).split('\n').list()
   spec all = lines_of(contents)
@@ -91,6 +111,7 @@ pub fn parse(contents: [u8]) -> Batch {
   for at, line in lines {
     invariant are_legs_of(all[..at], legs)
     invariant are_unparsed_of(all[..at], unparsed)
+    invariant are_explained(all, unparsed)
 
     number = at + 1
     text = line.trim()
@@ -109,6 +130,7 @@ pub fn parse(contents: [u8]) -> Batch {
 fn parse_leg(number: Int, line: [u8]) -> Leg fails LineError {
   claim succeeds == is_leg(line)
   claim if succeeds { result.line == number and spells(line, result) }
+  claim if fails reason { is_fault_of(line, reason) }
 
   (before_comma, after_comma) = line.cut(',')
   rest = after_comma else fail :not_two_fields
