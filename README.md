@@ -85,7 +85,8 @@ For whatever bytes are read from the file:
   It writes no files.
 
 Only tested are the wording of the reasons, the speed, and the Rust caller. The tests also compare
-the search with brute force. test/hosts.sh runs the Rust tests, which include large batches.
+the search with brute force, and read back batches that are written in every allowed form.
+test/hosts.sh runs the Rust tests, which include large batches.
 
 ## Where things are
 
