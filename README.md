@@ -79,6 +79,8 @@ For whatever bytes are read from the file:
   rejected. No sum overflows.
 - Every line but the header and blank ones is either counted as the leg that it spells or reported
   as unparsed, and a valid leg is never reported as unparsed.
+- A leg that's written with two places is read back with its own name, cents and line number,
+  whatever its padding and the other lines, with LF or CR LF, and with or without a byte order mark.
 - An unparsed line is reported with its own text, and with the first thing that's wrong with it.
 - Given enough memory, parsing and searching always end and never panic, though they aren't proved
   to end soon. The call fails only if the file can't be read, or is stopped by the caller's limit.
@@ -94,6 +96,7 @@ test/hosts.sh runs the Rust tests, which include large batches.
 |-|-|
 | imbalance.stet | What Rust calls |
 | src/amount.stet, src/batch.stet | Reading amounts and lines |
+| proved.stet, tests/read_back.tests | That what's written is read back |
 | src/groups.stet, src/removal.stet | The rules for a whole batch, and for one group |
 | src/search.stet, src/subsets.stet | The search, and the terms that it's proved in |
 | src/pruner.stet, and what it imports | The bounds and tables that make the search fast |

@@ -1,0 +1,123 @@
+// Proves that a leg is read back as it was written. The terms in src/batch.stet and src/amount.stet
+// cut text up much as the parser does, so a slip could be made in both. These put it together.
+
+import ./src/amount { Cents }
+import ./src/batch { Leg }
+
+spec fn is_padding(text: [u8]) -> Bool {
+  every c in text { c == ' ' or c == '\t' or c == '\r' or c == 12 }
+}
+
+spec fn is_unpadded(text: [u8]) -> Bool {
+  text.size > 0 and not text[0].is_space() and not text[text.size - 1].is_space()
+}
+
+spec fn is_name(text: Str) -> Bool {
+  is_unpadded(text) and every c in text.bytes { c != ',' and c != '"' and c != '\n' }
+}
+
+spec data Margins { before: List<u8>, after: List<u8> }
+
+spec fn are_blank(margins: Margins) -> Bool {
+  is_padding(margins.before) and is_padding(margins.after)
+}
+
+spec fn padded(text: [u8], margins: Margins) -> [u8] { margins.before + text + margins.after }
+
+spec fn with_two_places(cents: Int) -> [u8] {
+  size = max(cents, -cents)
+  sign = if cents < 0 { "-".bytes } else { "".bytes }
+  sign + decimal(size / 100) + ['.', u8('0' + size / 10 % 10), u8('0' + size % 10)]
+}
+
+// Whatever the other lines hold, a leg that's written with two places is read on its own line, with
+// its own name and cents. A CR before the line's LF counts as padding.
+pub proof fn leg_reads_back(
+  contents: [u8],
+  lines: [List<u8>],
+  at: Int,
+  name: Str,
+  name_margins: Margins,
+  cents: Cents,
+  amount_margins: Margins,
+) {
+  spec text = lines.join("\n")
+  spec mark = [0xef, 0xbb, 0xbf]
+
+  require every line in lines { not line.has('\n') }
+  require contents == mark + text or (contents == text and not text.starts_with(mark))
+  require is_name(name), are_blank(name_margins), are_blank(amount_margins)
+  require 0 <= at < lines.size
+  require lines[at]
+    == padded(name, name_margins) + "," + padded(with_two_places(cents), amount_margins)
+
+  claim any leg in batch.parse(contents).legs {
+    leg.line == at + 1 and leg.group == name and leg.cents == cents
+  }
+
+  lines_read_back(lines)
+  prove batch.lines_of(contents) == lines
+  amount_reads_back(cents)
+  line_reads_back(lines[at], at + 1, name, name_margins, with_two_places(cents), amount_margins)
+  leg_is_listed(lines, batch.parse(contents).legs, at + 1)
+}
+
+proof fn leg_is_listed(lines: [List<u8>], legs: [Leg], number: Int) {
+  require batch.are_legs_of(lines, legs), 1 <= number <= lines.size
+  require batch.is_leg(lines[number - 1]), not batch.is_filler(number, lines[number - 1])
+  claim any leg in legs { leg.line == number and batch.spells(lines[number - 1], leg) }
+
+  prove range_list(1, lines.size + 1)[number - 1] == number
+
+  filter_is(range_list(1, lines.size + 1), each => {
+    not batch.is_filler(each, lines[each - 1]) and batch.is_leg(lines[each - 1])
+  })
+
+  prove legs.map(leg => leg.line).has(number)
+}
+
+proof fn lines_read_back(lines: [List<u8>]) {
+  require lines.size > 0, every line in lines { not line.has('\n') }
+  claim lines.join("\n").parts('\n') == lines
+}
+
+proof fn amount_reads_back(cents: Int) {
+  spec text = with_two_places(cents)
+
+  claim amount.spelled_cents(text) == cents
+  claim is_unpadded(text) and not text.has(',') and '0' <= text[text.size - 1] <= '9'
+
+  decimal_back(max(cents, -cents) / 100)
+}
+
+proof fn line_reads_back(
+  line: [u8],
+  number: Int,
+  name: Str,
+  name_margins: Margins,
+  digits: [u8],
+  amount_margins: Margins,
+) {
+  require is_name(name), are_blank(name_margins), are_blank(amount_margins)
+  require amount.is_amount(digits), is_unpadded(digits), not digits.has(',')
+  require '0' <= digits[digits.size - 1] <= '9'
+  require line == padded(name, name_margins) + "," + padded(digits, amount_margins)
+
+  claim batch.is_leg(line) and not batch.is_filler(number, line)
+  claim line.cut(',').0.trim() == name and (line.cut(',').1 else []).trim() == digits
+
+  prove line.cut(',').0 == padded(name, name_margins)
+  prove line.cut(',').1 == padded(digits, amount_margins)
+
+  padding_is_trimmed(name, name_margins)
+  padding_is_trimmed(digits, amount_margins)
+  inner = name + name_margins.after + "," + amount_margins.before + digits
+  outer = Margins { before: name_margins.before, after: amount_margins.after }
+  padding_is_trimmed(inner, outer)
+  prove line == padded(inner, outer)
+}
+
+proof fn padding_is_trimmed(text: [u8], margins: Margins) {
+  require is_unpadded(text), are_blank(margins)
+  claim padded(text, margins).trim() == text
+}
