@@ -54,9 +54,11 @@ fn reconcile(contents: [u8]) -> Report {
 
 // Reads an amount such as "-0.05" as exact cents, just as it would be read in a batch file.
 export fn parse_cents(text: Str) -> Cents fails AmountError {
-  claim succeeds == amount.is_amount(text)
-  claim if succeeds { amount.spelled_cents(text) == result }
-  claim if fails reason { amount.is_fault_of(text, reason) }
+  claim succeeds == amount.is_amount(text.trim())
+  claim if succeeds { amount.spelled_cents(text.trim()) == result }
+  claim if fails reason { amount.is_fault_of(text.trim(), reason) }
+  claim never panics
+  claim terminates
 
-  amount.parse(text)
+  amount.parse(text.trim())
 }

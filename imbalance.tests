@@ -1,4 +1,5 @@
 import system { FakeDisk }
+import ./src/batch { LineError }
 
 with Fs, Disk, FileInfo, FileControl = FakeDisk.new()
 
@@ -59,4 +60,15 @@ test "with the reported lines blanked, a batch has nothing to report" (legs: Leg
   }
 
   expect reconcile(lines.join("\n")) == Report { imbalances: [], unparsed: [] }
+}
+
+test "an amount by itself is read just as it is in a batch" {
+  text = each("-0.05", " -0.05", "12.\t\r", " 1.005 ", "1 000", " ", "\u{a0}1")
+  report = reconcile("a,{text}")
+  cents = parse_cents(text) catch reason {
+    expect report.unparsed.map(each => each.reason) == [LineError.bad_amount(reason)]
+    return
+  }
+
+  expect report.imbalances.map(each => each.net_cents) == [i128(cents)]
 }
