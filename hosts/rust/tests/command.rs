@@ -1,8 +1,10 @@
 //! Runs the built `reconcile` command.
 mod common;
 
-use common::batch_file;
-use std::process::Command;
+use common::{amounts, batch_file};
+use std::{process::Command, time::Instant};
+
+const EXAMPLE: &str = "../../examples/nightly.csv";
 
 /// Returns the exit code, the standard output and the standard error.
 fn reconcile(args: &[&str]) -> (i32, String, String) {
@@ -16,7 +18,7 @@ fn prints_what_to_mend_in_the_example() {
     let expected = "line 14 \"fx,1.005\": the amount has more than two decimal places\n\
                     group \"cards\" nets to 10.00: remove line 6\n\
                     group \"wires\" nets to -18.00: remove lines 11, 13\n";
-    assert_eq!(reconcile(&["../../examples/nightly.csv"]), (1, expected.into(), "".into()));
+    assert_eq!(reconcile(&[EXAMPLE]), (1, expected.into(), "".into()));
 }
 
 #[test]
@@ -29,4 +31,48 @@ fn a_clean_batch_exits_with_zero() {
 fn a_missing_file_exits_with_two() {
     let expected = "reconcile: \"absent.csv\": no such file or folder\n";
     assert_eq!(reconcile(&["absent.csv"]), (2, "".into(), expected.into()));
+}
+
+#[test]
+fn a_net_under_a_dollar_keeps_its_sign_and_its_zeros() {
+    let path = batch_file("small-nets", "a,-0.01\nb,-.5\nc,-0.99\nd,-1\ne,0.05\n");
+    let expected = "group \"a\" nets to -0.01: remove line 1\n\
+                    group \"b\" nets to -0.50: remove line 2\n\
+                    group \"c\" nets to -0.99: remove line 3\n\
+                    group \"d\" nets to -1.00: remove line 4\n\
+                    group \"e\" nets to 0.05: remove line 5\n";
+    assert_eq!(reconcile(&[&path]), (1, expected.into(), "".into()));
+}
+
+#[test]
+fn a_net_beyond_64_bits_is_printed_exactly() {
+    let path = batch_file("huge-net", "a,-92233720368547758.07\n".repeat(2));
+    let expected = "group \"a\" nets to -184467440737095516.14: remove lines 1, 2\n";
+    assert_eq!(reconcile(&[&path]), (1, expected.into(), "".into()));
+}
+
+#[test]
+fn a_batch_that_balances_is_not_clean_if_a_line_is_unparsed() {
+    let path = batch_file("only-unparsed", "a,1\na,-1\na,1.005\n");
+    let expected = "line 3 \"a,1.005\": the amount has more than two decimal places\n";
+    assert_eq!(reconcile(&[&path]), (1, expected.into(), "".into()));
+}
+
+#[test]
+fn the_wrong_number_of_arguments_exits_with_two() {
+    let usage = "reconcile: usage: reconcile BATCH_FILE [TIME_LIMIT_IN_SECONDS]\n";
+    assert_eq!(reconcile(&[]), (2, "".into(), usage.into()));
+    assert_eq!(reconcile(&[EXAMPLE, "60", "more"]), (2, "".into(), usage.into()));
+}
+
+#[test]
+fn the_time_limit_exits_with_two_and_prints_no_part_of_a_report() {
+    let legs = amounts(200, -(1 << 46), 1 << 46).into_iter();
+    let hard: String = legs.map(|units| format!("hard,{units}\n")).collect();
+    let path = batch_file("late", format!("unparsed\neasy,1\n{hard}"));
+
+    let expected = "reconcile: the call was stopped at its limit of time\n";
+    let start = Instant::now();
+    assert_eq!(reconcile(&[&path, "1"]), (2, "".into(), expected.into()));
+    assert!((1..30).contains(&start.elapsed().as_secs()));
 }

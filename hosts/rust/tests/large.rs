@@ -1,19 +1,9 @@
 //! Large batches, and the shapes of group that a plain search would never finish.
 mod common;
 
-use common::batch_file;
+use common::{amounts, batch_file};
 use std::time::Duration;
 use stet_imbalance::{find_imbalances, stet, Imbalance};
-
-/// Repeatable amounts, in cents from `low` up to but not including `high`.
-fn amounts(count: usize, low: i64, high: i64) -> Vec<i64> {
-    let mut state = count as u64;
-    let mut next = || {
-        state = state.wrapping_mul(6364136223846793005).wrapping_add(1442695040888963407);
-        low + (state >> 16) as i64 % (high - low)
-    };
-    (0..count).map(|_| next()).collect()
-}
 
 fn with_balancing_debit(mut credits: Vec<i64>) -> Vec<i64> {
     credits.push(-credits.iter().sum::<i64>());
