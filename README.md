@@ -15,8 +15,8 @@ That builds the crate, and runs the small caller in hosts/rust, which prints:
     group "cards" nets to 10.00: remove line 6
     group "wires" nets to -18.00: remove lines 11, 13
 
-It exits with 0 for a clean batch, 1 if there's something to mend, and 2 if it has no answer. A
-second argument is a time limit in seconds.
+It exits with 0 for a clean batch, 1 if there's something to mend, and 2 if it has no answer or
+can't print it. A second argument is a time limit in whole seconds.
 
 ## Call it
 

@@ -1,52 +1,64 @@
 //! Prints the lines to remove from a batch file, and those that couldn't be read.
 //!
 //! Exits with 0 if the batch is clean, 1 if there's something to mend, and 2 if there's no answer.
+use std::io::{self, Write};
 use std::{env, error::Error, process::ExitCode, time::Duration};
 use stet_imbalance::{find_imbalances, stet, Report};
 
+// `env::args` and `println!` panic on a bad argument or a failed write, which would exit with 101.
 fn main() -> ExitCode {
-    let args: Vec<String> = env::args().skip(1).collect();
-    match stet::block_on(run(&args)) {
-        Ok(report) if report.imbalances.is_empty() && report.unparsed.is_empty() => {
-            println!("every group balances");
-            ExitCode::SUCCESS
-        }
-        Ok(report) => {
-            print_report(&report);
-            ExitCode::from(1)
-        }
-        Err(error) => {
-            eprintln!("reconcile: {error}");
-            ExitCode::from(2)
-        }
-    }
+    run().unwrap_or_else(|error| {
+        let _ = writeln!(io::stderr(), "reconcile: {error}");
+        ExitCode::from(2)
+    })
 }
 
-async fn run(args: &[String]) -> Result<Report, Box<dyn Error>> {
+fn run() -> Result<ExitCode, Box<dyn Error>> {
+    let args: Vec<String> = env::args_os()
+        .skip(1)
+        .map(|arg| arg.into_string().map_err(|arg| format!("{arg:?} isn't UTF-8")))
+        .collect::<Result<_, _>>()?;
+    let report = stet::block_on(reconcile(&args))?;
+    if report.imbalances.is_empty() && report.unparsed.is_empty() {
+        writeln!(io::stdout(), "every group balances")?;
+        return Ok(ExitCode::SUCCESS);
+    }
+
+    print_report(&report)?;
+    Ok(ExitCode::from(1))
+}
+
+async fn reconcile(args: &[String]) -> Result<Report, Box<dyn Error>> {
     match args {
         [path] => Ok(find_imbalances(path).await?),
         [path, seconds] => {
-            let limits = stet::Limits::new().time(Duration::from_secs(seconds.parse()?));
+            let seconds = seconds
+                .parse()
+                .map_err(|_| format!("{seconds:?} isn't a time limit in whole seconds"))?;
+            let limits = stet::Limits::new().time(Duration::from_secs(seconds));
             Ok(limits.over(find_imbalances(path)).await?)
         }
         _ => Err("usage: reconcile BATCH_FILE [TIME_LIMIT_IN_SECONDS]".into()),
     }
 }
 
-fn print_report(report: &Report) {
+fn print_report(report: &Report) -> io::Result<()> {
+    let mut out = io::stdout().lock();
     for bad in &report.unparsed {
-        println!("line {} {:?}: {}", bad.line, bad.text, bad.reason);
+        writeln!(out, "line {} {:?}: {}", bad.line, bad.text, bad.reason)?;
     }
     for imbalance in &report.imbalances {
         let lines: Vec<String> = imbalance.lines_to_remove.iter().map(i64::to_string).collect();
-        println!(
+        writeln!(
+            out,
             "group {:?} nets to {}: remove {} {}",
             imbalance.group,
             decimal(imbalance.net_cents),
             if lines.len() == 1 { "line" } else { "lines" },
             lines.join(", "),
-        );
+        )?;
     }
+    Ok(())
 }
 
 fn decimal(cents: i128) -> String {

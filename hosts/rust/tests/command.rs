@@ -8,7 +8,15 @@ const EXAMPLE: &str = "../../examples/nightly.csv";
 
 /// Returns the exit code, the standard output and the standard error.
 fn reconcile(args: &[&str]) -> (i32, String, String) {
-    let output = Command::new(env!("CARGO_BIN_EXE_reconcile")).args(args).output().unwrap();
+    outcome(command().args(args))
+}
+
+fn command() -> Command {
+    Command::new(env!("CARGO_BIN_EXE_reconcile"))
+}
+
+fn outcome(command: &mut Command) -> (i32, String, String) {
+    let output = command.output().unwrap();
     let text = |bytes| String::from_utf8(bytes).unwrap();
     (output.status.code().unwrap(), text(output.stdout), text(output.stderr))
 }
@@ -75,4 +83,42 @@ fn the_time_limit_exits_with_two_and_prints_no_part_of_a_report() {
     let start = Instant::now();
     assert_eq!(reconcile(&[&path, "1"]), (2, "".into(), expected.into()));
     assert!((1..30).contains(&start.elapsed().as_secs()));
+}
+
+#[test]
+fn a_bad_time_limit_exits_with_two() {
+    for seconds in ["", "soon", "-1", "1.5", "60s", "18446744073709551616"] {
+        let expected = format!("reconcile: {seconds:?} isn't a time limit in whole seconds\n");
+        assert_eq!(reconcile(&[EXAMPLE, seconds]), (2, "".into(), expected));
+    }
+}
+
+#[test]
+fn the_longest_time_limit_is_as_good_as_none() {
+    assert_eq!(reconcile(&[EXAMPLE, &u64::MAX.to_string()]), reconcile(&[EXAMPLE]));
+}
+
+#[cfg(unix)]
+#[test]
+fn an_argument_that_is_not_utf8_exits_with_two() {
+    use std::{ffi::OsStr, os::unix::ffi::OsStrExt};
+
+    let latin_1 = OsStr::from_bytes(b"caf\xe9");
+    let expected = (2, "".into(), "reconcile: \"caf\\xE9\" isn't UTF-8\n".into());
+    assert_eq!(outcome(command().arg(latin_1)), expected);
+    assert_eq!(outcome(command().arg(EXAMPLE).arg(latin_1)), expected);
+}
+
+#[cfg(target_os = "linux")]
+#[test]
+fn a_report_that_cannot_be_written_exits_with_two() {
+    let full_disk = || std::fs::File::options().write(true).open("/dev/full").unwrap();
+    let expected = "reconcile: No space left on device (os error 28)\n";
+    for path in [EXAMPLE, &batch_file("unwritten", "a,0")] {
+        assert_eq!(
+            outcome(command().arg(path).stdout(full_disk())),
+            (2, "".into(), expected.into())
+        );
+        assert_eq!(outcome(command().arg(path).stdout(full_disk()).stderr(full_disk())).0, 2);
+    }
 }
