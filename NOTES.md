@@ -28,9 +28,13 @@
 - If nothing less balances a group, all of its lines are returned, since an empty group nets to zero.
 - Group names are compared byte for byte, so `fees` and `Fees` are two groups. A name has to be
   UTF-8, and can't be empty.
-- ASCII whitespace around a name or an amount is ignored.
-- Lines end in LF or CR LF, and a byte order mark at the start of the file is ignored.
-- The header is optional, may be in any case, and is only recognized on line 1.
+- ASCII whitespace around a name or an amount is ignored, by `parse_cents` too. That's spaces, tabs,
+  line ends and form feeds, but not vertical tabs.
+- Lines end in LF or CR LF, and never in CR alone.
+- A byte order mark at the start of the file is ignored. Anywhere else it's ordinary text, so one
+  in front of a name makes that another group.
+- The header is optional, may be in any case, and is only recognized on line 1. With whitespace
+  around its comma, it's reported as unparsed.
 - An amount may have a `+`, leading zeros, or no digits on one side of its point, as in `.5` or `5.`.
 - An amount beyond ±92233720368547758.07 is reported as unparsed. A group's net has no such limit.
 - A line with several faults is reported for the first of these: it hasn't exactly one comma, its

@@ -45,3 +45,17 @@ test complaint {
   "a,99999999999999999999.005"     => "the amount has more than two decimal places"
   "a,99999999999999999999.00"      => "the amount's cents don't fit in 64 bits"
 }
+
+test "a header with padding inside it is reported, and not skipped" {
+  expect parse("group, amount").unparsed.map(each => each.line) == [1]
+}
+
+test "a CR by itself doesn't end a line" {
+  batch = parse("a,1\ra,-1\r")
+  expect batch.legs.is_empty()
+  expect batch.unparsed == [UnparsedLine { line: 1, text: "a,1\ra,-1", reason: :not_two_fields }]
+}
+
+test "a byte order mark after the start of the file is part of a name" {
+  expect parse("\u{feff}a,1\n\u{feff}a,2").legs == [leg(1, "a", 100), leg(2, "\u{feff}a", 200)]
+}
