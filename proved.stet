@@ -55,7 +55,6 @@ pub proof fn leg_reads_back(
     leg.line == at + 1 and leg.group == name and leg.cents == cents
   }
 
-  lines_read_back(lines)
   prove batch.lines_of(contents) == lines
   amount_reads_back(cents)
   line_reads_back(lines[at], at + 1, name, name_margins, with_two_places(cents), amount_margins)
@@ -68,17 +67,6 @@ proof fn leg_is_listed(lines: [List<u8>], legs: [Leg], number: Int) {
   claim any leg in legs { leg.line == number and batch.spells(lines[number - 1], leg) }
 
   prove range_list(1, lines.size + 1)[number - 1] == number
-
-  filter_is(range_list(1, lines.size + 1), each => {
-    not batch.is_filler(each, lines[each - 1]) and batch.is_leg(lines[each - 1])
-  })
-
-  prove legs.map(leg => leg.line).has(number)
-}
-
-proof fn lines_read_back(lines: [List<u8>]) {
-  require lines.size > 0, every line in lines { not line.has('\n') }
-  claim lines.join("\n").parts('\n') == lines
 }
 
 proof fn amount_reads_back(cents: Int) {

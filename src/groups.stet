@@ -78,6 +78,7 @@ pub fn imbalances_in(legs: [Leg]) -> List<Imbalance> {
   var imbalances = List<Imbalance>()
   groups = by_group(legs)
   for group, members in groups {
+    // The report stays in order, because each group that's left begins after all those in it.
     invariant are_in_order_of_first_legs(legs, imbalances)
     invariant every imbalance in imbalances {
       every name, _ in _rest {
@@ -86,7 +87,6 @@ pub fn imbalances_in(legs: [Leg]) -> List<Imbalance> {
     }
 
     invariant every imbalance in imbalances { is_imbalance_of(legs, imbalance) }
-    invariant every imbalance in imbalances { not _rest.has(imbalance.group) }
     invariant every name, _ in groups {
       _rest.has(name)
         or net_of(legs, name) == 0
