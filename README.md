@@ -53,7 +53,8 @@ decimal with at most two places, so `1.005`, `1.500`, `1e3` and `1,000.00` are a
 Finding the smallest set is the subset sum problem, so some groups are too hard for any exact
 search. The library never settles for a worse answer. **Give the call a time limit,** as
 hosts/rust/src/main.rs does, and keep it off a busy event loop, since it reads and searches on the
-thread that polls it. A call that's stopped returns an error, and no report.
+thread that polls it. A call that's stopped returns an error, and no report. The limit can't
+interrupt a read that's blocked, as on a stalled pipe, so pass a file that's already written.
 
 | A batch that we timed | Time |
 |-|-|
@@ -81,14 +82,26 @@ For whatever bytes are read from the file:
   as unparsed, and a valid leg is never reported as unparsed.
 - A leg that's written with two places is read back with its own name, cents and line number,
   whatever its padding and the other lines, with LF or CR LF, and with or without a byte order mark.
-- An unparsed line is reported with its own text, and with the first thing that's wrong with it.
+- Unparsed lines come in file order, each with its own trimmed text and with the first thing that's
+  wrong with it.
 - Given enough memory, parsing and searching always end and never panic, though they aren't proved
   to end soon. The call fails only if the file can't be read, or is stopped by the caller's limit.
   It writes no files.
 
-Only tested are the wording of the reasons, the speed, and the Rust caller. The tests also compare
-the search with brute force, and read back batches that are written in every allowed form.
-test/hosts.sh runs the Rust tests, which include large batches.
+The proofs start at the bytes that were read, and stop at the report that's handed to Rust. None of
+those rules relies on a check at run time. These are only tested:
+
+- That the line that's skipped as a header is `group,amount`, since the claims take that text from
+  the parser.
+- The wording of the reasons.
+- That values reach Rust unchanged, that calls can run on several threads, and that a time limit
+  stops one.
+- The Rust command's output, arguments and exit codes.
+- That large batches finish within a minute. The times and the memory above were measured by hand.
+
+In case a claim is itself wrong, the tests also compare the search with brute force, and read back
+drawn batches that are written in every allowed form, with bad lines among them. test/hosts.sh runs
+the Rust tests.
 
 ## Where things are
 
