@@ -72,3 +72,8 @@ test "an amount by itself is read just as it is in a batch" {
 
   expect report.imbalances.map(each => each.net_cents) == [i128(cents)]
 }
+
+test "a file with semicolons and decimal commas isn't passed as clean" {
+  report = reconcile("rent;-1200,00\nrent;700,00\n")
+  expect report.unparsed.map(each => each.line) == [1, 2]
+}
