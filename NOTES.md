@@ -2,7 +2,9 @@
 
 ## Open questions
 - **What does a batch file look like?** SPEC.md gives no layout. We read one leg on each line, as
-  `group,amount`, where a debit is negative and a credit is positive.
+  `group,amount`, where a debit is negative and a credit is positive. We take a semicolon, tab or
+  `|` in a name as a sign of another layout, and report the line. Do any real names have one? A space
+  can't be told apart that way, so `rent -5,00` is read as 0.00 for a group named `rent -5`.
 - **Which of two sets comes "earliest"?** We compare their first lines, then their second, and so
   on. So lines 1 and 9 are chosen over lines 2 and 3.
 - **Should a group with an unparsed line be judged at all?** We judge it on the legs that were read,
@@ -38,5 +40,6 @@
 - An amount may have a `+`, leading zeros, or no digits on one side of its point, as in `.5` or `5.`.
 - An amount beyond ±92233720368547758.07 is reported as unparsed. A group's net has no such limit.
 - A line with several faults is reported for the first of these: it hasn't exactly one comma, its
-  name is bad, its amount isn't a plain decimal, has more than two places, or is too large.
+  name has another separator or is otherwise bad, its amount isn't a plain decimal, has more than
+  two places, or is too large.
 - An empty file gives an empty report.

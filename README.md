@@ -45,8 +45,10 @@ because one of its legs couldn't be read. `parse_cents("-0.05")` reads one amoun
 
 Each line is a leg, as `group,amount`, where a debit is negative. Lines are numbered from 1, and a
 group's legs needn't be together. Blank lines are skipped, and so is a first line of `group,amount`.
-There's no quoting, so a group's name can't have a comma or a quotation mark. An amount is a plain
-decimal with at most two places, so `1.005`, `1.500`, `1e3` and `1,000.00` are all rejected.
+There's no quoting, so a group's name can't have a comma or a quotation mark. Nor can it have a
+semicolon, a tab or a `|`, so that a line such as `rent;-5,00` is reported and not misread. An amount
+is a plain decimal with at most two places, so `1.005`, `1.500`, `1e3` and `1,000.00` are all
+rejected.
 
 ## How long it takes
 

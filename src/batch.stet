@@ -14,12 +14,14 @@ pub data UnparsedLine {
 }
 
 // Why a line isn't a leg.
-pub type LineError = not_two_fields | bad_group | bad_amount(AmountError)
+pub type LineError = not_two_fields | other_separator | bad_group | bad_amount(AmountError)
 
 LineError is Shown {
   fn text(self) -> Text {
     match self {
       :not_two_fields => "the line isn't a group and an amount with one comma between them"
+      :other_separator =>
+        "the group has a semicolon, tab or bar, but only a comma may separate fields"
       :bad_group => "the group is empty, has a quotation mark or isn't UTF-8"
       :bad_amount(reason) => "{reason}"
     }
@@ -43,7 +45,13 @@ pub spec fn is_filler(number: Int, line: [u8]) -> Bool {
 spec fn group_field(line: [u8]) -> [u8] { line.cut(',').0.trim() }
 spec fn amount_field(line: [u8]) -> [u8] { (line.cut(',').1 else []).trim() }
 
-spec fn is_name(group: [u8]) -> Bool { group.size > 0 and is_utf8(group) and not group.has('"') }
+spec fn has_other_separator(group: [u8]) -> Bool {
+  group.has(';') or group.has('\t') or group.has('|')
+}
+
+spec fn is_name(group: [u8]) -> Bool {
+  group.size > 0 and is_utf8(group) and not group.has('"') and not has_other_separator(group)
+}
 
 pub spec fn is_leg(line: [u8]) -> Bool {
   is_name(group_field(line))
@@ -61,7 +69,10 @@ spec fn is_fault_of(line: [u8], reason: LineError) -> Bool {
   has_one_comma = line.count_of(',') == 1
   match reason {
     :not_two_fields => not has_one_comma
-    :bad_group => has_one_comma and not is_name(group_field(line))
+    :other_separator => has_one_comma and has_other_separator(group_field(line))
+    :bad_group => has_one_comma
+      and not has_other_separator(group_field(line))
+      and not is_name(group_field(line))
     :bad_amount(fault) =>
       has_one_comma and is_name(group_field(line)) and amount.is_fault_of(amount_field(line), fault)
   }
@@ -136,8 +147,12 @@ fn parse_leg(number: Int, line: [u8]) -> Leg fails LineError {
   rest = after_comma else fail :not_two_fields
   if rest.has(',') { fail :not_two_fields }
 
+  // In `rent;-5,00` the comma is a decimal point, so it isn't 0.00 for a group named `rent;-5`.
+  name = before_comma.trim()
+  if name.has(';') or name.has('\t') or name.has('|') { fail :other_separator }
+
   // There's no quoting. If a quotation mark were part of the name, "A" and A would be two groups.
-  group = before_comma.trim().utf8() else fail :bad_group
+  group = name.utf8() else fail :bad_group
   if group.is_empty() or group.has('"') { fail :bad_group }
 
   cents = amount.parse(rest.trim()) catch reason { fail :bad_amount(reason) }

@@ -39,11 +39,12 @@ fn complaint(line: Str) -> Text { "{parse(line).unparsed[0].reason}" }
 
 // Each line has the fault that's named, and all of those in the rows below it.
 test complaint {
-  `"a",$99999999999999999999.005,` => "the line isn't a group and an amount with one comma between them"
-  `"a",$99999999999999999999.005`  => "the group is empty, has a quotation mark or isn't UTF-8"
-  "a,$99999999999999999999.005"    => "the amount isn't a plain decimal number"
-  "a,99999999999999999999.005"     => "the amount has more than two decimal places"
-  "a,99999999999999999999.00"      => "the amount's cents don't fit in 64 bits"
+  `"a";,$99999999999999999999.005,` => "the line isn't a group and an amount with one comma between them"
+  `"a";,$99999999999999999999.005`  => "the group has a semicolon, tab or bar, but only a comma may separate fields"
+  `"a",$99999999999999999999.005`   => "the group is empty, has a quotation mark or isn't UTF-8"
+  "a,$99999999999999999999.005"     => "the amount isn't a plain decimal number"
+  "a,99999999999999999999.005"      => "the amount has more than two decimal places"
+  "a,99999999999999999999.00"       => "the amount's cents don't fit in 64 bits"
 }
 
 test "a header with padding inside it is reported, and not skipped" {

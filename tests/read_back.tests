@@ -25,7 +25,7 @@ table Name       | text: Str {
   spaced         | "café 7"
   like_header    | "group"
   like_amount    | "-1.00"
-  like_comment   | "#'a';b"
+  like_comment   | "#'a':b"
   no_break_space | "\u{a0}fees\u{a0}"
   vertical_tab   | "\u{b}fees\u{b}"
 }
@@ -56,6 +56,7 @@ fn Amount.text(self) -> Text {
 table Fault       | reason: LineError {
   no_comma        | :not_two_fields
   third_field     | :not_two_fields
+  semicolon_name  | :other_separator
   no_name         | :bad_group
   quoted_name     | :bad_group
   latin_1_name    | :bad_group
@@ -73,6 +74,7 @@ fn Fault.spoil(self, name: Str, amount: Amount, accent: [u8]) -> List<u8> {
   match self {
     :no_comma => concat(["{name} {number}"])
     :third_field => concat(["{name},{number},"])
+    :semicolon_name => concat(["{name};b,{number}"])
     :no_name => concat([",{number}"])
     :quoted_name => concat(["\"{name}\",{number}"])
     :latin_1_name => concat([name, accent, ",{number}"])
