@@ -98,11 +98,15 @@ fn header_in_case(capitals: u16) -> List<u8> {
 }
 
 type Content = leg(Name, Margins, Amount, Margins) | bad(Fault, Name, Amount) | header(u16) | blank
-data Line { content: Content, margins: Margins, ends_in_cr_lf: Bool }
+
+// Where files were joined, a line starts with the byte order marks of its own file and of any empty
+// ones before it.
+type Marks = Int where 0 <= it <= 3
+data Line { marks: Marks, content: Content, margins: Margins, ends_in_cr_lf: Bool }
 type Lines = List<Line> where it.size <= 12
 
-test "a batch reads back as it was written" (lines: Lines, has_mark: Bool, has_last_end: Bool) {
-  var contents: List<u8> = if has_mark { [0xef, 0xbb, 0xbf] } else { [] }
+test "a batch reads back as it was written" (lines: Lines, has_last_end: Bool) {
+  var contents = List<u8>()
   var expected = Batch { legs: [], unparsed: [] }
   for at, each in lines {
     line = at + 1
@@ -127,6 +131,7 @@ test "a batch reads back as it was written" (lines: Lines, has_mark: Bool, has_l
       :blank => List<u8>()
     }
 
+    for _ in 0..each.marks { contents.extend([0xef, 0xbb, 0xbf]) }
     contents.extend(each.margins.around(written))
     if line < lines.size or has_last_end {
       contents.extend(if each.ends_in_cr_lf { "\r\n" } else { "\n" })
