@@ -33,8 +33,8 @@
 - ASCII whitespace around a name or an amount is ignored, by `parse_cents` too. That's spaces, tabs,
   line ends and form feeds, but not vertical tabs.
 - Lines end in LF or CR LF, and never in CR alone.
-- A byte order mark at the start of the file is ignored. Anywhere else it's ordinary text, so one
-  in front of a name makes that another group.
+- Byte order marks at the start of any line are ignored, so files can be joined. Anywhere else one is
+  ordinary text.
 - The header is optional, may be in any case, and is only recognized on line 1. With whitespace
   around its comma, it's reported as unparsed.
 - An amount may have a `+`, leading zeros, or no digits on one side of its point, as in `.5` or `5.`.

@@ -24,6 +24,12 @@ spec fn are_blank(margins: Margins) -> Bool {
 
 spec fn padded(text: [u8], margins: Margins) -> [u8] { margins.before + text + margins.after }
 
+const mark: [u8] = [0xef, 0xbb, 0xbf]
+
+spec fn marked(text: [u8], marks: Int) -> [u8] {
+  if marks <= 0 { text } else { mark + marked(text, marks - 1) }
+}
+
 spec fn with_two_places(cents: Int) -> [u8] {
   size = max(cents, -cents)
   sign = if cents < 0 { "-".bytes } else { "".bytes }
@@ -31,34 +37,43 @@ spec fn with_two_places(cents: Int) -> [u8] {
 }
 
 // Whatever the other lines hold, a leg that's written with two places is read on its own line, with
-// its own name and cents. A CR before the line's LF counts as padding.
+// its own name and cents, after any number of byte order marks. A CR before the line's LF counts as
+// padding.
 pub proof fn leg_reads_back(
   contents: [u8],
   lines: [List<u8>],
   at: Int,
+  marks: Int,
   name: Str,
   name_margins: Margins,
   cents: Cents,
   amount_margins: Margins,
 ) {
-  spec text = lines.join("\n")
-  spec mark = [0xef, 0xbb, 0xbf]
+  spec text = padded(name, name_margins) + "," + padded(with_two_places(cents), amount_margins)
 
   require every line in lines { not line.has('\n') }
-  require contents == mark + text or (contents == text and not text.starts_with(mark))
+  require contents == lines.join("\n")
   require is_name(name), are_blank(name_margins), are_blank(amount_margins)
-  require 0 <= at < lines.size
-  require lines[at]
-    == padded(name, name_margins) + "," + padded(with_two_places(cents), amount_margins)
+  require not text.starts_with(mark)
+  require 0 <= at < lines.size, lines[at] == marked(text, marks)
 
   claim any leg in batch.parse(contents).legs {
     leg.line == at + 1 and leg.group == name and leg.cents == cents
   }
 
-  prove batch.lines_of(contents) == lines
+  prove contents.parts('\n') == lines
+  marks_are_skipped(text, marks)
+  prove batch.lines_of(contents)[at] == text
   amount_reads_back(cents)
-  line_reads_back(lines[at], at + 1, name, name_margins, with_two_places(cents), amount_margins)
-  leg_is_listed(lines, batch.parse(contents).legs, at + 1)
+  line_reads_back(text, at + 1, name, name_margins, with_two_places(cents), amount_margins)
+  leg_is_listed(batch.lines_of(contents), batch.parse(contents).legs, at + 1)
+}
+
+proof fn marks_are_skipped(text: [u8], marks: Int) {
+  require not text.starts_with(mark)
+  claim batch.unmarked(marked(text, marks)) == text
+
+  if marks > 0 { marks_are_skipped(text, marks - 1) }
 }
 
 proof fn leg_is_listed(lines: [List<u8>], legs: [Leg], number: Int) {

@@ -34,7 +34,13 @@ const byte_order_mark = "\u{feff}"
 const header = "group,amount"
 
 pub spec fn lines_of(contents: [u8]) -> List<List<u8>> {
-  (contents.strip_prefix(byte_order_mark) else contents).parts('\n')
+  contents.parts('\n').map(line => unmarked(line))
+}
+
+pub spec fn unmarked(line: [u8]) -> [u8] {
+  decreases line.size
+
+  if line.starts_with(byte_order_mark) { unmarked(line[byte_order_mark.size..]) } else { line }
 }
 
 // Whether a line is blank, or is the header at the top of the file.
@@ -116,15 +122,17 @@ pub fn parse(contents: [u8]) -> Batch {
   claim are_unparsed_of(lines_of(contents), result.unparsed)
   claim are_explained(lines_of(contents), result.unparsed)
 
-  lines = (contents.strip_prefix(byte_order_mark) else contents).split('\n').list()
+  lines = contents.split('\n').list()
   spec all = lines_of(contents)
   var legs = List<Leg>(), unparsed = List<UnparsedLine>()
-  for at, line in lines {
+  for at, marked in lines {
     invariant are_legs_of(all[..at], legs)
     invariant are_unparsed_of(all[..at], unparsed)
     invariant are_explained(all, unparsed)
 
     number = at + 1
+    line = skip_marks(marked)
+    prove line == all[at]
     text = line.trim()
     if text.is_empty() or (number == 1 and text.equals_no_case_ascii(header)) { continue }
     leg = parse_leg(number, line) catch reason {
@@ -136,6 +144,21 @@ pub fn parse(contents: [u8]) -> Batch {
   }
 
   Batch { legs, unparsed }
+}
+
+// Where files were joined, each one's byte order mark starts a line, and an empty one's adds to it.
+fn skip_marks(line: [u8]) -> [u8] {
+  claim result == unmarked(line)
+
+  var rest = line
+  while rest.starts_with(byte_order_mark) {
+    invariant unmarked(rest) == unmarked(line)
+    decreases rest.size
+
+    rest = rest[byte_order_mark.size..]
+  }
+
+  rest
 }
 
 fn parse_leg(number: Int, line: [u8]) -> Leg fails LineError {

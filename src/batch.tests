@@ -57,6 +57,7 @@ test "a CR by itself doesn't end a line" {
   expect batch.unparsed == [UnparsedLine { line: 1, text: "a,1\ra,-1", reason: :not_two_fields }]
 }
 
-test "a byte order mark after the start of the file is part of a name" {
-  expect parse("\u{feff}a,1\n\u{feff}a,2").legs == [leg(1, "a", 100), leg(2, "\u{feff}a", 200)]
+test "a byte order mark is skipped at the start of a line, and is text anywhere else" {
+  expect parse("\u{feff}a,1\n\u{feff}a,2\na\u{feff},3").legs
+    == [leg(1, "a", 100), leg(2, "a", 200), leg(3, "a\u{feff}", 300)]
 }
