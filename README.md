@@ -93,8 +93,6 @@ For whatever bytes are read from the file:
 The proofs start at the bytes that were read, and stop at the report that's handed to Rust. None of
 those rules relies on a check at run time. These are only tested:
 
-- That the line that's skipped as a header is `group,amount`, since the claims take that text from
-  the parser.
 - The wording of the reasons.
 - That values reach Rust unchanged, that calls can run on several threads, and that a time limit
   stops one.

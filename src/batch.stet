@@ -43,9 +43,10 @@ pub spec fn unmarked(line: [u8]) -> [u8] {
   if line.starts_with(byte_order_mark) { unmarked(line[byte_order_mark.size..]) } else { line }
 }
 
-// Whether a line is blank, or is the header at the top of the file.
+// Whether a line is blank, or is the header at the top of the file. It spells the header out, so
+// that a slip in the parser's constant can't hide a leg.
 pub spec fn is_filler(number: Int, line: [u8]) -> Bool {
-  line.trim().size == 0 or (number == 1 and line.trim().equals_no_case_ascii(header))
+  line.trim().size == 0 or (number == 1 and line.trim().equals_no_case_ascii("group,amount"))
 }
 
 spec fn group_field(line: [u8]) -> [u8] { line.cut(',').0.trim() }
