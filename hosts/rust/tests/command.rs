@@ -2,7 +2,9 @@
 mod common;
 
 use common::{amounts, batch_file};
-use std::{process::Command, time::Instant};
+use std::process::{Command, Stdio};
+use std::time::{Duration, Instant};
+use std::{io::Write, thread};
 
 const EXAMPLE: &str = "../../examples/nightly.csv";
 
@@ -83,6 +85,35 @@ fn the_time_limit_exits_with_two_and_prints_no_part_of_a_report() {
     let start = Instant::now();
     assert_eq!(reconcile(&[&path, "1"]), (2, "".into(), expected.into()));
     assert!((1..30).contains(&start.elapsed().as_secs()));
+}
+
+/// Checks that a one-second limit ends the command, whose input is a pipe that's sent `sent` and
+/// then left open.
+#[cfg(unix)]
+fn assert_times_out(path: &str, sent: &str) {
+    let mut command = command();
+    command.args([path, "1"]).stdin(Stdio::piped()).stdout(Stdio::piped()).stderr(Stdio::piped());
+    let mut child = command.spawn().unwrap();
+    child.stdin.as_ref().unwrap().write_all(sent.as_bytes()).unwrap();
+
+    let start = Instant::now();
+    while child.try_wait().unwrap().is_none() {
+        if start.elapsed().as_secs() >= 20 {
+            child.kill().unwrap();
+            panic!("still reading {path} after 20 s");
+        }
+        thread::sleep(Duration::from_millis(20));
+    }
+
+    let output = child.wait_with_output().unwrap();
+    assert_eq!((output.status.code(), output.stdout), (Some(2), vec![]));
+    assert_eq!(output.stderr, b"reconcile: the call was stopped at its limit of time\n");
+}
+
+#[cfg(unix)]
+#[test]
+fn the_time_limit_ends_a_read_that_has_stalled() {
+    assert_times_out("/dev/stdin", "a,1\n");
 }
 
 #[test]
