@@ -116,6 +116,25 @@ fn the_time_limit_ends_a_read_that_has_stalled() {
     assert_times_out("/dev/stdin", "a,1\n");
 }
 
+#[cfg(unix)]
+#[test]
+fn the_time_limit_holds_at_every_stage_of_a_call() {
+    let unopened = format!("{}/unopened.fifo", env!("CARGO_TARGET_TMPDIR"));
+    let _ = std::fs::remove_file(&unopened);
+    assert!(Command::new("mkfifo").arg(&unopened).status().unwrap().success());
+    let legs = amounts(200, -(1 << 46), 1 << 46).into_iter();
+    let hard = batch_file("stages", legs.map(|units| format!("a,{units}\n")).collect::<String>());
+
+    // Opening, the first byte, the middle of a line, the end of the file, and the search.
+    let pipe = "/dev/stdin";
+    let stages = [(&*unopened, ""), (pipe, ""), (pipe, "a,1\na,-"), (pipe, "a,0\n"), (&*hard, "")];
+    thread::scope(|scope| {
+        for (path, sent) in stages {
+            scope.spawn(move || assert_times_out(path, sent));
+        }
+    });
+}
+
 #[test]
 fn a_bad_time_limit_exits_with_two() {
     for seconds in ["", "soon", "-1", "1.5", "60s", "18446744073709551616"] {
