@@ -55,8 +55,9 @@ rejected.
 Finding the smallest set is the subset sum problem, so some groups are too hard for any exact
 search. The library never settles for a worse answer. **Give the call a time limit,** as
 hosts/rust/src/main.rs does, and keep it off a busy event loop, since it reads and searches on the
-thread that polls it. A call that's stopped returns an error, and no report. The limit can't
-interrupt a read that's blocked, as on a stalled pipe, so pass a file that's already written.
+thread that polls it. A call that's stopped returns an error, and no report. The library's own limit
+can't interrupt a read that's blocked, as on a stalled pipe, so `find_within` in that file also
+stops waiting for the call.
 
 | A batch that we timed | Time |
 |-|-|

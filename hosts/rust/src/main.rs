@@ -2,7 +2,8 @@
 //!
 //! Exits with 0 if the batch is clean, 1 if there's something to mend, and 2 if there's no answer.
 use std::io::{self, Write};
-use std::{env, error::Error, process::ExitCode, time::Duration};
+use std::sync::mpsc::{self, RecvTimeoutError};
+use std::{env, error::Error, process::ExitCode, thread, time::Duration};
 use stet_imbalance::{find_imbalances, stet, Report};
 
 // `env::args` and `println!` panic on a bad argument or a failed write, which would exit with 101.
@@ -18,7 +19,7 @@ fn run() -> Result<ExitCode, Box<dyn Error>> {
         .skip(1)
         .map(|arg| arg.into_string().map_err(|arg| format!("{arg:?} isn't UTF-8")))
         .collect::<Result<_, _>>()?;
-    let report = stet::block_on(reconcile(&args))?;
+    let report = reconcile(&args)?;
     if report.imbalances.is_empty() && report.unparsed.is_empty() {
         writeln!(io::stdout(), "every group balances")?;
         return Ok(ExitCode::SUCCESS);
@@ -28,17 +29,31 @@ fn run() -> Result<ExitCode, Box<dyn Error>> {
     Ok(ExitCode::from(1))
 }
 
-async fn reconcile(args: &[String]) -> Result<Report, Box<dyn Error>> {
+fn reconcile(args: &[String]) -> Result<Report, Box<dyn Error>> {
     match args {
-        [path] => Ok(find_imbalances(path).await?),
+        [path] => Ok(stet::block_on(find_imbalances(path))?),
         [path, seconds] => {
             let seconds = seconds
                 .parse()
                 .map_err(|_| format!("{seconds:?} isn't a time limit in whole seconds"))?;
-            let limits = stet::Limits::new().time(Duration::from_secs(seconds));
-            Ok(limits.over(find_imbalances(path)).await?)
+            find_within(path.clone(), Duration::from_secs(seconds))
         }
         _ => Err("usage: reconcile BATCH_FILE [TIME_LIMIT_IN_SECONDS]".into()),
+    }
+}
+
+/// The library's own limit stops a search, but not a read that's blocked. So the call gets a thread
+/// of its own, which is left behind if it's late.
+fn find_within(path: String, limit: Duration) -> Result<Report, Box<dyn Error>> {
+    let (sender, receiver) = mpsc::channel();
+    thread::Builder::new().spawn(move || {
+        let limits = stet::Limits::new().time(limit);
+        let _ = sender.send(stet::block_on(limits.over(find_imbalances(&path))));
+    })?;
+    match receiver.recv_timeout(limit) {
+        Ok(report) => Ok(report?),
+        Err(RecvTimeoutError::Timeout) => Err("the call was stopped at its limit of time".into()),
+        Err(RecvTimeoutError::Disconnected) => Err("the call ended without an answer".into()),
     }
 }
 
