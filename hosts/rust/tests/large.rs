@@ -100,6 +100,14 @@ fn a_payroll_with_two_debits_gives_up_the_smaller() {
 }
 
 #[test]
+fn an_odd_cent_among_whole_dollars() {
+    let credits = amounts(1000, 10, 3000).into_iter().map(|dollars| dollars * 100);
+    let mut legs = with_balancing_debit(credits.collect());
+    legs[500] += 500_001;
+    assert_eq!(removed("odd-cent", &legs).len(), legs.len());
+}
+
+#[test]
 fn thirty_six_unrelated_legs_with_a_slip() {
     let mut legs = with_balancing_debit(amounts(35, -(1 << 46), 1 << 46));
     legs[0] += 9;
