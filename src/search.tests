@@ -49,6 +49,16 @@ test "agrees with brute force on random groups" (seed: u64) {
   expect smallest_subset(amounts) == by_brute_force(amounts)
 }
 
+test "agrees with brute force where all but a few amounts are round" (seed: u64) {
+  var rng = random.new(seed)
+  unit = rng.choice([2, 5, 100, 999]) else panic("there are choices")
+  amounts = List<Cents>.filled_by(rng.below(13), _ => {
+    unit * (rng.below(13) - 6) + if rng.below(4) == 0 { rng.below(7) - 3 } else { 0 }
+  })
+
+  expect smallest_subset(amounts) == by_brute_force(amounts)
+}
+
 type ShortList = List<Cents> where it.size <= 10
 
 test "agrees with brute force on any amounts" (amounts: ShortList) {

@@ -107,6 +107,42 @@ fn an_odd_cent_among_whole_dollars() {
     assert_eq!(removed("odd-cent", &legs).len(), legs.len());
 }
 
+/// Credits that are all multiples of one unit, such as a dollar, a nickel or a single price.
+fn round_credits(count: usize) -> [Vec<i64>; 4] {
+    [(100, 3000), (5, 20_000), (2500, 40), (999, 2)]
+        .map(|(unit, most)| amounts(count, 1, most).iter().map(|units| units * unit).collect())
+}
+
+#[test]
+fn any_slip_that_the_round_amounts_cannot_make_up_takes_every_leg() {
+    for credits in round_credits(20_000) {
+        let third = credits[..credits.len() / 3].iter().sum::<i64>();
+        let most = credits.iter().max().unwrap();
+        for at in [0, credits.len() / 2, credits.len() - 1, credits.len()] {
+            for slip in [1, -1, 2 * most + 1, third + 2] {
+                let mut legs = with_balancing_debit(credits.clone());
+                legs[at] += slip;
+                assert_eq!(removed("round", &legs).len(), legs.len(), "{slip} at {at}");
+            }
+        }
+    }
+}
+
+#[test]
+fn a_few_slips_among_round_amounts_go_with_the_smaller_of_two_debits() {
+    for credits in round_credits(1000) {
+        for slips in [&[0][..], &[999], &[10, 700], &[1, 300, 600, 900]] {
+            let mut legs = credits.clone();
+            legs.extend([&credits[..600], &credits[600..]].map(|part| -part.iter().sum::<i64>()));
+            slips.iter().for_each(|&at| legs[at] += 1);
+
+            let lines = removed("round-debits", &legs);
+            assert!(slips.iter().all(|&at| lines.contains(&(at as i64 + 1))));
+            assert!(lines.contains(&1002) && !lines.contains(&1001));
+        }
+    }
+}
+
 #[test]
 fn thirty_six_unrelated_legs_with_a_slip() {
     let mut legs = with_balancing_debit(amounts(35, -(1 << 46), 1 << 46));
