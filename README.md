@@ -64,9 +64,10 @@ stops waiting for the call.
 | A million lines, in small groups or in one group with a mistyped leg | under a second |
 | 200 legs, of which six are strays | under a second |
 | One debit and 100,000 credits, with a slip in one | under a second |
+| One debit and 20,000 whole-dollar credits, with an odd cent in any leg | under a second |
 | 36 unrelated legs, which all have to go | under a second |
 | Two debits and 10,000 credits, of which 3,800 have to go | about 7 s |
-| A slip among 60 huge amounts, or an odd cent among 1,000 whole-dollar credits | stopped after two minutes |
+| A slip among 60 huge amounts | stopped after two minutes |
 
 The file is held in memory, and the tables for a hard group took up to 600 MB more.
 

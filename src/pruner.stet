@@ -2,7 +2,7 @@
 // spots, so long as it rules out no branch that does lead to the target.
 
 import ./amount { Cents }
-import ./ceiling { Ceiling }
+import ./bounds { Bounds }
 import ./dead_ends { DeadEnds }
 import ./subsets { can_reach }
 import ./sum_table { SumTable }
@@ -12,16 +12,13 @@ pub type Pruner {
   pub readonly amounts: [Cents],
   sums: SumTable,
   tails: TailTable,
-  ceiling: Ceiling,
-  // A ceiling on the negated amounts is a floor under the real ones.
-  floor: Ceiling,
+  bounds: Bounds,
   dead_ends: DeadEnds,
 }
   claim @sums.amounts == @amounts
     and @tails.amounts == @amounts
-    and @ceiling.ranking.amounts == @amounts
+    and @bounds.amounts == @amounts
     and @dead_ends.amounts == @amounts
-  claim are_negated(@amounts, @floor.ranking.amounts)
 
 pub fn Pruner.new(amounts: [Cents]) -> Pruner {
   claim result.amounts == amounts
@@ -30,8 +27,7 @@ pub fn Pruner.new(amounts: [Cents]) -> Pruner {
     amounts,
     sums: SumTable(amounts),
     tails: TailTable(amounts),
-    ceiling: Ceiling(amounts),
-    floor: Ceiling(amounts.map(cents => -cents)),
+    bounds: Bounds(amounts),
     dead_ends: DeadEnds(amounts),
   }
 }
@@ -40,18 +36,16 @@ pub fn Pruner.new(amounts: [Cents]) -> Pruner {
 // takes constant time, unless `may_scan` lets it pass over the amounts.
 pub fn Pruner.rules_out(self, start: Size, count: Size, target: i128, may_scan: Bool) -> Bool {
   require start <= @amounts.size, count > 0
-  proved require -(1 << 120) <= target <= 1 << 120
+  proved require -(1 << 119) <= target <= 1 << 119
   claim if result { not can_reach(@amounts, start, count, target) }
 
   // Where the table reaches, it's exact, and a scan could add nothing.
   scans = may_scan and count > @sums.depth()
 
-  proof negated_reach(@amounts, @floor.ranking.amounts, start, count, target)
   @tails.rules_out(start, count, target)
     or @sums.rules_out(start, count, target)
     or @dead_ends.rules_out(start, count, target)
-    or @ceiling.rules_out(start, count, target, scans)
-    or @floor.rules_out(start, count, -target, scans)
+    or @bounds.rules_out(start, count, target, scans)
 }
 
 pub fn Pruner.count_step(edit self) {
@@ -66,18 +60,4 @@ pub fn Pruner.add_dead_end(edit self, start: Size, count: Size, target: i128) {
   claim @amounts == old @amounts
 
   @dead_ends.add(start, count, target)
-}
-
-spec fn are_negated(amounts: [Cents], negated: [Cents]) -> Bool {
-  negated.size == amounts.size and every at, cents in amounts { negated[at] == -cents }
-}
-
-proof fn negated_reach(amounts: [Cents], negated: [Cents], start: Int, count: Int, target: Int) {
-  require are_negated(amounts, negated), 0 <= start <= amounts.size
-  decreases amounts.size - start
-  claim can_reach(amounts, start, count, target) == can_reach(negated, start, count, -target)
-
-  if start == amounts.size { return }
-  negated_reach(amounts, negated, start + 1, count - 1, target - amounts[start])
-  negated_reach(amounts, negated, start + 1, count, target)
 }

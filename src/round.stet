@@ -1,0 +1,124 @@
+// Splits a group into its round amounts, which are multiples of one unit such as a dollar, and the
+// few odd ones that aren't. Only the odd ones can make up the odd cents of a target.
+
+import ./amount { Cents }
+import ./subsets { can_reach, is_small }
+
+// Each odd amount doubles the choices that a step of the search goes through.
+const max_odd = 4
+
+pub type Unit = Int where it > 0
+
+// Some of the odd amounts. `first` is the position of the earliest, or the end if there are none.
+pub data Choice { first: Size, count: Size, sum: i128 }
+
+// The largest unit that all but a few of the amounts are multiples of.
+pub fn unit_of(amounts: [Cents]) -> Unit {
+  // For each unit that's still possible, the fewest odd amounts that it has met. The unit 0 hasn't
+  // been given a round amount yet.
+  var units = Map<Cents, Int>()
+  units[0] = 0
+  for cents in amounts {
+    if units.all((unit, _) => unit.gcd(cents) == unit) { continue }
+
+    var next = Map<Cents, Int>()
+    for unit, odd in units {
+      edit fewest = next.get_or_insert(unit.gcd(cents), odd)
+      fewest = min(fewest, odd)
+    }
+
+    for unit, odd in units {
+      if odd >= max_odd { continue }
+      edit fewest = next.get_or_insert(unit, odd + 1)
+      fewest = min(fewest, odd + 1)
+    }
+
+    units = next
+  }
+
+  var largest = 1
+  for unit, _ in units { largest = max(largest, unit) }
+  largest
+}
+
+// Whether `round` is the amounts, with a zero in place of each odd one.
+pub spec fn is_round_part(amounts: [Cents], unit: Unit, round: [Cents]) -> Bool {
+  round.size == amounts.size and every at, cents in amounts {
+    round[at] == if cents % unit == 0 { cents } else { 0 }
+  }
+}
+
+// Whether the choices hold every subset of the odd amounts from `start` on.
+pub spec fn are_choices(amounts: [Cents], unit: Unit, start: Int, choices: [Choice]) -> Bool {
+  lists(choices, amounts.size, 0, 0) and every choice in choices {
+    0 <= start <= choice.first <= amounts.size
+      and choice.count <= amounts.size - choice.first
+      and is_small(choice.sum, choice.count)
+      and every at in start..choice.first {
+        amounts[at] % unit == 0 or lists(choices, at, choice.count + 1, choice.sum + amounts[at])
+      }
+  }
+}
+
+spec fn lists(choices: [Choice], first: Int, count: Int, sum: Int) -> Bool {
+  any choice in choices {
+    choice.first == first and choice.count == count and choice.sum == sum
+  }
+}
+
+pub fn odd_choices(amounts: [Cents], unit: Unit) -> List<Choice> {
+  claim are_choices(amounts, unit, 0, result)
+
+  var choices: List<Choice> = [Choice { first: amounts.size, count: 0, sum: 0 }]
+  for at, cents in reverse amounts {
+    invariant are_choices(amounts, unit, at, choices)
+
+    if cents % unit == 0 { continue }
+    choices.append(choices.map(each => Choice {
+      first: at,
+      count: each.count + 1,
+      sum: each.sum + cents,
+    }))
+  }
+
+  choices
+}
+
+// Whether round amounts can make up what this choice of odd ones leaves of the target.
+pub spec fn leads_to(round: [Cents], choice: Choice, start: Int, count: Int, target: Int) -> Bool {
+  start <= choice.first
+    and choice.count <= count
+    and can_reach(round, start, count - choice.count, target - choice.sum)
+}
+
+pub proof fn some_choice_leads_there(
+  amounts: [Cents],
+  unit: Unit,
+  round: [Cents],
+  choices: [Choice],
+  start: Int,
+  count: Int,
+  target: Int,
+) {
+  require is_round_part(amounts, unit, round), are_choices(amounts, unit, 0, choices)
+  require 0 <= start <= amounts.size, count >= 0
+  decreases amounts.size - start
+  claim if can_reach(amounts, start, count, target) {
+    any choice in choices { leads_to(round, choice, start, count, target) }
+  }
+
+  if start == amounts.size or count == 0 { return }
+  rest = target - amounts[start]
+  some_choice_leads_there(amounts, unit, round, choices, start + 1, count - 1, rest)
+  some_choice_leads_there(amounts, unit, round, choices, start + 1, count, target)
+}
+
+pub proof fn round_sums_are_round(round: [Cents], unit: Unit, start: Int, count: Int, sum: Int) {
+  require 0 <= start <= round.size, every cents in round { cents % unit == 0 }
+  decreases round.size - start
+  claim if can_reach(round, start, count, sum) { sum % unit == 0 }
+
+  if start == round.size { return }
+  round_sums_are_round(round, unit, start + 1, count - 1, sum - round[start])
+  round_sums_are_round(round, unit, start + 1, count, sum)
+}

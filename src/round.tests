@@ -1,0 +1,24 @@
+test unit_of {
+  []                                       => 1
+  [0, 0, 0, 0, 0, 0]                       => 1
+  [3, 5, 7, 11, 13, 17, 19]                => 1
+  [999, 999, 999, 999, 999, -2500]         => 999
+  [101, 200, 300, -500, 700, 1100, 1300, 1700] => 100
+  [1, 2, 3, 4, 300, -500, 700, 1100, 1300] => 100
+  [1, 2, 3, 4, 25, 300, -500, 700, 1100, 1300] => 25
+}
+
+test "the choices are the subsets of the odd amounts" {
+  expect odd_choices([100, 7, 0, -250, 300], 100) == [
+    Choice { first: 5, count: 0, sum: 0 },
+    Choice { first: 3, count: 1, sum: -250 },
+    Choice { first: 1, count: 1, sum: 7 },
+    Choice { first: 1, count: 2, sum: -243 },
+  ]
+}
+
+type Amounts = List<Cents> where it.size <= 30
+
+test "whatever the amounts, there are few choices" (amounts: Amounts) {
+  expect odd_choices(amounts, unit_of(amounts)).size <= 1 << max_odd
+}
