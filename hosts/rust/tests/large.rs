@@ -80,6 +80,13 @@ fn subscriptions_at_three_prices() {
 }
 
 #[test]
+fn half_a_million_charges_at_one_price_are_sent_twice() {
+    let mut legs = with_balancing_debit(vec![999; 500_000]);
+    legs.extend(vec![999; 500_000]);
+    assert!(removed("sent-twice", &legs).into_iter().eq(1..=500_000));
+}
+
+#[test]
 fn a_payroll_with_one_credit_far_too_large() {
     let mut legs = with_balancing_debit(amounts(100_000, 100_000, 300_000));
     legs[50_000] += 5_000_001;
