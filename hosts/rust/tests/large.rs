@@ -87,6 +87,20 @@ fn half_a_million_charges_at_one_price_are_sent_twice() {
 }
 
 #[test]
+fn any_number_of_legs_at_one_price_can_go() {
+    for price in [999, -999] {
+        for extra in [1, 1000, 600_000, 999_999] {
+            for total_at in [0, 1_000_000] {
+                let mut legs = vec![price; 1_000_000];
+                legs.insert(total_at, -price * (1_000_000 - extra));
+                let first = if total_at == 0 { 2 } else { 1 };
+                assert!(removed("one-price", &legs).into_iter().eq(first..first + extra));
+            }
+        }
+    }
+}
+
+#[test]
 fn a_payroll_with_one_credit_far_too_large() {
     let mut legs = with_balancing_debit(amounts(100_000, 100_000, 300_000));
     legs[50_000] += 5_000_001;
