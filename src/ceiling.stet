@@ -77,6 +77,9 @@ pub fn Ceiling.rules_out(self, start: Size, count: Size, target: i128, may_scan:
   if (if needs_loss { with_loss } else { target }) > suffix.total_gain { return true }
   if not may_scan or with_loss <= suffix.greatest_gain { return false }
 
+  // A scan would find nothing if any `count` gains are enough, and none is above the target.
+  if suffix.greatest_gain <= target and target <= i128(count) * suffix.least_gain { return false }
+
   cap = Int(target.clamp(0, no_cap))
   spec var capped_level = 0
   if not needs_loss {
