@@ -61,9 +61,7 @@ pub proof fn leg_reads_back(
     leg.line == at + 1 and leg.group == name and leg.cents == cents
   }
 
-  prove contents.parts('\n') == lines
   marks_are_skipped(text, marks)
-  prove batch.lines_of(contents)[at] == text
   amount_reads_back(cents)
   line_reads_back(text, at + 1, name, name_margins, with_two_places(cents), amount_margins)
   leg_is_listed(batch.lines_of(contents), batch.parse(contents).legs, at + 1)

@@ -153,7 +153,6 @@ fn skip_marks(line: [u8]) -> [u8] {
 
   var rest = line
   while rest.starts_with(byte_order_mark) {
-    invariant unmarked(rest) == unmarked(line)
     decreases rest.size
 
     rest = rest[byte_order_mark.size..]

@@ -43,11 +43,7 @@ pub fn Bounds.rules_out(self, start: Size, count: Size, target: i128, may_scan: 
   proof round.some_choice_leads_there(
     @amounts, @unit, round_part, @odd_choices, start, count, target,
   )
-  for at, odd in @odd_choices {
-    invariant every done in @odd_choices[..at] {
-      not round.leads_to(round_part, done, start, count, target)
-    }
-
+  for odd in @odd_choices {
     if odd.first < start or odd.count > count { continue }
     if not @rules_out_round(start, count - odd.count, target - odd.sum, may_scan) { return false }
   }

@@ -85,7 +85,7 @@ pub fn odd_choices(amounts: [Cents], unit: Unit) -> List<Choice> {
 }
 
 // Whether round amounts can make up what this choice of odd ones leaves of the target.
-pub spec fn leads_to(round: [Cents], choice: Choice, start: Int, count: Int, target: Int) -> Bool {
+spec fn leads_to(round: [Cents], choice: Choice, start: Int, count: Int, target: Int) -> Bool {
   start <= choice.first
     and choice.count <= count
     and can_reach(round, start, count - choice.count, target - choice.sum)
