@@ -5,6 +5,12 @@
   `group,amount`, where a debit is negative and a credit is positive. We take a semicolon, tab or
   `|` in a name as a sign of another layout, and report the line. Do any real names have one? A space
   can't be told apart that way, so `rent -5,00` is read as 0.00 for a group named `rent -5`.
+- **Are names that look alike one group?** We compare bytes. So a no-break or zero-width space, or an
+  accent that's encoded another way, makes a second group, and good lines of both are returned with
+  no warning. Merging them would be wrong if the settlement system keeps them apart.
+- **How would we know that a file is whole?** It has no trailer or count, so one that's cut short is
+  judged as it stands. A last line of `rent,50.00` that's cut to `rent,5` is read as 5.00, and an
+  empty file is clean. We could report a last line with no line end, if real files always have one.
 - **Which of two sets comes "earliest"?** We compare their first lines, then their second, and so
   on. So lines 1 and 9 are chosen over lines 2 and 3.
 - **Should a group with an unparsed line be judged at all?** We judge it on the legs that were read,
@@ -14,7 +20,7 @@
   is fast on every input. SPEC.md asks for the smallest set and gives no limit, so the library never
   gives up or settles for a larger set. The caller can set a time limit, but then one hard group
   costs the whole report. If the team would rather get the other groups, with that one marked as
-  undecided, rule 1 needs that exception.
+  undecided, rule 1 needs that exception. README.md lists some everyday groups that take minutes.
 
 ## Rules that must always hold
 1. Removing the returned lines makes every group sum to zero cents.

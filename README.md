@@ -53,11 +53,11 @@ rejected.
 ## How long it takes
 
 Finding the smallest set is the subset sum problem, so some groups are too hard for any exact
-search. The library never settles for a worse answer. **Give the call a time limit,** as
-hosts/rust/src/main.rs does, and keep it off a busy event loop, since it reads and searches on the
-thread that polls it. A call that's stopped returns an error, and no report. The library's own limit
-can't interrupt a read that's blocked, as on a stalled pipe, so `find_within` in that file also
-stops waiting for the call.
+search. Ordinary groups can be slow too, if hundreds of varied legs have to go. The library never
+settles for a worse answer. **Give the call a time limit,** as hosts/rust/src/main.rs does, and keep
+it off a busy event loop, since it reads and searches on the thread that polls it. A call that's
+stopped returns an error, and no report. The library's own limit can't interrupt a read that's
+blocked, as on a stalled pipe, so `find_within` in that file also stops waiting for the call.
 
 | A batch that we timed | Time |
 |-|-|
@@ -66,7 +66,10 @@ stops waiting for the call.
 | One debit and 100,000 credits, with a slip in one | under a second |
 | One debit and 20,000 whole-dollar credits, with an odd cent in any leg | under a second |
 | 36 unrelated legs, which all have to go | under a second |
-| Two debits and 10,000 credits, of which 3,800 have to go | about 7 s |
+| Half a million charges at one price, sent twice | under a second |
+| Two debits and 10,000 credits, of which some 3,000 have to go | about 10 s |
+| One debit and 1,000 varied credits, with the credits sent twice | about 45 s |
+| 1,000 charges at 9.99, 19.99 or 49.99, whose debit is a third short | about two minutes |
 | A slip among 60 huge amounts | stopped after two minutes |
 
 The file is held in memory, and the tables for a hard group took up to 600 MB more.
@@ -85,7 +88,8 @@ For whatever bytes are read from the file:
 - Every line but the header and blank ones is either counted as the leg that it spells or reported
   as unparsed, and a valid leg is never reported as unparsed.
 - A leg that's written with two places is read back with its own name, cents and line number,
-  whatever its padding and the other lines, with LF or CR LF, and with or without a byte order mark.
+  whatever its padding and the other lines, with LF or CR LF, and with or without byte order marks
+  at the start of its line.
 - Unparsed lines come in file order, each with its own trimmed text and with the first thing that's
   wrong with it.
 - Given enough memory, parsing and searching always end and never panic, though they aren't proved
@@ -96,10 +100,12 @@ The proofs start at the bytes that were read, and stop at the report that's hand
 those rules relies on a check at run time. These are only tested:
 
 - The wording of the reasons.
+- That every line of an export with semicolons, tabs or bars is reported.
 - That values reach Rust unchanged, that calls can run on several threads, and that a time limit
   stops one.
 - The Rust command's output, arguments and exit codes.
-- That large batches finish within a minute. The times and the memory above were measured by hand.
+- That the batches in hosts/rust/tests/large.rs finish within a minute. The times and the memory
+  above were measured by hand.
 
 In case a claim is itself wrong, the tests also compare the search with brute force, and read back
 drawn batches that are written in every allowed form, with bad lines among them. test/hosts.sh runs
@@ -112,6 +118,7 @@ the Rust tests.
 | imbalance.stet | What Rust calls |
 | src/amount.stet, src/batch.stet | Reading amounts and lines |
 | proved.stet, tests/read_back.tests | That what's written is read back |
+| tests/other_dialects.tests | That a file with other separators isn't misread |
 | src/groups.stet, src/removal.stet | The rules for a whole batch, and for one group |
 | src/search.stet, src/subsets.stet | The search, and the terms that it's proved in |
 | src/pruner.stet, and what it imports | The bounds and tables that make the search fast |

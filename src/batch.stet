@@ -8,7 +8,8 @@ pub data Leg { line: Int, group: Str, cents: Cents }
 // A line that couldn't be read as a leg, and so counts toward no group.
 pub data UnparsedLine {
   line: Int,
-  // The line without the whitespace around it. Bytes that aren't UTF-8 are replaced by U+FFFD.
+  // The line without the whitespace around it, or byte order marks at its start. Bytes that aren't
+  // UTF-8 are replaced by U+FFFD.
   text: Text,
   reason: LineError,
 }
