@@ -1,18 +1,6 @@
 # Notes
 
 ## Open questions
-- **What does a batch file look like?** SPEC.md gives no layout. We read one leg on each line, as
-  `group,amount`, where a debit is negative and a credit is positive. We take a semicolon, tab or
-  `|` in a name as a sign of another layout, and report the line. Do any real names have one? A space
-  can't be told apart that way, so `rent -5,00` is read as 0.00 for a group named `rent -5`.
-- **Are names that look alike one group?** We compare bytes. So a no-break or zero-width space, or an
-  accent that's encoded another way, makes a second group, and good lines of both are returned with
-  no warning. Merging them would be wrong if the settlement system keeps them apart.
-- **How would we know that a file is whole?** It has no trailer or count, so one that's cut short is
-  judged as it stands. A last line of `rent,50.00` that's cut to `rent,5` is read as 5.00, and an
-  empty file is clean. We could report a last line with no line end, if real files always have one.
-- **Which of two sets comes "earliest"?** We compare their first lines, then their second, and so
-  on. So lines 1 and 9 are chosen over lines 2 and 3.
 - **Should a group with an unparsed line be judged at all?** We judge it on the legs that were read,
   since a broken line can't be trusted to name its group. Such a group may be reported only because
   that leg is missing, so mend the unparsed lines before you remove any others.
@@ -25,7 +13,8 @@
 ## Rules that must always hold
 1. Removing the returned lines makes every group sum to zero cents.
 2. No smaller set of lines would balance the same group.
-3. Among sets of that size, the one whose lines come earliest in the file is chosen.
+3. Among sets of that size, the one whose lines come earliest in the file is chosen. Sets are compared
+   by their first lines, then by their second, and so on, so lines 1 and 9 beat lines 2 and 3.
 4. A group that already balances never has a line removed.
 5. An amount is read as its exact cents. One with more than two decimal places is rejected, and
    never rounded.
@@ -33,6 +22,9 @@
    reported as unparsed.
 
 ## Other rules
+- A batch file has one leg on each line, as `group,amount`, where a debit is negative. No real name
+  has a semicolon, tab or `|`, so one is a sign of another layout, and its line is unparsed.
+- A file that's cut short is judged as it stands, and its last line needs no line end.
 - If nothing less balances a group, all of its lines are returned, since an empty group nets to zero.
 - Group names are compared byte for byte, so `fees` and `Fees` are two groups. A name has to be
   UTF-8, and can't be empty.

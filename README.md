@@ -50,6 +50,13 @@ semicolon, a tab or a `|`, so that a line such as `rent;-5,00` is reported and n
 is a plain decimal with at most two places, so `1.005`, `1.500`, `1e3` and `1,000.00` are all
 rejected.
 
+These can't be detected, so they get no warning:
+
+- **Names that only look alike.** Names are compared byte for byte. A no-break or zero-width space, or
+  an accent that's encoded another way, makes a second group, and good lines of both may be listed.
+- **A file that's cut short.** It's judged as it stands. A last line of `rent,50.00` that's cut to
+  `rent,5` is read as 5.00, and an empty file is clean.
+
 ## How long it takes
 
 Finding the smallest set is the subset sum problem, so some groups are too hard for any exact
