@@ -78,6 +78,11 @@ test "a file with semicolons and decimal commas isn't passed as clean" {
   expect report.unparsed.map(each => each.line) == [1, 2]
 }
 
+test "a file with spaces and decimal commas isn't passed as clean" {
+  report = reconcile("rent -1200,00\nrent 700,00\n")
+  expect report.unparsed.map(each => each.line) == [1]
+}
+
 test "a group that balances across two joined files has no line removed" {
   expect reconcile("\u{feff}rent,-5\n\u{feff}rent,5\n") == Report { imbalances: [], unparsed: [] }
 }
