@@ -40,3 +40,15 @@ test "every line of another dialect is reported" (amounts: Amounts, style: Style
   expect parsed.legs.is_empty()
   expect parsed.unparsed.map(each => each.text) == lines
 }
+
+// A name may have spaces, so only its minus sign gives such a line away, and credits are misread.
+test "every debit that follows a space is reported" (amounts: Amounts, style: Style) {
+  name = each("rent", "store 12", "a -x", "café", "")
+  gap = each(" ", "   ")
+  debits = amounts.filter(cents => cents != 0).map(cents => -cents.abs())
+  lines = debits.map(cents => "{name}{gap}{written(cents, style, :minus)}")
+  contents = lines.join("\n")
+  parsed = batch.parse(contents)
+  expect parsed.legs.is_empty()
+  expect parsed.unparsed.map(each => each.text[..]) == lines.map(line => line.trim())
+}
