@@ -28,6 +28,8 @@
 - If nothing less balances a group, all of its lines are returned, since an empty group nets to zero.
 - Group names are compared byte for byte, so `fees` and `Fees` are two groups. A name has to be
   UTF-8, and can't be empty.
+- A name ends in a debit if its last word begins with an ASCII `-` and then an ASCII digit. The last
+  word is what follows the last ASCII space, or else the whole name.
 - ASCII whitespace around a name or an amount is ignored, by `parse_cents` too. That's spaces, tabs,
   line ends and form feeds, but not vertical tabs.
 - Lines end in LF or CR LF, and never in CR alone.
@@ -38,6 +40,6 @@
 - An amount may have a `+`, leading zeros, or no digits on one side of its point, as in `.5` or `5.`.
 - An amount beyond ±92233720368547758.07 is reported as unparsed. A group's net has no such limit.
 - A line with several faults is reported for the first of these: it hasn't exactly one comma, its
-  name has another separator or is otherwise bad, its amount isn't a plain decimal, has more than
-  two places, or is too large.
+  name has another separator, is otherwise bad or ends in a debit, its amount isn't a plain decimal,
+  has more than two places, or is too large.
 - An empty file gives an empty report.

@@ -46,12 +46,15 @@ because one of its legs couldn't be read. `parse_cents("-0.05")` reads one amoun
 Each line is a leg, as `group,amount`, where a debit is negative. Lines are numbered from 1, and a
 group's legs needn't be together. Blank lines are skipped, and so is a first line of `group,amount`.
 There's no quoting, so a group's name can't have a comma or a quotation mark. Nor can it have a
-semicolon, a tab or a `|`, so that a line such as `rent;-5,00` is reported and not misread. An amount
-is a plain decimal with at most two places, so `1.005`, `1.500`, `1e3` and `1,000.00` are all
-rejected.
+semicolon, a tab or a `|`, or a last word that begins with a minus sign and a digit, so that lines
+such as `rent;-5,00` and `rent -5,00` are reported and not misread. An amount is a plain decimal with
+at most two places, so `1.005`, `1.500`, `1e3` and `1,000.00` are all rejected.
 
 These can't be detected, so they get no warning:
 
+- **The credits of a file that's separated by spaces.** Names may have spaces, so `rent 700,00` is
+  still misread, as 0.00 for a group named `rent 700`. So is a debit whose last word doesn't begin
+  with a minus sign and a digit, such as `rent -1 200,00`.
 - **Names that only look alike.** Names are compared byte for byte. A no-break or zero-width space, or
   an accent that's encoded another way, makes a second group, and good lines of both may be listed.
 - **A file that's cut short.** It's judged as it stands. A last line of `rent,50.00` that's cut to
@@ -107,7 +110,8 @@ The proofs start at the bytes that were read, and stop at the report that's hand
 those rules relies on a check at run time. These are only tested:
 
 - The wording of the reasons.
-- That every line of an export with semicolons, tabs or bars is reported.
+- That every line of an export with semicolons, tabs or bars is reported, and every plain debit of
+  one with spaces.
 - That values reach Rust unchanged, that calls can run on several threads, and that a time limit
   stops one.
 - The Rust command's output, arguments and exit codes.

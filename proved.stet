@@ -13,7 +13,9 @@ spec fn is_unpadded(text: [u8]) -> Bool {
 }
 
 spec fn is_name(text: Str) -> Bool {
-  is_unpadded(text) and every c in text.bytes { c is not ',' | ';' | '\t' | '|' | '"' | '\n' }
+  is_unpadded(text)
+    and not batch.ends_in_debit(text)
+    and every c in text.bytes { c is not ',' | ';' | '\t' | '|' | '"' | '\n' }
 }
 
 spec data Margins { before: List<u8>, after: List<u8> }

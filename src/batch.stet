@@ -15,7 +15,12 @@ pub data UnparsedLine {
 }
 
 // Why a line isn't a leg.
-pub type LineError = not_two_fields | other_separator | bad_group | bad_amount(AmountError)
+pub type LineError =
+  | not_two_fields
+  | other_separator
+  | bad_group
+  | debit_in_group
+  | bad_amount(AmountError)
 
 LineError is Shown {
   fn text(self) -> Text {
@@ -24,6 +29,8 @@ LineError is Shown {
       :other_separator =>
         "the group has a semicolon, tab or bar, but only a comma may separate fields"
       :bad_group => "the group is empty, has a quotation mark or isn't UTF-8"
+      :debit_in_group =>
+        "the group's last word looks like a debit, but only a comma may separate fields"
       :bad_amount(reason) => "{reason}"
     }
   }
@@ -57,8 +64,20 @@ spec fn has_other_separator(group: [u8]) -> Bool {
   group.has(';') or group.has('\t') or group.has('|')
 }
 
+spec fn is_bad_text(group: [u8]) -> Bool { group.size == 0 or not is_utf8(group) or group.has('"') }
+
+// Whether the last word begins with a minus sign and then a digit.
+pub spec fn ends_in_debit(group: [u8]) -> Bool {
+  any at in 0..group.size - 1 {
+    (at == 0 or group[at - 1] == ' ')
+      and group[at] == '-'
+      and '0' <= group[at + 1] <= '9'
+      and every later in at..group.size { group[later] != ' ' }
+  }
+}
+
 spec fn is_name(group: [u8]) -> Bool {
-  group.size > 0 and is_utf8(group) and not group.has('"') and not has_other_separator(group)
+  not has_other_separator(group) and not is_bad_text(group) and not ends_in_debit(group)
 }
 
 pub spec fn is_leg(line: [u8]) -> Bool {
@@ -80,7 +99,11 @@ spec fn is_fault_of(line: [u8], reason: LineError) -> Bool {
     :other_separator => has_one_comma and has_other_separator(group_field(line))
     :bad_group => has_one_comma
       and not has_other_separator(group_field(line))
-      and not is_name(group_field(line))
+      and is_bad_text(group_field(line))
+    :debit_in_group => has_one_comma
+      and not has_other_separator(group_field(line))
+      and not is_bad_text(group_field(line))
+      and ends_in_debit(group_field(line))
     :bad_amount(fault) =>
       has_one_comma and is_name(group_field(line)) and amount.is_fault_of(amount_field(line), fault)
   }
@@ -179,6 +202,16 @@ fn parse_leg(number: Int, line: [u8]) -> Leg fails LineError {
   group = name.utf8() else fail :bad_group
   if group.is_empty() or group.has('"') { fail :bad_group }
 
+  // A name may have spaces, so `rent -5,00` can only be told from a leg by its minus sign.
+  if last_word_is_debit(name) { fail :debit_in_group }
+
   cents = amount.parse(rest.trim()) catch reason { fail :bad_amount(reason) }
   Leg { line: number, group, cents }
+}
+
+fn last_word_is_debit(name: [u8]) -> Bool {
+  claim result == ends_in_debit(name)
+
+  start = if name.find_last(' ') is some(space) { space + 1 } else { 0 }
+  start + 1 < name.size and name[start] == '-' and name[start + 1].is_digit()
 }

@@ -39,12 +39,13 @@ fn complaint(line: Str) -> Text { "{parse(line).unparsed[0].reason}" }
 
 // Each line has the fault that's named, and all of those in the rows below it.
 test complaint {
-  `"a";,$99999999999999999999.005,` => "the line isn't a group and an amount with one comma between them"
-  `"a";,$99999999999999999999.005`  => "the group has a semicolon, tab or bar, but only a comma may separate fields"
-  `"a",$99999999999999999999.005`   => "the group is empty, has a quotation mark or isn't UTF-8"
-  "a,$99999999999999999999.005"     => "the amount isn't a plain decimal number"
-  "a,99999999999999999999.005"      => "the amount has more than two decimal places"
-  "a,99999999999999999999.00"       => "the amount's cents don't fit in 64 bits"
+  `"a"; -1,$99999999999999999999.005,` => "the line isn't a group and an amount with one comma between them"
+  `"a"; -1,$99999999999999999999.005`  => "the group has a semicolon, tab or bar, but only a comma may separate fields"
+  `"a" -1,$99999999999999999999.005`   => "the group is empty, has a quotation mark or isn't UTF-8"
+  "a -1,$99999999999999999999.005"     => "the group's last word looks like a debit, but only a comma may separate fields"
+  "a,$99999999999999999999.005"        => "the amount isn't a plain decimal number"
+  "a,99999999999999999999.005"         => "the amount has more than two decimal places"
+  "a,99999999999999999999.00"          => "the amount's cents don't fit in 64 bits"
 }
 
 test "a header with padding inside it is reported, and not skipped" {
@@ -60,4 +61,18 @@ test "a CR by itself doesn't end a line" {
 test "a byte order mark is skipped at the start of a line, and is text anywhere else" {
   expect parse("\u{feff}a,1\n\u{feff}a,2\na\u{feff},3").legs
     == [leg(1, "a", 100), leg(2, "a", 200), leg(3, "a\u{feff}", 300)]
+}
+
+test "a name whose last word begins like a debit is reported" {
+  contents = "rent -1200,00\nrent 700,00\n-5,00\nrent -1.200,x\n a b  -0x\t,1"
+  batch = parse(contents)
+  expect batch.legs == [leg(2, "rent 700", 0)]
+  expect batch.unparsed.map(each => each.line) == [1, 3, 4, 5]
+  expect batch.unparsed.all(each => each.reason == :debit_in_group)
+}
+
+test "any other name may have digits and minus signs" {
+  name = each("store 12", "eu-1", "store - 12", "a -1 b", "a -x", "-", "a --1", "a\u{a0}-1", "a +1")
+  contents = "{name},50"
+  expect parse(contents).legs == [leg(1, name, 5000)]
 }

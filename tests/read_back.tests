@@ -24,7 +24,8 @@ table Name       | text: Str {
   capital        | "Fees"
   spaced         | "café 7"
   like_header    | "group"
-  like_amount    | "-1.00"
+  like_amount    | "1.00"
+  signed_word    | "-1.00 b"
   like_comment   | "#'a':b"
   no_break_space | "\u{a0}fees\u{a0}"
   vertical_tab   | "\u{b}fees\u{b}"
@@ -60,6 +61,8 @@ table Fault       | reason: LineError {
   no_name         | :bad_group
   quoted_name     | :bad_group
   latin_1_name    | :bad_group
+  debit_name      | :debit_in_group
+  debit_word      | :debit_in_group
   no_amount       | :bad_amount(:not_a_number)
   exponent        | :bad_amount(:not_a_number)
   two_signs       | :bad_amount(:not_a_number)
@@ -78,6 +81,8 @@ fn Fault.spoil(self, name: Str, amount: Amount, accent: [u8]) -> List<u8> {
     :no_name => concat([",{number}"])
     :quoted_name => concat(["\"{name}\",{number}"])
     :latin_1_name => concat([name, accent, ",{number}"])
+    :debit_name => concat(["-1.00,{number}"])
+    :debit_word => concat(["{name} -{amount.cents.abs()},{number}"])
     :no_amount => concat(["{name},"])
     :exponent => concat(["{name},{number}e2"])
     :two_signs => concat(["{name},+-{number}"])

@@ -69,6 +69,25 @@ fn a_batch_that_balances_is_not_clean_if_a_line_is_unparsed() {
 }
 
 #[test]
+fn a_debit_after_a_space_is_reported() {
+    let path = batch_file("spaces", "rent -1200,00\nrent 700,00\n-5,00\nrent -1.200,x\n");
+    let reason = "the group's last word looks like a debit, but only a comma may separate fields";
+    let expected = format!(
+        "line 1 \"rent -1200,00\": {reason}\n\
+         line 3 \"-5,00\": {reason}\n\
+         line 4 \"rent -1.200,x\": {reason}\n"
+    );
+    assert_eq!(reconcile(&[&path]), (1, expected, "".into()));
+}
+
+#[test]
+fn names_with_spaces_digits_and_minus_signs_still_balance() {
+    let contents = "store 12,50\nstore 12,-50\neu-1,0\nstore - 12,0\na -1 b,0\na -x,0\n";
+    let path = batch_file("spaced-names", contents);
+    assert_eq!(reconcile(&[&path]), (0, "every group balances\n".into(), "".into()));
+}
+
+#[test]
 fn the_wrong_number_of_arguments_exits_with_two() {
     let usage = "reconcile: usage: reconcile BATCH_FILE [TIME_LIMIT_IN_SECONDS]\n";
     assert_eq!(reconcile(&[]), (2, "".into(), usage.into()));
