@@ -69,6 +69,34 @@ fn a_batch_that_balances_is_not_clean_if_a_line_is_unparsed() {
 }
 
 #[test]
+fn a_group_is_printed_with_the_unparsed_line_that_names_it() {
+    let path = batch_file("mend-one", "a,-100.00\na,60.00\na,40.000\n");
+    let expected = "line 3 \"a,40.000\": the amount has more than two decimal places\n\
+                    group \"a\" nets to -40.00: remove lines 1, 2 (mend unparsed line 3 first)\n";
+    assert_eq!(reconcile(&[&path]), (1, expected.into(), "".into()));
+}
+
+#[test]
+fn only_the_unparsed_lines_that_name_a_group_are_printed_with_it() {
+    let contents = "a,-100.00\na,60.00\na ,40.000\nb,1.00\nA,x\na,1,200.00\na 5\n";
+    let expected = "\
+        line 3 \"a ,40.000\": the amount has more than two decimal places\n\
+        line 5 \"A,x\": the amount isn't a plain decimal number\n\
+        line 6 \"a,1,200.00\": the line isn't a group and an amount with one comma between them\n\
+        line 7 \"a 5\": the line isn't a group and an amount with one comma between them\n\
+        group \"a\" nets to -40.00: remove lines 1, 2 (mend unparsed lines 3, 6 first)\n\
+        group \"b\" nets to 1.00: remove line 4\n";
+    assert_eq!(reconcile(&[&batch_file("mend-two", contents)]), (1, expected.into(), "".into()));
+}
+
+#[test]
+fn a_group_whose_parsed_legs_balance_is_not_printed() {
+    let path = batch_file("mend-none", "a,1.00\na,-1.00\na,x\n");
+    let expected = "line 3 \"a,x\": the amount isn't a plain decimal number\n";
+    assert_eq!(reconcile(&[&path]), (1, expected.into(), "".into()));
+}
+
+#[test]
 fn a_debit_after_a_space_is_reported() {
     let path = batch_file("spaces", "rent -1200,00\nrent 700,00\n-5,00\nrent -1.200,x\n");
     let reason = "the group's last word looks like a debit, but only a comma may separate fields";
