@@ -43,6 +43,10 @@ fn reconcile(contents: [u8]) -> Report {
   claim groups.are_in_order_of_first_legs(legs, result.imbalances)
   claim groups.lets_batch_settle(legs, result.imbalances)
   claim groups.spares_good_lines(legs, result.imbalances)
+  claim every imbalance in result.imbalances {
+    imbalance.unparsed_lines == batch.unparsed_naming(lines, imbalance.group)
+  }
+
   claim terminates
 
   // The `must` line takes the search's sums for counters, and would let them overflow.

@@ -62,6 +62,48 @@ test "with the reported lines blanked, a batch has nothing to report" (legs: Leg
   expect reconcile(lines.join("\n")) == Report { imbalances: [], unparsed: [] }
 }
 
+// No two of these are the same name, though the last two are quoted alike.
+const names: List<List<u8>> = [
+  concat(["a"]),
+  concat(["A"]),
+  concat(["a b"]),
+  concat(["group"]),
+  concat(["a\u{fffd}"]),
+  concat(["a", [0xe9]]),
+]
+
+table Ending  | text: Str | has_comma: Bool {
+  leg         | ",1"      | true
+  no_amount   | ","       | true
+  third_place | ",1.000"  | true
+  third_field | ",a,1"    | true
+  name_alone  | ""        | false
+  no_comma    | " 1"      | false
+}
+
+type NameIndex = Int where 0 <= it < 6
+data Line { name: NameIndex, ending: Ending, has_mark: Bool, is_padded: Bool }
+type Lines = List<Line> where it.size <= 30
+
+test "a group lists all the unparsed lines that were written for it, and no others" (lines: Lines) {
+  var contents = List<u8>()
+  for line in lines {
+    mark = if line.has_mark { "\u{feff}" } else { "" }
+    padding = if line.is_padded { " \t" } else { "" }
+    contents.extend(concat([mark, padding, names[line.name], padding, line.ending.text, "\r\n"]))
+  }
+
+  for imbalance in reconcile(contents).imbalances {
+    var expected = List<Int>()
+    for at, line in lines {
+      is_its_own = names[line.name] == imbalance.group.bytes
+      if is_its_own and line.ending.has_comma and line.ending != :leg { expected.push(at + 1) }
+    }
+
+    expect imbalance.unparsed_lines == expected
+  }
+}
+
 test "an amount by itself is read just as it is in a batch" {
   text = each("-0.05", " -0.05", "12.\t\r", " 1.005 ", "1 000", " ", "\u{a0}1")
   report = reconcile("a,{text}")

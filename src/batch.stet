@@ -133,6 +133,14 @@ pub spec fn are_unparsed_of(lines: [List<u8>], unparsed: [UnparsedLine]) -> Bool
   })
 }
 
+// The numbers of the unparsed lines that have this name before their first comma.
+pub spec fn unparsed_naming(lines: [List<u8>], name: [u8]) -> [Int] {
+  range_list(1, lines.size + 1).filter(number => {
+    line = lines[number - 1]
+    not is_filler(number, line) and not is_leg(line) and line.has(',') and group_field(line) == name
+  })
+}
+
 // Whether each unparsed line is quoted as it stands in the file, with the right reason.
 pub spec fn are_explained(lines: [List<u8>], unparsed: [UnparsedLine]) -> Bool {
   every bad in unparsed {

@@ -11,6 +11,9 @@ pub data Imbalance {
   // The fewest lines whose removal balances the group, in ascending order. Of several such sets,
   // it's the one with the earliest first line, then the earliest second line, and so on.
   lines_to_remove: List<Int>,
+  // The unparsed lines that have this group's name before their first comma, in ascending order.
+  // Mend these first, since the group was judged without them.
+  unparsed_lines: List<Int> = [],
 }
 
 spec fn legs_in(legs: [Leg], group: Str) -> [Leg] { legs.filter(leg => leg.group == group) }

@@ -12,7 +12,12 @@ fn a_report_has_the_imbalances_and_the_unparsed_lines() {
     let report = block_on(find_imbalances(&path)).unwrap();
     assert_eq!(
         report.imbalances,
-        [Imbalance { group: "b".into(), net_cents: 200, lines_to_remove: vec![2] }]
+        [Imbalance {
+            group: "b".into(),
+            net_cents: 200,
+            lines_to_remove: vec![2],
+            unparsed_lines: vec![]
+        }]
     );
 
     let too_many_places = LineError::BadAmount(AmountError::TooManyPlaces);
