@@ -1,9 +1,6 @@
 # Notes
 
 ## Open questions
-- **Should a group with an unparsed line be judged at all?** We judge it on the legs that were read,
-  since a broken line can't be trusted to name its group. Such a group may be reported only because
-  that leg is missing, so mend the unparsed lines before you remove any others.
 - **What should happen when a group takes too long?** The problem is subset sum, for which no method
   is fast on every input. SPEC.md asks for the smallest set and gives no limit, so the library never
   gives up or settles for a larger set. The caller can set a time limit, but then one hard group
@@ -20,11 +17,16 @@
    never rounded.
 6. No line is silently lost: one that holds anything but the header is either counted as a leg or
    reported as unparsed.
+7. A reported group lists all of the unparsed lines that name it, and no others.
 
 ## Other rules
 - A batch file has one leg on each line, as `group,amount`, where a debit is negative. No real name
   has a semicolon, tab or `|`, so one is a sign of another layout, and its line is unparsed.
 - A file that's cut short is judged as it stands, and its last line needs no line end.
+- A group is judged by the legs that were read. If they balance it isn't reported, even where an
+  unparsed line names it.
+- A line names the group whose name is exactly the bytes before its first comma, trimmed as a leg's
+  name is. A line with no comma names none.
 - If nothing less balances a group, all of its lines are returned, since an empty group nets to zero.
 - Group names are compared byte for byte, so `fees` and `Fees` are two groups. A name has to be
   UTF-8, and can't be empty.

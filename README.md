@@ -39,7 +39,10 @@ fn main() -> Result<(), Box<dyn std::error::Error>> {
 ```
 
 **Mend the unparsed lines first.** They count toward no group, so a group may be reported only
-because one of its legs couldn't be read. `parse_cents("-0.05")` reads one amount by itself.
+because one of its legs couldn't be read. A group's `unparsed_lines` are those that have its name
+before their first comma, and the command ends its line with ` (mend unparsed lines 3, 6 first)`.
+
+`parse_cents("-0.05")` reads one amount by itself.
 
 ## The batch file
 
@@ -93,6 +96,7 @@ For whatever bytes are read from the file:
   returned has the earliest first line, then the earliest second line, and so on.
 - Each unbalanced group is reported once, with its exact net, and the groups come in the order of
   their first legs. A group that balances never has a line removed.
+- A reported group lists all of the unparsed lines that name it, in order, and no others.
 - An amount is read as exactly the cents that it spells, and one with more than two places is
   rejected. No sum overflows.
 - Every line but the header and blank ones is either counted as the leg that it spells or reported

@@ -53,7 +53,8 @@ fn reconcile(contents: [u8]) -> Report {
   claim never panics
 
   parsed = batch.parse(contents)
-  Report { imbalances: groups.imbalances_in(parsed.legs), unparsed: parsed.unparsed }
+  imbalances = groups.imbalances_in(parsed.legs, parsed.unparsed_by_name)
+  Report { imbalances, unparsed: parsed.unparsed }
 }
 
 // Reads an amount such as "-0.05" as exact cents, just as it would be read in a batch file.

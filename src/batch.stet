@@ -36,7 +36,11 @@ LineError is Shown {
   }
 }
 
-pub data Batch { legs: List<Leg>, unparsed: List<UnparsedLine> }
+// The numbers of some lines, by the name before their first comma. The names are bytes, since one
+// that isn't UTF-8 mustn't match a group that has U+FFFD in its place.
+pub type LinesByName = Map<[u8], List<Int>>
+
+pub data Batch { legs: List<Leg>, unparsed: List<UnparsedLine>, unparsed_by_name: LinesByName }
 
 const byte_order_mark = "\u{feff}"
 const header = "group,amount"
@@ -141,6 +145,10 @@ pub spec fn unparsed_naming(lines: [List<u8>], name: [u8]) -> [Int] {
   })
 }
 
+pub spec fn are_unparsed_by_name(lines: [List<u8>], by_name: LinesByName) -> Bool {
+  every name: [u8] { (by_name.get(name) else []) == unparsed_naming(lines, name) }
+}
+
 // Whether each unparsed line is quoted as it stands in the file, with the right reason.
 pub spec fn are_explained(lines: [List<u8>], unparsed: [UnparsedLine]) -> Bool {
   every bad in unparsed {
@@ -154,14 +162,16 @@ pub fn parse(contents: [u8]) -> Batch {
   claim are_legs_of(lines_of(contents), result.legs)
   claim are_unparsed_of(lines_of(contents), result.unparsed)
   claim are_explained(lines_of(contents), result.unparsed)
+  claim are_unparsed_by_name(lines_of(contents), result.unparsed_by_name)
 
   lines = contents.split('\n').list()
   spec all = lines_of(contents)
-  var legs = List<Leg>(), unparsed = List<UnparsedLine>()
+  var legs = List<Leg>(), unparsed = List<UnparsedLine>(), unparsed_by_name = LinesByName()
   for at, marked in lines {
     invariant are_legs_of(all[..at], legs)
     invariant are_unparsed_of(all[..at], unparsed)
     invariant are_explained(all, unparsed)
+    invariant are_unparsed_by_name(all[..at], unparsed_by_name)
 
     number = at + 1
     line = skip_marks(marked)
@@ -170,13 +180,17 @@ pub fn parse(contents: [u8]) -> Batch {
     if text.is_empty() or (number == 1 and text.equals_no_case_ascii(header)) { continue }
     leg = parse_leg(number, line) catch reason {
       unparsed.push(UnparsedLine { line: number, text: text.utf8_lossy(), reason })
+      if line.cut(',') is (name, some(_)) {
+        unparsed_by_name.get_or_insert(name.trim(), []).push(number)
+      }
+
       continue
     }
 
     legs.push(leg)
   }
 
-  Batch { legs, unparsed }
+  Batch { legs, unparsed, unparsed_by_name }
 }
 
 // Where files were joined, each one's byte order mark starts a line, and an empty one's adds to it.

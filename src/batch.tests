@@ -8,7 +8,8 @@ test "legs keep their line numbers past a header and blank lines" {
 
 test "a file needs no header, and may be empty" {
   expect parse("\u{feff}a,1\n").legs == [leg(1, "a", 100)]
-  expect parse(each("", "\n", "group,amount\n")) == Batch { legs: [], unparsed: [] }
+  expect parse(each("", "\n", "group,amount\n"))
+    == Batch { legs: [], unparsed: [], unparsed_by_name: Map() }
 }
 
 test "a bad line is reported with its reason, and the lines after it are still read" {

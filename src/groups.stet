@@ -1,6 +1,6 @@
 // Sorts a batch's legs into settlement groups, and finds the imbalance in each.
 
-import ./batch { Leg, are_in_file_order }
+import ./batch { Leg, LinesByName, are_in_file_order }
 import ./removal
 
 // A settlement group whose legs don't sum to zero.
@@ -13,7 +13,7 @@ pub data Imbalance {
   lines_to_remove: List<Int>,
   // The unparsed lines that have this group's name before their first comma, in ascending order.
   // Mend these first, since the group was judged without them.
-  unparsed_lines: List<Int> = [],
+  unparsed_lines: List<Int>,
 }
 
 spec fn legs_in(legs: [Leg], group: Str) -> [Leg] { legs.filter(leg => leg.group == group) }
@@ -73,10 +73,13 @@ pub spec fn spares_good_lines(legs: [Leg], imbalances: [Imbalance]) -> Bool {
   }
 }
 
-pub fn imbalances_in(legs: [Leg]) -> List<Imbalance> {
+pub fn imbalances_in(legs: [Leg], unparsed: LinesByName) -> List<Imbalance> {
   proved require are_in_file_order(legs)
   claim are_imbalances_of(legs, result) and are_in_order_of_first_legs(legs, result)
   claim lets_batch_settle(legs, result) and spares_good_lines(legs, result)
+  claim every imbalance in result {
+    imbalance.unparsed_lines == (unparsed.get(imbalance.group) else [])
+  }
 
   var imbalances = List<Imbalance>()
   groups = by_group(legs)
@@ -104,7 +107,12 @@ pub fn imbalances_in(legs: [Leg]) -> List<Imbalance> {
     net_cents = members.sum(leg => i128(leg.cents))
     if net_cents == 0 { continue }
     proof group_is_in_file_order(legs, group)
-    imbalances.push(Imbalance { group, net_cents, lines_to_remove: removal.best_lines(members) })
+    imbalances.push(Imbalance {
+      group,
+      net_cents,
+      lines_to_remove: removal.best_lines(members),
+      unparsed_lines: unparsed.get(group) else [],
+    })
   }
 
   proof removals_do_no_harm(legs, imbalances)

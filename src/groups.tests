@@ -1,12 +1,15 @@
 import ./batch
 
-fn imbalances(contents: Str) -> List<Imbalance> { imbalances_in(batch.parse(contents).legs) }
+fn imbalances(contents: Str) -> List<Imbalance> {
+  parsed = batch.parse(contents)
+  imbalances_in(parsed.legs, parsed.unparsed_by_name)
+}
 
 test "groups are judged apart, and come in the order of their first legs" {
   expect imbalances("z,1\nok,5\na,-1\nz,-1\nok,-5\nz,0.05\nOK,2") == [
-    Imbalance { group: "z", net_cents: 5, lines_to_remove: [6] },
-    Imbalance { group: "a", net_cents: -100, lines_to_remove: [3] },
-    Imbalance { group: "OK", net_cents: 200, lines_to_remove: [7] },
+    Imbalance { group: "z", net_cents: 5, lines_to_remove: [6], unparsed_lines: [] },
+    Imbalance { group: "a", net_cents: -100, lines_to_remove: [3], unparsed_lines: [] },
+    Imbalance { group: "OK", net_cents: 200, lines_to_remove: [7], unparsed_lines: [] },
   ]
 }
 
@@ -15,8 +18,9 @@ test "a group that balances keeps every line, even those that cancel or are zero
 }
 
 test "a net beyond 64 bits is exact" {
-  expect imbalances("a,92233720368547758.07\na,92233720368547758.07\na,0.02")
-    == [Imbalance { group: "a", net_cents: 1 << 64, lines_to_remove: [1, 2, 3] }]
+  expect imbalances("a,92233720368547758.07\na,92233720368547758.07\na,0.02") == [
+    Imbalance { group: "a", net_cents: 1 << 64, lines_to_remove: [1, 2, 3], unparsed_lines: [] },
+  ]
 }
 
 type Group = rent | fees | cards | wires | fx
@@ -32,5 +36,6 @@ test "however the legs are mixed, groups come in the order of their first" (post
 
   unbalanced =
     seen.filter(group => postings.filter(each => each.0 == group).sum(each => each.1) != 0)
-  expect imbalances_in(legs).map(found => found.group) == unbalanced.map(group => "{group.name}")
+  expect imbalances_in(legs, Map()).map(found => found.group)
+    == unbalanced.map(group => "{group.name}")
 }

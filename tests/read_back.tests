@@ -2,7 +2,7 @@
 // from the values that were written, so it shares nothing with the parser or with its claims.
 
 import ../src/amount { Cents }
-import ../src/batch { Batch, Leg, LineError, UnparsedLine }
+import ../src/batch { Leg, LineError, UnparsedLine }
 
 table Space       | text: Str {
   space           | " "
@@ -112,23 +112,23 @@ type Lines = List<Line> where it.size <= 12
 
 test "a batch reads back as it was written" (lines: Lines, has_last_end: Bool) {
   var contents = List<u8>()
-  var expected = Batch { legs: [], unparsed: [] }
+  var legs = List<Leg>(), unparsed = List<UnparsedLine>()
   for at, each in lines {
     line = at + 1
     written = match each.content {
       :leg(name, name_margins, amount, amount_margins) => {
-        expected.legs.push(Leg { line, group: name.text, cents: amount.cents })
+        legs.push(Leg { line, group: name.text, cents: amount.cents })
         concat([name_margins.around(name.text), ",", amount_margins.around(amount.text())])
       }
       :bad(fault, name, amount) => {
         text = fault.spoil(name.text, amount, "\u{fffd}").into_text() else panic("it's UTF-8")
-        expected.unparsed.push(UnparsedLine { line, text, reason: fault.reason })
+        unparsed.push(UnparsedLine { line, text, reason: fault.reason })
         fault.spoil(name.text, amount, [0xe9])
       }
       :header(capitals) => {
         text = header_in_case(capitals).into_text() else panic("it's ASCII")
         if line > 1 {
-          expected.unparsed.push(UnparsedLine { line, text, reason: :bad_amount(:not_a_number) })
+          unparsed.push(UnparsedLine { line, text, reason: :bad_amount(:not_a_number) })
         }
 
         header_in_case(capitals)
@@ -143,5 +143,6 @@ test "a batch reads back as it was written" (lines: Lines, has_last_end: Bool) {
     }
   }
 
-  expect batch.parse(contents) == expected
+  parsed = batch.parse(contents)
+  expect parsed.legs == legs and parsed.unparsed == unparsed
 }

@@ -63,17 +63,21 @@ fn print_report(report: &Report) -> io::Result<()> {
         writeln!(out, "line {} {:?}: {}", bad.line, bad.text, bad.reason)?;
     }
     for imbalance in &report.imbalances {
-        let lines: Vec<String> = imbalance.lines_to_remove.iter().map(i64::to_string).collect();
-        writeln!(
-            out,
-            "group {:?} nets to {}: remove {} {}",
-            imbalance.group,
-            decimal(imbalance.net_cents),
-            if lines.len() == 1 { "line" } else { "lines" },
-            lines.join(", "),
-        )?;
+        let net = decimal(imbalance.net_cents);
+        write!(out, "group {:?} nets to {net}: ", imbalance.group)?;
+        write!(out, "remove {}", numbered(&imbalance.lines_to_remove))?;
+        if !imbalance.unparsed_lines.is_empty() {
+            write!(out, " (mend unparsed {} first)", numbered(&imbalance.unparsed_lines))?;
+        }
+        writeln!(out)?;
     }
     Ok(())
+}
+
+/// Returns "line 3", or "lines 3, 6".
+fn numbered(lines: &[i64]) -> String {
+    let numbers: Vec<String> = lines.iter().map(i64::to_string).collect();
+    format!("{} {}", if lines.len() == 1 { "line" } else { "lines" }, numbers.join(", "))
 }
 
 fn decimal(cents: i128) -> String {
