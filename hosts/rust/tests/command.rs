@@ -1,27 +1,10 @@
 //! Runs the built `reconcile` command.
 mod common;
 
-use common::{amounts, batch_file};
+use common::{amounts, batch_file, command, outcome, reconcile, EXAMPLE};
 use std::process::{Command, Stdio};
 use std::time::{Duration, Instant};
 use std::{io::Write, thread};
-
-const EXAMPLE: &str = "../../examples/nightly.csv";
-
-/// Returns the exit code, the standard output and the standard error.
-fn reconcile(args: &[&str]) -> (i32, String, String) {
-    outcome(command().args(args))
-}
-
-fn command() -> Command {
-    Command::new(env!("CARGO_BIN_EXE_reconcile"))
-}
-
-fn outcome(command: &mut Command) -> (i32, String, String) {
-    let output = command.output().unwrap();
-    let text = |bytes| String::from_utf8(bytes).unwrap();
-    (output.status.code().unwrap(), text(output.stdout), text(output.stderr))
-}
 
 #[test]
 fn prints_what_to_mend_in_the_example() {

@@ -1,14 +1,9 @@
 //! Large batches, and the shapes of group that a plain search would never finish.
 mod common;
 
-use common::{amounts, batch_file};
+use common::{amounts, batch_file, with_balancing_debit};
 use std::time::Duration;
 use stet_imbalance::{find_imbalances, stet, Imbalance};
-
-fn with_balancing_debit(mut credits: Vec<i64>) -> Vec<i64> {
-    credits.push(-credits.iter().sum::<i64>());
-    credits
-}
 
 fn line(group: usize, cents: i64) -> String {
     let sign = if cents < 0 { "-" } else { "" };

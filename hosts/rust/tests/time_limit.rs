@@ -1,0 +1,92 @@
+//! Runs the command with a time limit, on batches that have groups too hard to solve.
+mod common;
+
+use common::*;
+use std::time::{Duration, Instant};
+
+fn decimal(cents: i64) -> String {
+    format!("{}{}.{:02}", if cents < 0 { "-" } else { "" }, cents.abs() / 100, cents.abs() % 100)
+}
+
+fn group(name: &str, legs: &[i64]) -> String {
+    legs.iter().map(|&cents| format!("{name},{}\n", decimal(cents))).collect()
+}
+
+/// Leg k is 7^(k+20) mod 100000000000031 cents, as a debit where k is odd.
+fn hard_legs() -> Vec<i64> {
+    let power = |n| (0..n).fold(1, |product, _| product * 7 % 100_000_000_000_031);
+    (1..=200).map(|k| if k % 2 == 1 { -power(k + 20) } else { power(k + 20) }).collect()
+}
+
+fn undecided(name: &str, legs: &[i64]) -> String {
+    format!("group {name:?} nets to {}: undecided at the time limit\n", decimal(legs.iter().sum()))
+}
+
+/// Returns the groups `h1` to `h{count}`, and what's printed for them.
+fn hard_groups(count: usize) -> (String, String) {
+    let legs = hard_legs();
+    (1..=count).map(|n| format!("h{n}")).map(|h| (group(&h, &legs), undecided(&h, &legs))).unzip()
+}
+
+/// Returns what's printed, having checked that the command exits with 1, no sooner than its limit
+/// and at most two seconds later.
+fn report_at_limit(name: &str, contents: String, seconds: u64) -> String {
+    let path = batch_file(name, contents);
+    let start = Instant::now();
+    let (code, report, errors) = reconcile(&[&path, &seconds.to_string()]);
+    let took = start.elapsed();
+    assert_eq!((code, errors), (1, "".into()));
+    assert!((seconds..seconds + 2).contains(&took.as_secs()), "{name} took {took:?}");
+    report
+}
+
+#[test]
+fn a_hard_group_is_undecided_and_the_rest_is_reported() {
+    let contents = group("hard", &hard_legs()) + "fees,5.00\nfees,-5.00\nfees,1.00\nfx,1.005\n";
+    let expected = "line 204 \"fx,1.005\": the amount has more than two decimal places\n\
+                    group \"hard\" nets to 2771288820667.40: undecided at the time limit\n\
+                    group \"fees\" nets to 1.00: remove line 203\n";
+    assert_eq!(report_at_limit("one-hard", contents, 2), expected);
+}
+
+#[test]
+fn subscriptions_with_a_short_debit_are_undecided() {
+    let contents = group("subs", &[999, 1999, 4999].repeat(333)) + "subs,-17000.00\nfees,1\n";
+    let expected = "group \"subs\" nets to 9630.01: undecided at the time limit\n\
+                    group \"fees\" nets to 1.00: remove line 1001\n";
+    assert_eq!(report_at_limit("subs", contents, 1), expected);
+}
+
+#[test]
+fn an_easy_group_is_solved_behind_twenty_hard_ones() {
+    let (hard, expected) = hard_groups(20);
+    assert_eq!(
+        report_at_limit("twenty-hard", hard + "fees,1.00\n", 3),
+        expected + "group \"fees\" nets to 1.00: remove line 4001\n"
+    );
+}
+
+#[test]
+fn a_hard_group_that_balances_is_clean_at_once() {
+    let path = batch_file("hard-clean", group("hard", &hard_legs()) + "hard,-2771288820667.40\n");
+    let start = Instant::now();
+    assert_eq!(reconcile(&[&path, "2"]), (0, "every group balances\n".into(), "".into()));
+    assert!(start.elapsed() < Duration::from_secs(2));
+}
+
+#[test]
+fn an_undecided_group_is_printed_with_its_unparsed_line() {
+    let contents = group("hard", &hard_legs()) + "hard,-2771288820667.400\n";
+    let expected = "\
+        line 201 \"hard,-2771288820667.400\": the amount has more than two decimal places\n\
+        group \"hard\" nets to 2771288820667.40: undecided at the time limit \
+        (mend unparsed line 201 first)\n";
+    assert_eq!(report_at_limit("hard-unparsed", contents, 2), expected);
+}
+
+#[test]
+fn an_easy_batch_does_not_wait_for_the_limit() {
+    let start = Instant::now();
+    assert_eq!(reconcile(&[EXAMPLE, "60"]), reconcile(&[EXAMPLE]));
+    assert!(start.elapsed() < Duration::from_secs(3));
+}
