@@ -90,3 +90,41 @@ fn an_easy_batch_does_not_wait_for_the_limit() {
     assert_eq!(reconcile(&[EXAMPLE, "60"]), reconcile(&[EXAMPLE]));
     assert!(start.elapsed() < Duration::from_secs(3));
 }
+
+/// A group that's solved at once, or that balances.
+fn easy_legs(kind: i64) -> Vec<i64> {
+    let mut legs = with_balancing_debit(amounts([2, 9, 5000][kind as usize % 3], 1000, 3000));
+    match kind / 3 {
+        0 => legs.push(legs[1]),
+        1 => legs[0] += 9,
+        _ => {}
+    }
+    legs
+}
+
+#[test]
+fn hard_groups_change_nothing_for_the_others_however_they_are_mixed() {
+    for count in [3, 12, 60] {
+        // In the second batch a blank line stands for each hard leg, so the numbers are the same.
+        let mut lines = vec![];
+        let mut hard = vec![];
+        for (at, kind) in amounts(count, 0, 15).into_iter().enumerate() {
+            let is_hard = kind >= 9 || at == count / 2;
+            let legs = if is_hard { hard_legs() } else { easy_legs(kind) };
+            lines.extend(legs.iter().map(|&cents| (group(&format!("g{at}"), &[cents]), is_hard)));
+            hard.extend(is_hard.then(|| undecided(&format!("g{at}"), &legs)));
+        }
+        let mut mixed: Vec<_> = amounts(lines.len(), 0, 1 << 40).into_iter().zip(lines).collect();
+        mixed.sort();
+        let all: String = mixed.iter().map(|(_, (line, _))| &**line).collect();
+        let easy = mixed.iter().map(|(_, (line, is_hard))| if *is_hard { "\n" } else { line });
+
+        let (_, alone, _) = reconcile(&[&batch_file("mixed-easy", easy.collect::<String>())]);
+        let mut expected: Vec<&str> = alone.split_inclusive('\n').collect();
+        expected.extend(hard.iter().map(String::as_str));
+        expected.sort_by_cached_key(|line| {
+            all.find(&format!("{},", line.split('"').nth(1).unwrap())).unwrap()
+        });
+        assert_eq!(report_at_limit("mixed-all", all, 2), expected.concat());
+    }
+}
