@@ -3,6 +3,7 @@
 must be proved
 must only panic explicitly
 
+import cost
 import io
 import system
 import ./src/amount { AmountError, Cents }
@@ -26,7 +27,8 @@ export fn find_imbalances(path: Str) waits -> Report fails io.Error {
   claim succeeds == (io.read returned _)
   claim if succeeds {
     any io.read(file, _) returned contents {
-      file == system.any_path(path) and result == reconcile(contents)
+      file == system.any_path(path)
+        and any reconcile(bytes) returned report { bytes == contents and result == report }
     }
   }
 
@@ -47,7 +49,9 @@ fn reconcile(contents: [u8]) -> Report {
     imbalance.unparsed_lines == batch.unparsed_naming(lines, imbalance.group)
   }
 
+  // Reading the clock is a call to the host, so `terminates` needs to know that it never waits.
   claim terminates
+  claim cost.wait_time() <= 0s
 
   // The `must` line takes the search's sums for counters, and would let them overflow.
   claim never panics

@@ -7,6 +7,7 @@ import ./dead_ends { DeadEnds }
 import ./subsets { can_reach }
 import ./sum_table { SumTable }
 import ./tail_table { TailTable }
+import ./turn { Turn }
 
 pub type Pruner {
   pub readonly amounts: [Cents],
@@ -48,11 +49,11 @@ pub fn Pruner.rules_out(self, start: Size, count: Size, target: i128, may_scan: 
     or @bounds.rules_out(start, count, target, scans)
 }
 
-pub fn Pruner.count_step(edit self) {
-  claim @amounts == old @amounts
+pub fn Pruner.count_step(edit self, edit turn: Turn) {
+  claim @amounts == old @amounts and turn.end == (old turn).end
 
-  @sums.count_step()
-  @tails.count_step()
+  @sums.count_step(edit turn)
+  @tails.count_step(edit turn)
 }
 
 pub fn Pruner.add_dead_end(edit self, start: Size, count: Size, target: i128) {

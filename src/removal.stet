@@ -2,8 +2,9 @@
 
 import ./amount { Cents }
 import ./batch { Leg, are_in_file_order }
-import ./search
+import ./search { Progress }
 import ./subsets { can_reach, earliest }
+import ./turn { Turn }
 
 // Whether the legs sum to zero once those on these lines are removed.
 pub spec fn balances(legs: [Leg], lines: [Int]) -> Bool {
@@ -39,7 +40,9 @@ pub fn best_lines(legs: [Leg]) -> List<Int> {
   claim is_best(legs, result)
 
   amounts = legs.map(leg => leg.cents)
-  positions = search.smallest_subset(amounts)
+  var progress = Progress(), turn = Turn.endless()
+  positions =
+    search.smallest_subset(amounts, edit progress, edit turn) else panic("the turn has no end")
   lines = positions.map(at => legs[at].line)
   proof smallest_subset_is_best(legs, amounts, positions.size, lines)
   lines

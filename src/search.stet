@@ -3,69 +3,146 @@
 import ./amount { Cents }
 import ./pruner { Pruner }
 import ./subsets { can_reach, earliest }
+import ./turn { Turn }
 
-// Returns their positions in order. Of several such sets, it's the one that comes first.
-pub fn smallest_subset(amounts: [Cents]) -> List<Int> {
+// How far a search has got. It holds none of the pruner's tables, so it's small enough to keep for
+// every group that's waiting for its next turn.
+pub type Progress {
+  // No set of this many amounts or fewer will do.
+  too_few: Size,
+  // The smallest set so far, or none while that's all of the amounts.
+  best: List<Int>?,
+  // Where the search for a smaller one was paused.
+  paused_at: Branch?,
+}
+
+// A search has taken these positions, and needs `rest` from `next` on.
+data Branch { taken: List<Int>, next: Int, rest: i128 }
+
+type Attempt = found(List<Int>) | out_of_reach | paused(Branch)
+
+pub fn Progress.new() -> Progress {
+  claim is_new(result)
+
+  Progress { too_few: 0, best: none, paused_at: none }
+}
+
+pub spec fn is_new(progress: Progress) -> Bool {
+  progress.too_few == 0 and progress.best is none and progress.paused_at is none
+}
+
+// Whether all that the progress says is true of these amounts.
+pub spec fn is_progress_on(amounts: [Cents], progress: Progress) -> Bool {
+  net = amounts.sum()
+  enough = progress.best?.size else amounts.size
+  is_new(progress)
+    or (progress.too_few < enough <= amounts.size
+      and can_reach(amounts, 0, enough, net)
+      and not can_reach(amounts, 0, progress.too_few, net)
+      and (if progress.best is some(found) { found == earliest(amounts, 0, enough, net) })
+      and if progress.paused_at is some(branch) {
+        progress.too_few + 1 < enough
+          and is_on_track(
+            amounts,
+            count_to_try(progress.too_few, enough),
+            net,
+            branch.taken,
+            branch.next,
+            branch.rest,
+          )
+      })
+}
+
+// Returns their positions in order. Of several such sets, it's the one that comes first. If the
+// turn ends before that's known, it returns none, and a later call can go on from `progress`.
+pub fn smallest_subset(amounts: [Cents], edit progress: Progress, edit turn: Turn) -> List<Int>? {
   spec net = amounts.sum()
 
-  claim can_reach(amounts, 0, result.size, net)
-  claim result.size == 0 or not can_reach(amounts, 0, result.size - 1, net)
-  claim result == earliest(amounts, 0, result.size, net)
+  proved require is_progress_on(amounts, progress)
+  claim if result is some(positions) {
+    can_reach(amounts, 0, positions.size, net)
+      and (positions.size == 0 or not can_reach(amounts, 0, positions.size - 1, net))
+      and positions == earliest(amounts, 0, positions.size, net)
+  } else {
+    (old turn).end is not none
+  }
+
+  claim is_progress_on(amounts, progress)
 
   target = amounts.sum(cents => i128(cents))
-  if target == 0 { return [] }
+  if target == 0 { return some([]) }
   proof subsets.all_reach_their_sum(amounts, 0)
 
   var pruner = Pruner(amounts)
-  var best: List<Int>? = none, too_few = 0, enough = amounts.size
-  while too_few + 1 < enough {
-    invariant pruner.amounts == amounts and 0 <= too_few < enough <= amounts.size
-    invariant can_reach(amounts, 0, enough, net) and not can_reach(amounts, 0, too_few, net)
-    invariant if best is some(found) {
-      found.size == enough and found == earliest(amounts, 0, enough, net)
-    } else {
-      enough == amounts.size
-    }
+  var enough = progress.best?.size else amounts.size
+  while progress.too_few + 1 < enough {
+    invariant pruner.amounts == amounts and turn.end == (old turn).end
+    invariant enough == (progress.best?.size else amounts.size)
+      and is_progress_on(amounts, progress)
 
-    // A search costs much more for each amount that it may take, so small counts are tried one by
-    // one. Large ones grow by a quarter until one is enough, and then the gap is halved.
-    count = min(too_few + 1 + too_few / 4, (too_few + enough) / 2)
-    if first_subset(amounts, count, target, edit pruner) is some(found) {
-      proof subsets.earliest_within(amounts, 0, count, net, found.size)
-      prove too_few < found.size by {
-        if found.size <= too_few {
-          subsets.more_can_reach(amounts, 0, found.size, net, 0, too_few)
+    count = count_to_try(progress.too_few, enough)
+    from = progress.paused_at.take() else Branch { taken: [], next: 0, rest: target }
+    match first_subset(amounts, count, target, from, edit pruner, edit turn) {
+      :found(found) => {
+        proof subsets.earliest_within(amounts, 0, count, net, found.size)
+        prove progress.too_few < found.size by {
+          if found.size <= progress.too_few {
+            subsets.more_can_reach(amounts, 0, found.size, net, 0, progress.too_few)
+          }
         }
-      }
 
-      enough = found.size
-      best = found
-    } else {
-      too_few = count
+        enough = found.size
+        progress.best = found
+      }
+      :out_of_reach => progress.too_few = count
+      :paused(branch) => {
+        progress.paused_at = branch
+        return none
+      }
     }
   }
 
-  if best is some(found) { return found }
+  if progress.best is some(found) { return found }
   proof subsets.earliest_is_all(amounts, 0, net)
   List.filled_by(amounts.size, at => at)
 }
 
-// Returns the positions of the earliest `count` or fewer amounts that add up to `target`. It's a
+// A search costs much more for each amount that it may take, so small counts are tried one by one.
+// Large ones grow by a quarter until one is enough, and then the gap is halved.
+fn count_to_try(too_few: Size, enough: Size) -> Size {
+  min(too_few + 1 + too_few / 4, (too_few + enough) / 2)
+}
+
+// Finds the positions of the earliest `count` or fewer amounts that add up to `target`. It's a
 // depth-first search, which keeps its own stack since it may go as deep as the list is long.
-fn first_subset(amounts: [Cents], count: Size, target: i128, edit pruner: Pruner) -> List<Int>? {
+fn first_subset(
+  amounts: [Cents],
+  count: Size,
+  target: i128,
+  take from: Branch,
+  edit pruner: Pruner,
+  edit turn: Turn,
+) -> Attempt {
   proved require pruner.amounts == amounts
   proved require -(1 << 111) <= target <= 1 << 111
-  claim pruner.amounts == amounts
-  claim (result is not none) == can_reach(amounts, 0, count, target)
-  claim if result is some(found) { found == earliest(amounts, 0, count, target) }
+  proved require is_on_track(amounts, count, target, from.taken, from.next, from.rest)
+  claim pruner.amounts == amounts and turn.end == (old turn).end
+  claim match result {
+    :found(found) =>
+      can_reach(amounts, 0, count, target) and found == earliest(amounts, 0, count, target)
+    :out_of_reach => not can_reach(amounts, 0, count, target)
+    :paused(at) =>
+      turn.end is not none and is_on_track(amounts, count, target, at.taken, at.next, at.rest)
+  }
 
-  var taken = List<Int>(), next = 0, rest = target, may_scan = true
+  var taken = take from.taken, next = from.next, rest = from.rest, may_scan = true
   while rest != 0 {
-    invariant pruner.amounts == amounts
+    invariant pruner.amounts == amounts and turn.end == (old turn).end
     invariant is_on_track(amounts, count, target, taken, next, rest)
     decreases steps_from(amounts.size - next) + taken.sum(at => steps_from(amounts.size - at - 1))
 
-    pruner.count_step()
+    if turn.is_over() { return :paused(Branch { taken, next, rest }) }
+    pruner.count_step(edit turn)
     if next < amounts.size
         and taken.size < count
         and not pruner.rules_out(next, count - taken.size, rest, may_scan) {
@@ -74,7 +151,7 @@ fn first_subset(amounts: [Cents], count: Size, target: i128, edit pruner: Pruner
       next += 1
       may_scan = true
     } else {
-      last = try taken.pop()
+      last = taken.pop() else return :out_of_reach
 
       // A branch that ended at its first step isn't worth remembering, and passing over the amount
       // that began it seldom tightens a bound.
@@ -87,7 +164,7 @@ fn first_subset(amounts: [Cents], count: Size, target: i128, edit pruner: Pruner
   }
 
   proof track_leads_to_earliest(amounts, count, target, taken, next, rest)
-  taken
+  :found(taken)
 }
 
 // The most steps that a branch takes, if it has this many amounts left to choose from.

@@ -1,6 +1,23 @@
 import random
 
-test smallest_subset {
+// Searches to the end in one turn, and again in the shortest turns that there are, which must make
+// no difference. An overstated size cuts each of those to a single step.
+fn searched(amounts: [Cents]) -> List<Int> {
+  positions = in_turns(amounts, Turn.endless())
+  expect in_turns(amounts, Turn(MonotonicTime.distant_past(), amounts.size)) == positions
+  expect in_turns(amounts, Turn(MonotonicTime.distant_past(), 3_000_000)) == positions
+  positions
+}
+
+fn in_turns(amounts: [Cents], each_turn: Turn) -> List<Int> {
+  var progress = Progress()
+  loop {
+    var turn = copy each_turn
+    if smallest_subset(amounts, edit progress, edit turn) is some(positions) { return positions }
+  }
+}
+
+test searched {
   []                     => []
   [500, -500]            => []
   [0, 0]                 => []
@@ -15,9 +32,9 @@ test smallest_subset {
 
 test "sums beyond 64 bits are exact" {
   most = Int.max_value()
-  expect smallest_subset([most, most, 2]) == [0, 1, 2]
-  expect smallest_subset([most, most, most, -most]) == [0, 1]
-  expect smallest_subset([-most, -most, most, most]).is_empty()
+  expect searched([most, most, 2]) == [0, 1, 2]
+  expect searched([most, most, most, -most]) == [0, 1]
+  expect searched([-most, -most, most, most]).is_empty()
 }
 
 // Tries every subset, and keeps the best one whose removal leaves a sum of zero.
@@ -38,7 +55,7 @@ fn by_brute_force(amounts: [Cents]) -> List<Int> {
 test "agrees with brute force on every short list of small amounts" {
   for code in 0..7.pow(5) {
     amounts = List<Cents>.filled_by(5, at => code / 7.pow(at) % 7 - 3)
-    expect smallest_subset(amounts) == by_brute_force(amounts)
+    expect searched(amounts) == by_brute_force(amounts)
   }
 }
 
@@ -46,7 +63,7 @@ test "agrees with brute force on random groups" (seed: u64) {
   var rng = random.new(seed)
   spread = rng.choice([4, 30, 300, 5000]) else panic("there are choices")
   amounts = List<Cents>.filled_by(rng.below(13), _ => rng.below(2 * spread + 1) - spread)
-  expect smallest_subset(amounts) == by_brute_force(amounts)
+  expect searched(amounts) == by_brute_force(amounts)
 }
 
 test "agrees with brute force where all but a few amounts are round" (seed: u64) {
@@ -56,11 +73,11 @@ test "agrees with brute force where all but a few amounts are round" (seed: u64)
     unit * (rng.below(13) - 6) + if rng.below(4) == 0 { rng.below(7) - 3 } else { 0 }
   })
 
-  expect smallest_subset(amounts) == by_brute_force(amounts)
+  expect searched(amounts) == by_brute_force(amounts)
 }
 
 type ShortList = List<Cents> where it.size <= 10
 
 test "agrees with brute force on any amounts" (amounts: ShortList) {
-  expect smallest_subset(amounts) == by_brute_force(amounts)
+  expect searched(amounts) == by_brute_force(amounts)
 }

@@ -4,6 +4,7 @@
 
 import ./amount { Cents }
 import ./subsets { can_reach, is_small }
+import ./turn { Turn }
 
 // For each sum, the last position from which the amounts can still make it.
 type Layer = Map<i128, Size>
@@ -54,8 +55,8 @@ pub fn SumTable.rules_out(self, start: Size, count: Size, target: i128) -> Bool 
 
 // Counts a step of the search. A layer is added only once the search has taken as many steps as
 // the layer costs to build, so an easy group never pays for a large table.
-pub fn SumTable.count_step(edit self) {
-  claim @amounts == old @amounts
+pub fn SumTable.count_step(edit self, edit turn: Turn) {
+  claim @amounts == old @amounts and turn.end == (old turn).end
 
   steps = @steps_until_growth else return
   if steps > 0 {
@@ -63,7 +64,7 @@ pub fn SumTable.count_step(edit self) {
     return
   }
 
-  layer = next_layer(@amounts, @depth(), @layers[@depth()])
+  layer = next_layer(@amounts, @depth(), @layers[@depth()], edit turn) else return
   cost = layer.values().sum(last => i128(last))
   @layers.push(layer)
   has_room = @layers.sum(each => i128(each.size)) + cost <= max_entries
@@ -78,16 +79,19 @@ fn only_zero(amounts: [Cents]) -> Layer {
   layer
 }
 
-// Puts each amount in front of each sum that the amounts after it can make.
-fn next_layer(amounts: [Cents], count: Int, layer: Layer) -> Layer {
+// Puts each amount in front of each sum that the amounts after it can make. A large layer takes
+// a long time, so it returns none if the turn ends first.
+fn next_layer(amounts: [Cents], count: Int, layer: Layer, edit turn: Turn) -> Layer? {
   proved require count >= 0 and misses_nothing(amounts, count, layer)
-  claim misses_nothing(amounts, count + 1, result)
+  claim if result is some(built) { misses_nothing(amounts, count + 1, built) }
+  claim turn.end == (old turn).end
 
   var next = only_zero(amounts)
   for sum, last in layer {
     invariant fits(amounts, next) and lists(next, 0, amounts.size)
     invariant every done, end in layer { _rest.has(done) or extends(amounts, next, done, end) }
 
+    if turn.is_over() { return none }
     spec before = next
     for at, cents in amounts[..last] {
       invariant fits(amounts, next) and extends(amounts, next, sum, at)

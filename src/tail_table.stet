@@ -3,6 +3,7 @@
 
 import ./amount { Cents }
 import ./subsets { can_reach, is_small }
+import ./turn { Turn }
 
 // For each sum, the fewest amounts that make it.
 type Layer = Map<i128, Size>
@@ -55,8 +56,8 @@ pub fn TailTable.rules_out(self, start: Size, count: Size, target: i128) -> Bool
 }
 
 // Counts a step of the search, which pays for the layers as it does in a SumTable.
-pub fn TailTable.count_step(edit self) {
-  claim @amounts == old @amounts
+pub fn TailTable.count_step(edit self, edit turn: Turn) {
+  claim @amounts == old @amounts and turn.end == (old turn).end
 
   steps = @steps_until_growth else return
   if steps > 0 {
@@ -66,18 +67,19 @@ pub fn TailTable.count_step(edit self) {
 
   start = @amounts.size - @layers.size
   if start < 0 { return }
-  layer = next_layer(@amounts, start, @layers[@layers.size - 1])
+  layer = next_layer(@amounts, start, @layers[@layers.size - 1], edit turn) else return
   cost = 2 * layer.size
   @layers.push(layer)
   has_room = @layers.sum(each => i128(each.size)) + cost <= max_entries
   @steps_until_growth = if has_room { cost } else { none }
 }
 
-// Adds the amount at `start` to each sum of those after it.
-fn next_layer(amounts: [Cents], start: Size, layer: Layer) -> Layer {
+// Adds the amount at `start` to each sum of those after it, or returns none if the turn ends first.
+fn next_layer(amounts: [Cents], start: Size, layer: Layer, edit turn: Turn) -> Layer? {
   require start < amounts.size
   proved require misses_nothing(amounts, start + 1, layer)
-  claim misses_nothing(amounts, start, result)
+  claim if result is some(built) { misses_nothing(amounts, start, built) }
+  claim turn.end == (old turn).end
 
   cents = amounts[start]
   var next = layer
@@ -87,6 +89,7 @@ fn next_layer(amounts: [Cents], start: Size, layer: Layer) -> Layer {
       lists(next, each, count) and (_rest.has(each) or lists(next, each + cents, count + 1))
     }
 
+    if turn.is_over() { return none }
     edit known = next.get_or_insert(sum + cents, fewest + 1)
     known = min(known, fewest + 1)
   }
