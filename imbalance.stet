@@ -25,17 +25,18 @@ pub data Report {
 export fn find_imbalances(path: Str) waits -> Report fails io.Error {
   claim never uses files except [files.read]
   claim succeeds == (io.read returned _)
+  claim if succeeds { groups.are_all_solved(result.imbalances) }
   claim if succeeds {
     any io.read(file, _) returned contents {
       file == system.any_path(path)
-        and any reconcile(bytes) returned report { bytes == contents and result == report }
+        and any reconcile(bytes, _) returned report { bytes == contents and result == report }
     }
   }
 
   reconcile(io.read(system.any_path(path)))
 }
 
-fn reconcile(contents: [u8]) -> Report {
+fn reconcile(contents: [u8], deadline: MonotonicTime? = none) -> Report {
   spec lines = batch.lines_of(contents)
   spec legs = batch.parse(contents).legs
 
@@ -45,6 +46,7 @@ fn reconcile(contents: [u8]) -> Report {
   claim groups.are_in_order_of_first_legs(legs, result.imbalances)
   claim groups.lets_batch_settle(legs, result.imbalances)
   claim groups.spares_good_lines(legs, result.imbalances)
+  claim if deadline is none { groups.are_all_solved(result.imbalances) }
   claim every imbalance in result.imbalances {
     imbalance.unparsed_lines == batch.unparsed_naming(lines, imbalance.group)
   }
@@ -57,7 +59,7 @@ fn reconcile(contents: [u8]) -> Report {
   claim never panics
 
   parsed = batch.parse(contents)
-  imbalances = groups.imbalances_in(parsed.legs, parsed.unparsed_by_name)
+  imbalances = groups.imbalances_in(parsed.legs, parsed.unparsed_by_name, deadline)
   Report { imbalances, unparsed: parsed.unparsed }
 }
 

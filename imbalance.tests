@@ -23,7 +23,7 @@ test "a batch file is reported with its imbalances and its bad lines" {
   Fs.files["nightly.csv"] = copy nightly.bytes
   expect find_imbalances("nightly.csv") == Report {
     imbalances: [
-      Imbalance { group: "cards", net_cents: 1000, lines_to_remove: [6], unparsed_lines: [] },
+      Imbalance { group: "cards", net_cents: 1000, remedy: :remove([6]), unparsed_lines: [] },
     ],
     unparsed: [UnparsedLine { line: 10, text: "fx,1.005", reason: :bad_amount(:too_many_places) }],
   }
@@ -45,7 +45,7 @@ test "a failing disk never gives a wrong report" {
 test "a group is judged without its unparsed lines" {
   report = reconcile("a,-1.00\na,1.000")
   expect report.imbalances
-    == [Imbalance { group: "a", net_cents: -100, lines_to_remove: [1], unparsed_lines: [2] }]
+    == [Imbalance { group: "a", net_cents: -100, remedy: :remove([1]), unparsed_lines: [2] }]
   expect report.unparsed.map(each => each.line) == [2]
 }
 
@@ -59,7 +59,8 @@ test "with the reported lines blanked, a batch has nothing to report" (legs: Leg
   })
 
   for imbalance in reconcile(lines.join("\n")).imbalances {
-    for line in imbalance.lines_to_remove { lines[line - 1] = "" }
+    :remove(removed) = imbalance.remedy else panic("there's no time limit")
+    for line in removed { lines[line - 1] = "" }
   }
 
   expect reconcile(lines.join("\n")) == Report { imbalances: [], unparsed: [] }

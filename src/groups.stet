@@ -1,16 +1,15 @@
 // Sorts a batch's legs into settlement groups, and finds the imbalance in each.
 
 import ./batch { Leg, LinesByName, are_in_file_order }
-import ./removal
+import ./removal { Remedy }
+import ./schedule
 
 // A settlement group whose legs don't sum to zero.
 pub data Imbalance {
   group: Text,
-  // The sum of the group's legs, and so also the sum of those to remove.
+  // The sum of the group's legs, and so also the sum of any to remove.
   net_cents: i128,
-  // The fewest lines whose removal balances the group, in ascending order. Of several such sets,
-  // it's the one with the earliest first line, then the earliest second line, and so on.
-  lines_to_remove: List<Int>,
+  remedy: Remedy,
   // The unparsed lines that have this group's name before their first comma, in ascending order.
   // Mend these first, since the group was judged without them.
   unparsed_lines: List<Int>,
@@ -23,10 +22,11 @@ spec fn net_of(legs: [Leg], group: Str) -> Int { legs_in(legs, group).sum(leg =>
 spec fn is_imbalance_of(legs: [Leg], imbalance: Imbalance) -> Bool {
   imbalance.net_cents == net_of(legs, imbalance.group)
     and imbalance.net_cents != 0
-    and removal.is_best(legs_in(legs, imbalance.group), imbalance.lines_to_remove)
+    and removal.is_best_if_decided(legs_in(legs, imbalance.group), imbalance.remedy)
 }
 
-// Whether these are just the unbalanced groups, once each, with their nets and their best lines.
+// Whether these are just the unbalanced groups, once each, with their nets, and with their best
+// lines unless they're undecided.
 pub spec fn are_imbalances_of(legs: [Leg], imbalances: [Imbalance]) -> Bool {
   (every imbalance in imbalances { is_imbalance_of(legs, imbalance) })
     and (every leg in legs {
@@ -50,17 +50,34 @@ pub spec fn are_in_order_of_first_legs(legs: [Leg], imbalances: [Imbalance]) -> 
   }
 }
 
+pub spec fn are_all_solved(imbalances: [Imbalance]) -> Bool {
+  every imbalance in imbalances { imbalance.remedy is :remove(_) }
+}
+
+spec fn is_undecided(imbalances: [Imbalance], group: Str) -> Bool {
+  any imbalance in imbalances { imbalance.group == group and imbalance.remedy is :undecided }
+}
+
+spec fn lines_to_remove(imbalance: Imbalance) -> [Int] {
+  if imbalance.remedy is :remove(lines) { lines } else { [] }
+}
+
 spec fn is_removed(imbalances: [Imbalance], line: Int) -> Bool {
-  any imbalance in imbalances { imbalance.lines_to_remove.has(line) }
+  any imbalance in imbalances { lines_to_remove(imbalance).has(line) }
 }
 
 spec fn kept_cents(legs: [Leg], imbalances: [Imbalance], group: Str) -> Int {
   legs_in(legs, group).filter(leg => not is_removed(imbalances, leg.line)).sum(leg => leg.cents)
 }
 
-// Whether every group sums to zero once all the reported lines are deleted from the file.
+// Whether every group but the undecided ones sums to zero once all the reported lines are deleted
+// from the file.
 pub spec fn lets_batch_settle(legs: [Leg], imbalances: [Imbalance]) -> Bool {
-  every leg in legs { kept_cents(legs, imbalances, leg.group) == 0 }
+  every leg in legs { settles(legs, imbalances, leg.group) }
+}
+
+spec fn settles(legs: [Leg], imbalances: [Imbalance], group: Str) -> Bool {
+  is_undecided(imbalances, group) or kept_cents(legs, imbalances, group) == 0
 }
 
 // Whether every reported line is a leg of a group that doesn't balance.
@@ -73,15 +90,20 @@ pub spec fn spares_good_lines(legs: [Leg], imbalances: [Imbalance]) -> Bool {
   }
 }
 
-pub fn imbalances_in(legs: [Leg], unparsed: LinesByName) -> List<Imbalance> {
+pub fn imbalances_in(
+  legs: [Leg],
+  unparsed: LinesByName,
+  deadline: MonotonicTime?,
+) -> List<Imbalance> {
   proved require are_in_file_order(legs)
   claim are_imbalances_of(legs, result) and are_in_order_of_first_legs(legs, result)
   claim lets_batch_settle(legs, result) and spares_good_lines(legs, result)
+  claim if deadline is none { are_all_solved(result) }
   claim every imbalance in result {
     imbalance.unparsed_lines == (unparsed.get(imbalance.group) else [])
   }
 
-  var imbalances = List<Imbalance>()
+  var imbalances = List<Imbalance>(), unbalanced = List<[Leg]>()
   groups = by_group(legs)
   for group, members in groups {
     // The report stays in order, because each group that's left begins after all those in it.
@@ -103,6 +125,10 @@ pub fn imbalances_in(legs: [Leg], unparsed: LinesByName) -> List<Imbalance> {
       every earlier in 0..later { imbalances[earlier].group != imbalances[later].group }
     }
 
+    invariant unbalanced.size == imbalances.size and every at, imbalance in imbalances {
+      unbalanced[at] == legs_in(legs, imbalance.group) and are_in_file_order(unbalanced[at])
+    }
+
     prove members == legs_in(legs, group)
     net_cents = members.sum(leg => i128(leg.cents))
     if net_cents == 0 { continue }
@@ -110,9 +136,15 @@ pub fn imbalances_in(legs: [Leg], unparsed: LinesByName) -> List<Imbalance> {
     imbalances.push(Imbalance {
       group,
       net_cents,
-      lines_to_remove: removal.best_lines(members),
+      remedy: :undecided,
       unparsed_lines: unparsed.get(group) else [],
     })
+
+    unbalanced.push(members)
+  }
+
+  for at, remedy in take schedule.remedies_for(unbalanced, deadline) {
+    imbalances[at].remedy = remedy
   }
 
   proof removals_do_no_harm(legs, imbalances)
@@ -160,7 +192,7 @@ proof fn group_is_in_file_order(legs: [Leg], group: Str) {
 proof fn removals_do_no_harm(legs: [Leg], imbalances: [Imbalance]) {
   require are_in_file_order(legs), are_imbalances_of(legs, imbalances)
   claim lets_batch_settle(legs, imbalances) by {
-    prove every leg in legs { kept_cents(legs, imbalances, leg.group) == 0 } by {
+    prove every leg in legs { settles(legs, imbalances, leg.group) } by {
       group_settles(legs, imbalances, leg)
     }
   }
@@ -174,7 +206,7 @@ proof fn removals_do_no_harm(legs: [Leg], imbalances: [Imbalance]) {
 
 proof fn group_settles(legs: [Leg], imbalances: [Imbalance], leg: Leg) {
   require are_in_file_order(legs), are_imbalances_of(legs, imbalances), legs.has(leg)
-  claim kept_cents(legs, imbalances, leg.group) == 0
+  claim settles(legs, imbalances, leg.group)
 
   members = legs_in(legs, leg.group)
   prove every imbalance in imbalances { names_own_legs(legs, imbalance) } by {
@@ -182,10 +214,11 @@ proof fn group_settles(legs: [Leg], imbalances: [Imbalance], leg: Leg) {
   }
 
   if imbalances.first_where(imbalance => imbalance.group == leg.group) is some(own) {
+    if own.remedy is :undecided { return }
     filter_same(
       members,
       each => not is_removed(imbalances, each.line),
-      each => not own.lines_to_remove.has(each.line),
+      each => not lines_to_remove(own).has(each.line),
     )
   } else {
     filter_all(members, each => not is_removed(imbalances, each.line))
@@ -193,11 +226,11 @@ proof fn group_settles(legs: [Leg], imbalances: [Imbalance], leg: Leg) {
 }
 
 spec fn names_own_legs(legs: [Leg], imbalance: Imbalance) -> Bool {
-  (every line in imbalance.lines_to_remove {
+  (every line in lines_to_remove(imbalance) {
     any leg in legs { leg.line == line }
   })
     and every leg in legs {
-      if imbalance.lines_to_remove.has(leg.line) { leg.group == imbalance.group }
+      if lines_to_remove(imbalance).has(leg.line) { leg.group == imbalance.group }
     }
 }
 
@@ -205,7 +238,7 @@ proof fn lines_are_its_own(legs: [Leg], imbalance: Imbalance) {
   require are_in_file_order(legs), is_imbalance_of(legs, imbalance)
   claim names_own_legs(legs, imbalance)
 
-  prove every line in imbalance.lines_to_remove {
+  prove every line in lines_to_remove(imbalance) {
     any leg in legs_in(legs, imbalance.group) { leg.line == line }
   }
 }

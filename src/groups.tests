@@ -2,14 +2,14 @@ import ./batch
 
 fn imbalances(contents: Str) -> List<Imbalance> {
   parsed = batch.parse(contents)
-  imbalances_in(parsed.legs, parsed.unparsed_by_name)
+  imbalances_in(parsed.legs, parsed.unparsed_by_name, none)
 }
 
 test "groups are judged apart, and come in the order of their first legs" {
   expect imbalances("z,1\nok,5\na,-1\nz,-1\nok,-5\nz,0.05\nOK,2") == [
-    Imbalance { group: "z", net_cents: 5, lines_to_remove: [6], unparsed_lines: [] },
-    Imbalance { group: "a", net_cents: -100, lines_to_remove: [3], unparsed_lines: [] },
-    Imbalance { group: "OK", net_cents: 200, lines_to_remove: [7], unparsed_lines: [] },
+    Imbalance { group: "z", net_cents: 5, remedy: :remove([6]), unparsed_lines: [] },
+    Imbalance { group: "a", net_cents: -100, remedy: :remove([3]), unparsed_lines: [] },
+    Imbalance { group: "OK", net_cents: 200, remedy: :remove([7]), unparsed_lines: [] },
   ]
 }
 
@@ -19,7 +19,7 @@ test "a group that balances keeps every line, even those that cancel or are zero
 
 test "a net beyond 64 bits is exact" {
   expect imbalances("a,92233720368547758.07\na,92233720368547758.07\na,0.02") == [
-    Imbalance { group: "a", net_cents: 1 << 64, lines_to_remove: [1, 2, 3], unparsed_lines: [] },
+    Imbalance { group: "a", net_cents: 1 << 64, remedy: :remove([1, 2, 3]), unparsed_lines: [] },
   ]
 }
 
@@ -36,6 +36,6 @@ test "however the legs are mixed, groups come in the order of their first" (post
 
   unbalanced =
     seen.filter(group => postings.filter(each => each.0 == group).sum(each => each.1) != 0)
-  expect imbalances_in(legs, Map()).map(found => found.group)
+  expect imbalances_in(legs, Map(), none).map(found => found.group)
     == unbalanced.map(group => "{group.name}")
 }

@@ -6,6 +6,11 @@ import ./search { Progress }
 import ./subsets { can_reach, earliest }
 import ./turn { Turn }
 
+// What to do about a group that doesn't balance. `remove` has the fewest lines whose removal
+// balances it, in ascending order. Of several such sets, it's the one with the earliest first line,
+// then the earliest second line, and so on. It's `undecided` if the time limit came first.
+pub type Remedy = remove(List<Int>) | undecided
+
 // Whether the legs sum to zero once those on these lines are removed.
 pub spec fn balances(legs: [Leg], lines: [Int]) -> Bool {
   legs.filter(leg => not lines.has(leg.line)).sum(leg => leg.cents) == 0
@@ -35,17 +40,25 @@ pub spec fn comes_no_later(lines: [Int], rival: [Int]) -> Bool {
   lines[0] < rival[0] or (lines[0] == rival[0] and comes_no_later(lines[1..], rival[1..]))
 }
 
-pub fn best_lines(legs: [Leg]) -> List<Int> {
-  proved require are_in_file_order(legs)
-  claim is_best(legs, result)
+pub spec fn is_best_if_decided(legs: [Leg], remedy: Remedy) -> Bool {
+  if remedy is :remove(lines) { is_best(legs, lines) }
+}
+
+pub spec fn is_progress_on(legs: [Leg], progress: Progress) -> Bool {
+  search.is_progress_on(legs.map(leg => leg.cents), progress)
+}
+
+// Goes on from `progress` until the group is solved or the turn is over.
+pub fn find_remedy(legs: [Leg], edit progress: Progress, edit turn: Turn) -> Remedy {
+  proved require are_in_file_order(legs), is_progress_on(legs, progress)
+  claim is_best_if_decided(legs, result) and is_progress_on(legs, progress)
+  claim if (old turn).end is none { result is :remove(_) }
 
   amounts = legs.map(leg => leg.cents)
-  var progress = Progress(), turn = Turn.endless()
-  positions =
-    search.smallest_subset(amounts, edit progress, edit turn) else panic("the turn has no end")
+  positions = search.smallest_subset(amounts, edit progress, edit turn) else return :undecided
   lines = positions.map(at => legs[at].line)
   proof smallest_subset_is_best(legs, amounts, positions.size, lines)
-  lines
+  :remove(lines)
 }
 
 // What follows shows that the search's terms, which are about positions, mean what `is_best` says.

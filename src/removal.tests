@@ -2,6 +2,12 @@ fn group(legs: [(Int, Cents)]) -> List<Leg> {
   legs.map(((line, cents)) => Leg { line, group: "a", cents })
 }
 
+fn best_lines(legs: [Leg]) -> List<Int> {
+  var progress = Progress(), turn = Turn.endless()
+  :remove(lines) = find_remedy(legs, edit progress, edit turn) else panic("the turn has no end")
+  lines
+}
+
 test "a smaller set is chosen over an earlier one" {
   expect best_lines(group([(2, 300), (3, 400), (5, -700), (8, 700)])) == [8]
 }

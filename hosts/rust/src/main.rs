@@ -4,7 +4,7 @@
 use std::io::{self, Write};
 use std::sync::mpsc::{self, RecvTimeoutError};
 use std::{env, error::Error, process::ExitCode, thread, time::Duration};
-use stet_imbalance::{find_imbalances, stet, Report};
+use stet_imbalance::{find_imbalances, stet, Remedy, Report};
 
 // `env::args` and `println!` panic on a bad argument or a failed write, which would exit with 101.
 fn main() -> ExitCode {
@@ -65,7 +65,10 @@ fn print_report(report: &Report) -> io::Result<()> {
     for imbalance in &report.imbalances {
         let net = decimal(imbalance.net_cents);
         write!(out, "group {:?} nets to {net}: ", imbalance.group)?;
-        write!(out, "remove {}", numbered(&imbalance.lines_to_remove))?;
+        match &imbalance.remedy {
+            Remedy::Remove(lines) => write!(out, "remove {}", numbered(lines))?,
+            Remedy::Undecided => write!(out, "undecided at the time limit")?,
+        }
         if !imbalance.unparsed_lines.is_empty() {
             write!(out, " (mend unparsed {} first)", numbered(&imbalance.unparsed_lines))?;
         }

@@ -3,7 +3,7 @@ mod common;
 
 use common::{amounts, batch_file, with_balancing_debit};
 use std::time::Duration;
-use stet_imbalance::{find_imbalances, stet, Imbalance};
+use stet_imbalance::{find_imbalances, stet, Imbalance, Remedy};
 
 fn line(group: usize, cents: i64) -> String {
     let sign = if cents < 0 { "-" } else { "" };
@@ -18,10 +18,15 @@ fn imbalances(name: &str, contents: String) -> Vec<Imbalance> {
     report.imbalances
 }
 
+fn lines_to_remove(imbalance: Imbalance) -> Vec<i64> {
+    let Remedy::Remove(lines) = imbalance.remedy else { panic!("{imbalance:?}") };
+    lines
+}
+
 /// Returns the lines to remove from a batch of one group, having checked that they balance it.
 fn removed(name: &str, legs: &[i64]) -> Vec<i64> {
     let contents = legs.iter().map(|&cents| line(0, cents)).collect();
-    let lines = imbalances(name, contents).remove(0).lines_to_remove;
+    let lines = lines_to_remove(imbalances(name, contents).remove(0));
     let sum: i64 = lines.iter().map(|&line| legs[line as usize - 1]).sum();
     assert_eq!(sum, legs.iter().sum());
     lines
@@ -36,7 +41,7 @@ fn a_million_lines_in_small_groups() {
     }
 
     let found: Vec<_> =
-        imbalances("small-groups", contents).into_iter().map(|each| each.lines_to_remove).collect();
+        imbalances("small-groups", contents).into_iter().map(lines_to_remove).collect();
     assert_eq!(found, (0..25_000).map(|at| vec![at * 40 + 3]).collect::<Vec<_>>());
 }
 

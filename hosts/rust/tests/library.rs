@@ -15,7 +15,7 @@ fn a_report_has_the_imbalances_and_the_unparsed_lines() {
         [Imbalance {
             group: "b".into(),
             net_cents: 200,
-            lines_to_remove: vec![2],
+            remedy: Remedy::Remove(vec![2]),
             unparsed_lines: vec![]
         }]
     );
@@ -58,7 +58,10 @@ fn threads_reconcile_their_own_batches_at_the_same_time() {
                 let contents = "a,1\na,-1\n".repeat(pairs * 500) + "a,0.07";
                 let path = batch_file(&format!("thread-{pairs}"), contents);
                 let report = block_on(find_imbalances(&path)).unwrap();
-                assert_eq!(report.imbalances[0].lines_to_remove, [pairs as i64 * 1000 + 1]);
+                assert_eq!(
+                    report.imbalances[0].remedy,
+                    Remedy::Remove(vec![pairs as i64 * 1000 + 1])
+                );
             });
         }
     });
