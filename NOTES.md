@@ -1,14 +1,10 @@
 # Notes
 
 ## Open questions
-- **What should happen when a group takes too long?** The problem is subset sum, for which no method
-  is fast on every input. SPEC.md asks for the smallest set and gives no limit, so the library never
-  gives up or settles for a larger set. The caller can set a time limit, but then one hard group
-  costs the whole report. If the team would rather get the other groups, with that one marked as
-  undecided, rule 1 needs that exception. README.md lists some everyday groups that take minutes.
+None.
 
 ## Rules that must always hold
-1. Removing the returned lines makes every group sum to zero cents.
+1. Removing the returned lines makes every group sum to zero cents, except those that are undecided.
 2. No smaller set of lines would balance the same group.
 3. Among sets of that size, the one whose lines come earliest in the file is chosen. Sets are compared
    by their first lines, then by their second, and so on, so lines 1 and 9 beat lines 2 and 3.
@@ -18,8 +14,14 @@
 6. No line is silently lost: one that holds anything but the header is either counted as a leg or
    reported as unparsed.
 7. A reported group lists all of the unparsed lines that name it, and no others.
+8. A time limit never changes a solved group's lines: they're those that it gets with no limit.
+9. Every unbalanced group is reported once, solved or undecided, and a balanced one never is.
 
 ## Other rules
+- The command's time limit includes reading the file. A limit of 0 leaves no time for that, so it
+  gives no report.
+- The shortest turns go on for up to half a second past the limit, so even a limit of zero in the
+  library solves the easiest groups.
 - A batch file has one leg on each line, as `group,amount`, where a debit is negative. No real name
   has a semicolon, tab or `|`, so one is a sign of another layout, and its line is unparsed.
 - A file that's cut short is judged as it stands, and its last line needs no line end.

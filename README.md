@@ -16,27 +16,38 @@ That builds the crate, and runs the small caller in hosts/rust, which prints:
     group "wires" nets to -18.00: remove lines 11, 13
 
 It exits with 0 for a clean batch, 1 if there's something to mend, and 2 if it has no answer or
-can't print it. A second argument is a time limit in whole seconds.
+can't print it. A second argument is a time limit in whole seconds. A group that isn't solved by then
+is printed as below, and a file that isn't read by then gives no report.
+
+    group "subs" nets to 9630.01: undecided at the time limit
 
 ## Call it
 
 Add `stet_imbalance = { path = "dist/rust" }` to your dependencies.
 
 ```rust
-use stet_imbalance::{find_imbalances, stet};
+use std::time::Duration;
+use stet_imbalance::{stet, BatchFile, Remedy};
 
 fn main() -> Result<(), Box<dyn std::error::Error>> {
-    // In async code, write `find_imbalances(path).await?`. Any executor will do.
-    let report = stet::block_on(find_imbalances("examples/nightly.csv"))?;
+    // In async code, write `BatchFile::read(path).await?`. Any executor will do.
+    let file = stet::block_on(BatchFile::read("examples/nightly.csv"))?;
+    let report = file.find_imbalances_within(Duration::from_secs(60).into())?;
     for bad in &report.unparsed {
         println!("line {}: {}", bad.line, bad.reason);
     }
     for found in &report.imbalances {
-        println!("{} is off by {} cents: {:?}", found.group, found.net_cents, found.lines_to_remove);
+        println!("{} is off by {} cents", found.group, found.net_cents);
+        match &found.remedy {
+            Remedy::Remove(lines) => println!("remove {lines:?}"),
+            Remedy::Undecided => println!("undecided"),
+        }
     }
     Ok(())
 }
 ```
+
+With no time limit, `find_imbalances(path).await?` reads the file and searches every group to the end.
 
 **Mend the unparsed lines first.** They count toward no group, so a group may be reported only
 because one of its legs couldn't be read. A group's `unparsed_lines` are those that have its name
@@ -67,10 +78,17 @@ These can't be detected, so they get no warning:
 
 Finding the smallest set is the subset sum problem, so some groups are too hard for any exact
 search. Ordinary groups can be slow too, if hundreds of varied legs have to go. The library never
-settles for a worse answer. **Give the call a time limit,** as hosts/rust/src/main.rs does, and keep
-it off a busy event loop, since it reads and searches on the thread that polls it. A call that's
-stopped returns an error, and no report. The library's own limit can't interrupt a read that's
-blocked, as on a stalled pipe, so `find_within` in that file also stops waiting for the call.
+settles for a worse answer. **Give the call a time limit,** and keep it off a busy event loop, since
+it reads and searches on the caller's thread.
+
+With a limit, the unbalanced groups take turns, and any that aren't solved in time are undecided.
+None is given up while time remains, and for up to a million lines the report comes within two
+seconds after the limit. Half of the time is shared equally and half by size, so an easy group is
+solved wherever it stands. One that takes half a second alone may be undecided among twenty hard ones
+with a limit of ten seconds, so try an undecided group by itself, or for longer.
+
+The library can't interrupt a read that's blocked, as on a stalled pipe. `read_within` in
+hosts/rust/src/main.rs shows how to stop waiting for one.
 
 | A batch that we timed | Time |
 |-|-|
@@ -85,17 +103,19 @@ blocked, as on a stalled pipe, so `find_within` in that file also stops waiting 
 | 1,000 charges at 9.99, 19.99 or 49.99, whose debit is a third short | about two minutes |
 | A slip among 60 huge amounts | stopped after two minutes |
 
-The file is held in memory, and the tables for a hard group took up to 600 MB more.
+The file is held in memory, and the tables for a hard group took up to 600 MB more. Only one group
+has tables at a time.
 
 ## What's proved
 
 For whatever bytes are read from the file:
 
-- Removing the returned lines makes every group's parsed legs sum to zero cents.
+- Removing the returned lines makes every group's parsed legs sum to zero cents, except in the groups
+  that are undecided. With no time limit, none is.
 - No smaller set of lines would balance the same group. Among sets of that size, the one that's
   returned has the earliest first line, then the earliest second line, and so on.
-- Each unbalanced group is reported once, with its exact net, and the groups come in the order of
-  their first legs. A group that balances never has a line removed.
+- Each unbalanced group is reported once, solved or undecided, with its exact net, and the groups come
+  in the order of their first legs. A group that balances is never reported.
 - A reported group lists all of the unparsed lines that name it, in order, and no others.
 - An amount is read as exactly the cents that it spells, and one with more than two places is
   rejected. No sum overflows.
@@ -107,8 +127,8 @@ For whatever bytes are read from the file:
 - Unparsed lines come in file order, each with its own trimmed text and with the first thing that's
   wrong with it.
 - Given enough memory, parsing and searching always end and never panic, though they aren't proved
-  to end soon. The call fails only if the file can't be read, or is stopped by the caller's limit.
-  It writes no files.
+  to end soon. A call fails only if the file can't be read, or if the caller stops it with
+  `stet::Limits`. It writes no files.
 
 The proofs start at the bytes that were read, and stop at the report that's handed to Rust. None of
 those rules relies on a check at run time. These are only tested:
@@ -116,8 +136,10 @@ those rules relies on a check at run time. These are only tested:
 - The wording of the reasons.
 - That every line of an export with semicolons, tabs or bars is reported, and every plain debit of
   one with spaces.
-- That values reach Rust unchanged, that calls can run on several threads, and that a time limit
+- That values reach Rust unchanged, that calls can run on several threads, and that `stet::Limits`
   stops one.
+- How the time is shared: that easy groups are solved behind hard ones, that none is given up early,
+  and that the report comes soon after the limit.
 - The Rust command's output, arguments and exit codes.
 - That the batches in hosts/rust/tests/large.rs finish within a minute. The times and the memory
   above were measured by hand.
@@ -136,4 +158,5 @@ the Rust tests.
 | tests/other_dialects.tests | That a file with other separators isn't misread |
 | src/groups.stet, src/removal.stet | The rules for a whole batch, and for one group |
 | src/search.stet, src/subsets.stet | The search, and the terms that it's proved in |
+| src/schedule.stet, src/turn.stet | How the groups share a time limit |
 | src/pruner.stet, and what it imports | The bounds and tables that make the search fast |

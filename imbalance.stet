@@ -20,8 +20,8 @@ pub data Report {
 
 // Reads the batch file at `path`, and finds the fewest lines to remove from each group that doesn't
 // net to zero. The file has a leg on each line, as `group,amount`, and lines are numbered from 1.
-// It fails only if the file can't be read. A hard group can take longer than anyone would wait, so
-// call it with a time limit.
+// It fails only if the file can't be read. Every group is searched to the end, which can take
+// longer than anyone would wait, so see `BatchFile` for a time limit.
 export fn find_imbalances(path: Str) waits -> Report fails io.Error {
   claim never uses files except [files.read]
   claim succeeds == (io.read returned _)
@@ -34,6 +34,33 @@ export fn find_imbalances(path: Str) waits -> Report fails io.Error {
   }
 
   reconcile(io.read(system.any_path(path)))
+}
+
+// The contents of a batch file. Reading is a call of its own, because a read that's blocked can't
+// be interrupted. A caller has to stop waiting for that, but can always wait for the report.
+pub type BatchFile { contents: List<u8> }
+
+// Reads the batch file at `path`. It fails only if the file can't be read.
+export fn BatchFile.read(path: Str) waits -> BatchFile fails io.Error {
+  claim never uses files except [files.read]
+  claim succeeds == (io.read returned _)
+  claim if succeeds {
+    any io.read(file, _) returned contents {
+      file == system.any_path(path) and result.contents == contents
+    }
+  }
+
+  BatchFile { contents: io.read(system.any_path(path)) }
+}
+
+// Gives the same report as `find_imbalances`, except that a group that isn't solved within `limit`
+// is undecided. For up to a million lines, it returns within two seconds after the limit.
+export fn BatchFile.find_imbalances_within(self, limit: Duration) -> Report {
+  claim never uses files
+  claim any reconcile(bytes, _) returned report { bytes == @contents and result == report }
+  claim never panics
+
+  reconcile(@contents, Clock.monotonic() + limit)
 }
 
 fn reconcile(contents: [u8], deadline: MonotonicTime? = none) -> Report {

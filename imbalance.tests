@@ -1,3 +1,4 @@
+import clock { FakeClock }
 import system { FakeDisk }
 import ./src/batch { LineError }
 
@@ -131,4 +132,18 @@ test "a file with spaces and decimal commas isn't passed as clean" {
 
 test "a group that balances across two joined files has no line removed" {
   expect reconcile("\u{feff}rent,-5\n\u{feff}rent,5\n") == Report { imbalances: [], unparsed: [] }
+}
+
+test "with a time limit, a hard group is undecided and the rest is reported"
+    with Clock = FakeClock { step: 1 } {
+  hard = List.filled_by(
+    40,
+    at => "hard,{(at * at * at * 1_000_000_007) % 999_999_999_989 - (1 << 39)}\n",
+  )
+  Fs.files["nightly.csv"] = concat([nightly, "\nhard,x\n", hard.join("")])
+  report = BatchFile.read("nightly.csv").find_imbalances_within(50ms)
+
+  expect report.imbalances.map(each => (each.group[..], each.remedy, each.unparsed_lines))
+    == [("cards", :remove([6]), []), ("hard", :undecided, [11])]
+  expect report.unparsed.map(each => each.line) == [10, 11]
 }

@@ -214,11 +214,12 @@ proof fn group_settles(legs: [Leg], imbalances: [Imbalance], leg: Leg) {
   }
 
   if imbalances.first_where(imbalance => imbalance.group == leg.group) is some(own) {
-    if own.remedy is :undecided { return }
+    :remove(lines) = own.remedy else return
+    prove removal.balances(members, lines)
     filter_same(
       members,
       each => not is_removed(imbalances, each.line),
-      each => not lines_to_remove(own).has(each.line),
+      each => not lines.has(each.line),
     )
   } else {
     filter_all(members, each => not is_removed(imbalances, each.line))

@@ -1,10 +1,14 @@
 //! Prints the lines to remove from a batch file, and those that couldn't be read.
 //!
 //! Exits with 0 if the batch is clean, 1 if there's something to mend, and 2 if there's no answer.
-use std::io::{self, Write};
+use std::io::{self, BufWriter, Write};
 use std::sync::mpsc::{self, RecvTimeoutError};
-use std::{env, error::Error, process::ExitCode, thread, time::Duration};
-use stet_imbalance::{find_imbalances, stet, Remedy, Report};
+use std::time::{Duration, Instant};
+use std::{env, error::Error, process::ExitCode, thread};
+use stet_imbalance::{find_imbalances, stet, BatchFile, Remedy, Report};
+
+/// A century is as good as no limit, and the library refuses the longest Durations.
+const LONGEST_LIMIT: Duration = Duration::from_secs(100 * 365 * 24 * 60 * 60);
 
 // `env::args` and `println!` panic on a bad argument or a failed write, which would exit with 101.
 fn main() -> ExitCode {
@@ -36,29 +40,32 @@ fn reconcile(args: &[String]) -> Result<Report, Box<dyn Error>> {
             let seconds = seconds
                 .parse()
                 .map_err(|_| format!("{seconds:?} isn't a time limit in whole seconds"))?;
-            find_within(path.clone(), Duration::from_secs(seconds))
+            let limit = Duration::from_secs(seconds).min(LONGEST_LIMIT);
+            let start = Instant::now();
+            let file = read_within(path.clone(), limit)?;
+            Ok(file.find_imbalances_within(limit.saturating_sub(start.elapsed()).into())?)
         }
         _ => Err("usage: reconcile BATCH_FILE [TIME_LIMIT_IN_SECONDS]".into()),
     }
 }
 
-/// The library's own limit stops a search, but not a read that's blocked. So the call gets a thread
-/// of its own, which is left behind if it's late.
-fn find_within(path: String, limit: Duration) -> Result<Report, Box<dyn Error>> {
+/// `stet::Limits` stops a read that never ends, but not one that's blocked. So the call gets a
+/// thread of its own, which is left behind if it's late.
+fn read_within(path: String, limit: Duration) -> Result<BatchFile, Box<dyn Error>> {
     let (sender, receiver) = mpsc::channel();
     thread::Builder::new().spawn(move || {
         let limits = stet::Limits::new().time(limit);
-        let _ = sender.send(stet::block_on(limits.over(find_imbalances(&path))));
+        let _ = sender.send(stet::block_on(limits.over(BatchFile::read(&path))));
     })?;
     match receiver.recv_timeout(limit) {
-        Ok(report) => Ok(report?),
+        Ok(file) => Ok(file?),
         Err(RecvTimeoutError::Timeout) => Err("the call was stopped at its limit of time".into()),
         Err(RecvTimeoutError::Disconnected) => Err("the call ended without an answer".into()),
     }
 }
 
 fn print_report(report: &Report) -> io::Result<()> {
-    let mut out = io::stdout().lock();
+    let mut out = BufWriter::new(io::stdout().lock());
     for bad in &report.unparsed {
         writeln!(out, "line {} {:?}: {}", bad.line, bad.text, bad.reason)?;
     }
@@ -74,7 +81,7 @@ fn print_report(report: &Report) -> io::Result<()> {
         }
         writeln!(out)?;
     }
-    Ok(())
+    out.flush()
 }
 
 /// Returns "line 3", or "lines 3, 6".

@@ -1,8 +1,8 @@
 //! Calls the library as the reconciliation tool would, on real files.
 mod common;
 
-use common::batch_file;
-use std::thread;
+use common::{amounts, batch_file};
+use std::{thread, time::Duration};
 use stet_imbalance::stet::{block_on, Error};
 use stet_imbalance::*;
 
@@ -62,6 +62,23 @@ fn threads_reconcile_their_own_batches_at_the_same_time() {
                     report.imbalances[0].remedy,
                     Remedy::Remove(vec![pairs as i64 * 1000 + 1])
                 );
+            });
+        }
+    });
+}
+
+#[test]
+fn threads_search_one_file_at_the_same_time_with_their_own_limits() {
+    let legs = amounts(200, -(1 << 46), 1 << 46).into_iter();
+    let hard: String = legs.map(|units| format!("hard,{units}\n")).collect();
+    let file = block_on(BatchFile::read(&batch_file("shared", hard + "easy,1"))).unwrap();
+    thread::scope(|scope| {
+        for limit in [0, 50, 100, 200].map(Duration::from_millis) {
+            let file = &file;
+            scope.spawn(move || {
+                let report = file.find_imbalances_within(limit.into()).unwrap();
+                let remedies: Vec<_> = report.imbalances.into_iter().map(|it| it.remedy).collect();
+                assert_eq!(remedies, [Remedy::Undecided, Remedy::Remove(vec![201])]);
             });
         }
     });

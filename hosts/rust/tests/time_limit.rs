@@ -128,3 +128,20 @@ fn hard_groups_change_nothing_for_the_others_however_they_are_mixed() {
         assert_eq!(report_at_limit("mixed-all", all, 2), expected.concat());
     }
 }
+
+#[cfg(unix)]
+#[test]
+fn the_time_that_a_read_takes_counts_toward_the_limit() {
+    use std::{io::Write, process::Stdio, thread};
+
+    let (hard, expected) = hard_groups(1);
+    let start = Instant::now();
+    let mut command = command();
+    command.args(["/dev/stdin", "5"]).stdin(Stdio::piped()).stdout(Stdio::piped());
+    let mut child = command.spawn().unwrap();
+    thread::sleep(Duration::from_secs(3));
+    child.stdin.take().unwrap().write_all(hard.as_bytes()).unwrap();
+
+    assert_eq!(child.wait_with_output().unwrap().stdout, expected.as_bytes());
+    assert!((5..7).contains(&start.elapsed().as_secs()));
+}
