@@ -18,8 +18,16 @@ pub fn unit_of(amounts: [Cents]) -> Unit {
   // been given a round amount yet.
   var units = Map<Cents, Int>()
   units[0] = 0
+
+  // There may be thousands of units, and a turn can't end here. So a multiple of them all is kept,
+  // which spares most amounts a pass over them.
+  var multiple = 0
   for cents in amounts {
-    if units.all((unit, _) => unit.gcd(cents) == unit) { continue }
+    if multiple.gcd(cents) == multiple { continue }
+    if units.all((unit, _) => unit.gcd(cents) == unit) {
+      multiple = multiple.gcd(cents)
+      continue
+    }
 
     var next = Map<Cents, Int>()
     for unit, odd in units {

@@ -145,3 +145,13 @@ fn the_time_that_a_read_takes_counts_toward_the_limit() {
     assert_eq!(child.wait_with_output().unwrap().stdout, expected.as_bytes());
     assert!((5..7).contains(&start.elapsed().as_secs()));
 }
+
+#[test]
+fn a_million_legs_with_many_common_factors_are_reported_in_time() {
+    // Each of these lacks one prime, so the pruner has some 2,000 units to choose from.
+    let primes = [2, 3, 5, 7, 11, 13, 17, 19, 23, 29, 31, 37, 41, 43, 47];
+    let product: i64 = primes.iter().product();
+    let mut legs = primes.map(|prime| product / prime).to_vec();
+    legs.extend([product, -product].repeat(499_990));
+    assert_eq!(report_at_limit("factors", group("a", &legs), 2), undecided("a", &legs));
+}
