@@ -114,6 +114,7 @@ For whatever bytes are read from the file:
   that are undecided. With no time limit, none is.
 - No smaller set of lines would balance the same group. Among sets of that size, the one that's
   returned has the earliest first line, then the earliest second line, and so on.
+- A time limit never changes a solved group's lines, whatever the clock says.
 - Each unbalanced group is reported once, solved or undecided, with its exact net, and the groups come
   in the order of their first legs. A group that balances is never reported.
 - A reported group lists all of the unparsed lines that name it, in order, and no others.

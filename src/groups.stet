@@ -243,3 +243,32 @@ proof fn lines_are_its_own(legs: [Leg], imbalance: Imbalance) {
     any leg in legs_in(legs, imbalance.group) { leg.line == line }
   }
 }
+
+// Two reports of the same legs differ only in which groups are undecided, so a time limit never
+// changes a solved group's lines.
+pub proof fn solved_groups_agree(legs: [Leg], limited: [Imbalance], unlimited: [Imbalance]) {
+  require are_imbalances_of(legs, limited)
+  require are_imbalances_of(legs, unlimited), are_all_solved(unlimited)
+  claim every found in limited {
+    any other in unlimited {
+      other.group == found.group and (found.remedy is :undecided or found.remedy == other.remedy)
+    }
+  } by {
+    group_agrees(legs, found, unlimited)
+  }
+}
+
+proof fn group_agrees(legs: [Leg], found: Imbalance, unlimited: [Imbalance]) {
+  require is_imbalance_of(legs, found)
+  require are_imbalances_of(legs, unlimited), are_all_solved(unlimited)
+  claim any other in unlimited {
+    other.group == found.group and (found.remedy is :undecided or found.remedy == other.remedy)
+  }
+
+  members = legs_in(legs, found.group)
+  prove members.size > 0 and legs.has(members[0]) and members[0].group == found.group
+  other = unlimited.first_where(each => each.group == found.group) else return
+  if found.remedy is :remove(lines) and other.remedy is :remove(rival) {
+    removal.best_is_unique(members, lines, rival)
+  }
+}

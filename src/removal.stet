@@ -40,6 +40,24 @@ pub spec fn comes_no_later(lines: [Int], rival: [Int]) -> Bool {
   lines[0] < rival[0] or (lines[0] == rival[0] and comes_no_later(lines[1..], rival[1..]))
 }
 
+pub proof fn best_is_unique(legs: [Leg], lines: [Int], rival: [Int]) {
+  require is_best(legs, lines), is_best(legs, rival)
+  claim lines == rival
+
+  prove is_no_worse(lines, lines_among(legs, rival))
+    and is_no_worse(rival, lines_among(legs, lines))
+
+  only_equal_sets_tie(lines, rival)
+}
+
+proof fn only_equal_sets_tie(lines: [Int], rival: [Int]) {
+  require comes_no_later(lines, rival), comes_no_later(rival, lines)
+  decreases lines.size
+  claim lines == rival
+
+  if lines.size > 0 { only_equal_sets_tie(lines[1..], rival[1..]) }
+}
+
 pub spec fn is_best_if_decided(legs: [Leg], remedy: Remedy) -> Bool {
   if remedy is :remove(lines) { is_best(legs, lines) }
 }
