@@ -155,3 +155,46 @@ fn a_million_legs_with_many_common_factors_are_reported_in_time() {
     legs.extend([product, -product].repeat(499_990));
     assert_eq!(report_at_limit("factors", group("a", &legs), 2), undecided("a", &legs));
 }
+
+#[test]
+fn a_large_easy_group_is_solved_behind_twenty_hard_ones() {
+    let mut payroll = with_balancing_debit(amounts(200_000, 100_000, 300_000));
+    payroll.push(7);
+    let (hard, expected) = hard_groups(20);
+    assert_eq!(
+        report_at_limit("large-easy", hard + &group("payroll", &payroll), 3),
+        expected + "group \"payroll\" nets to 0.07: remove line 204002\n"
+    );
+}
+
+/// They run one after another, so as not to compete for the machine.
+#[test]
+fn a_million_lines_are_reported_in_time_whatever_their_groups() {
+    let fees = "group \"fees\" nets to 1.00: remove line 999801\n";
+
+    let legs = amounts(999_800, -(1 << 42), 1 << 42);
+    let report = report_at_limit("million", group("a", &legs) + "fees,1", 2);
+    assert_eq!(report, undecided("a", &legs) + fees);
+
+    let (hard, expected) = hard_groups(4999);
+    assert!(report_at_limit("million", hard + "fees,1", 2) == expected + fees);
+
+    let (mut contents, mut expected) = hard_groups(1);
+    for line in 201..=1_000_000 {
+        contents += &format!("g{line},1\n");
+        expected += &format!("group \"g{line}\" nets to 1.00: remove line {line}\n");
+    }
+    assert!(report_at_limit("million", contents, 6) == expected);
+}
+
+#[test]
+fn twenty_hard_groups_fit_in_the_memory_that_one_takes() {
+    use stet_imbalance::{stet, BatchFile};
+
+    // One of them grows to about 300 MB, and would have 100 MB after a single turn here.
+    let path = batch_file("memory", hard_groups(20).0);
+    let file = stet::block_on(BatchFile::read(&path)).unwrap();
+    let limits = stet::Limits::new().memory(400 << 20);
+    let report = limits.run(|| file.find_imbalances_within(Duration::from_secs(5).into()));
+    assert_eq!(report.unwrap().imbalances.len(), 20);
+}
