@@ -129,7 +129,6 @@ pub fn imbalances_in(
       unbalanced[at] == legs_in(legs, imbalance.group) and are_in_file_order(unbalanced[at])
     }
 
-    prove members == legs_in(legs, group)
     net_cents = members.sum(leg => i128(leg.cents))
     if net_cents == 0 { continue }
     proof group_is_in_file_order(legs, group)
@@ -215,7 +214,6 @@ proof fn group_settles(legs: [Leg], imbalances: [Imbalance], leg: Leg) {
 
   if imbalances.first_where(imbalance => imbalance.group == leg.group) is some(own) {
     :remove(lines) = own.remedy else return
-    prove removal.balances(members, lines)
     filter_same(
       members,
       each => not is_removed(imbalances, each.line),
@@ -266,7 +264,6 @@ proof fn group_agrees(legs: [Leg], found: Imbalance, unlimited: [Imbalance]) {
   }
 
   members = legs_in(legs, found.group)
-  prove members.size > 0 and legs.has(members[0]) and members[0].group == found.group
   other = unlimited.first_where(each => each.group == found.group) else return
   if found.remedy is :remove(lines) and other.remedy is :remove(rival) {
     removal.best_is_unique(members, lines, rival)

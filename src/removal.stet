@@ -44,9 +44,6 @@ pub proof fn best_is_unique(legs: [Leg], lines: [Int], rival: [Int]) {
   require is_best(legs, lines), is_best(legs, rival)
   claim lines == rival
 
-  prove is_no_worse(lines, lines_among(legs, rival))
-    and is_no_worse(rival, lines_among(legs, lines))
-
   only_equal_sets_tie(lines, rival)
 }
 
