@@ -1,7 +1,9 @@
 # Notes
 
 ## Open questions
-None.
+- **How quick is "solved at once"?** Nothing tells an easy group from a hard one in advance, so each
+  gets a share of the limit. We take it to mean within that share, which for a small group behind
+  twenty hard ones is about a twentieth. README.md has an example of one that misses it.
 
 ## Rules that must always hold
 1. Removing the returned lines makes every group sum to zero cents, except those that are undecided.

@@ -12,7 +12,8 @@ pub type Turn {
   steps_until_reading: Size,
 }
 
-// A turn for a search of this many amounts. It allows a few steps even if `end` has passed.
+// A turn for a search of this many amounts. The steps before its first reading of the clock are
+// allowed even if `end` has passed.
 pub fn Turn.new(end: MonotonicTime?, amounts: Size) -> Turn {
   claim result.end == end
 
