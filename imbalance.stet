@@ -2,8 +2,8 @@
 
 must be proved
 must only panic explicitly
+must terminate
 
-import cost
 import io
 import system
 import ./src/amount { AmountError, Cents }
@@ -77,10 +77,6 @@ fn reconcile(contents: [u8], deadline: MonotonicTime? = none) -> Report {
   claim every imbalance in result.imbalances {
     imbalance.unparsed_lines == batch.unparsed_naming(lines, imbalance.group)
   }
-
-  // Reading the clock is a call to the host, so `terminates` needs to know that it never waits.
-  claim terminates
-  claim cost.wait_time() <= 0s
 
   // The `must` line takes the search's sums for counters, and would let them overflow.
   claim never panics
