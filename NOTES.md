@@ -1,25 +1,35 @@
 # Notes
 
 ## Open questions
-- **How quick is "solved at once"?** Nothing tells an easy group from a hard one in advance, so each
-  gets a share of the limit. We take it to mean within that share, which for a small group behind
-  twenty hard ones is about a twentieth. README.md has an example of one that misses it.
+None.
 
 ## Rules that must always hold
-1. Removing the returned lines makes every group sum to zero cents, except those that are undecided.
-2. No smaller set of lines would balance the same group.
-3. Among sets of that size, the one whose lines come earliest in the file is chosen. Sets are compared
-   by their first lines, then by their second, and so on, so lines 1 and 9 beat lines 2 and 3.
+1. Removing the returned lines makes every group sum to zero cents, except those that are undecided
+   or stuck.
+2. No smaller set with no cleared line would balance the same group.
+3. Among such sets of that size, the one whose lines come earliest in the file is chosen. Sets are
+   compared by their first lines, then by their second, and so on, so lines 1 and 9 beat lines 2 and 3.
 4. A group that already balances never has a line removed.
 5. An amount is read as its exact cents. One with more than two decimal places is rejected, and
    never rounded.
 6. No line is silently lost: one that holds anything but the header is either counted as a leg or
    reported as unparsed.
 7. A reported group lists all of the unparsed lines that name it, and no others.
-8. A time limit never changes a solved group's lines: they're those that it gets with no limit.
-9. Every unbalanced group is reported once, solved or undecided, and a balanced one never is.
+8. Neither asking for suspects nor a time limit changes a solved group's lines.
+9. Every unbalanced group is reported once, solved, stuck or undecided, and a balanced one never is.
+10. A cleared line is never removed, and a group is stuck only if no set of its uncleared lines
+    balances it.
+11. A group's lines to remove and its other suspects, where given, are together exactly the lines
+    that are in some smallest set with no cleared line. Part of the list is never given.
+12. A call that clears a number that isn't a leg's line gets no report, and names the lowest one.
 
 ## Other rules
+- With a time limit, an easy group is "solved at once" if it's solved within its share of the limit.
+- A group's suspects are sought in its own share of the time, once its set is found. So asking for
+  them leaves less spare time for the other groups.
+- If suspects are asked for, those of an undecided group are undecided, and a stuck group has none.
+- In the command's `--clear` list, a number is ASCII digits alone, and may have leading zeros or be
+  of any size. `--suspects` may be repeated. Options aren't recognized after the file.
 - The command's time limit includes reading the file. A limit of 0 leaves no time for that, so it
   gives no report.
 - The shortest turns go on for up to half a second past the limit, so even a limit of zero in the
