@@ -60,7 +60,7 @@ pub spec fn is_best_if_decided(legs: [Leg], remedy: Remedy) -> Bool {
 }
 
 pub spec fn is_progress_on(legs: [Leg], progress: Progress) -> Bool {
-  search.is_progress_on(legs.map(leg => leg.cents), progress)
+  search.is_progress_on(legs.map(leg => leg.cents), legs.sum(leg => leg.cents), progress)
 }
 
 // Goes on from `progress` until the group is solved or the turn is over.
@@ -70,7 +70,9 @@ pub fn find_remedy(legs: [Leg], edit progress: Progress, edit turn: Turn) -> Rem
   claim if (old turn).end is none { result is :remove(_) }
 
   amounts = legs.map(leg => leg.cents)
-  positions = search.smallest_subset(amounts, edit progress, edit turn) else return :undecided
+  net = legs.sum(leg => i128(leg.cents))
+  outcome = search.smallest_subset(amounts, net, edit progress, edit turn)
+  :smallest(positions) = outcome else return :undecided
   lines = positions.map(at => legs[at].line)
   proof smallest_subset_is_best(legs, amounts, positions.size, lines)
   :remove(lines)

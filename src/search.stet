@@ -1,4 +1,4 @@
-// Finds the fewest amounts that add up to the same as all of them do.
+// Finds the fewest amounts that add up to a target.
 
 import ./amount { Cents }
 import ./pruner { Pruner }
@@ -10,7 +10,7 @@ import ./turn { Turn }
 pub type Progress {
   // No set of this many amounts or fewer will do.
   too_few: Size,
-  // The smallest set so far, or none while that's all of the amounts.
+  // The smallest set so far, or none if the search hasn't found one.
   best: List<Int>?,
   // Where the search for a smaller one was paused.
   paused_at: Branch?,
@@ -20,6 +20,9 @@ pub type Progress {
 data Branch { taken: List<Int>, next: Int, rest: i128 }
 
 type Attempt = found(List<Int>) | out_of_reach | paused(Branch)
+
+// It's `unfinished` if the turn ended first.
+pub type Outcome = smallest(List<Int>) | no_subset | unfinished
 
 pub fn Progress.new() -> Progress {
   claim is_new(result)
@@ -31,21 +34,28 @@ pub spec fn is_new(progress: Progress) -> Bool {
   progress.too_few == 0 and progress.best is none and progress.paused_at is none
 }
 
-// Whether all that the progress says is true of these amounts.
-pub spec fn is_progress_on(amounts: [Cents], progress: Progress) -> Bool {
-  net = amounts.sum()
-  enough = progress.best?.size else amounts.size
+// The size that a search has to beat. If no set is known, that's more than there are amounts.
+spec fn size_to_beat(amounts: [Cents], target: Int, best: List<Int>?) -> Int {
+  best?.size else (if amounts.sum() == target { amounts.size } else { amounts.size + 1 })
+}
+
+// Whether all that the progress says is true of these amounts and this target.
+pub spec fn is_progress_on(amounts: [Cents], target: Int, progress: Progress) -> Bool {
+  enough = size_to_beat(amounts, target, progress.best)
   is_new(progress)
-    or (progress.too_few < enough <= amounts.size
-      and can_reach(amounts, 0, enough, net)
-      and not can_reach(amounts, 0, progress.too_few, net)
-      and (if progress.best is some(found) { found == earliest(amounts, 0, enough, net) })
+    or (progress.too_few < enough
+      and not can_reach(amounts, 0, progress.too_few, target)
+      and (if progress.best is some(found) {
+        enough <= amounts.size
+          and can_reach(amounts, 0, enough, target)
+          and found == earliest(amounts, 0, enough, target)
+      })
       and if progress.paused_at is some(branch) {
         progress.too_few + 1 < enough
           and is_on_track(
             amounts,
             count_to_try(progress.too_few, enough),
-            net,
+            target,
             branch.taken,
             branch.next,
             branch.rest,
@@ -53,41 +63,45 @@ pub spec fn is_progress_on(amounts: [Cents], progress: Progress) -> Bool {
       })
 }
 
-// Returns their positions in order. Of several such sets, it's the one that comes first. If the
-// turn ends before that's known, it returns none, and a later call can go on from `progress`.
-pub fn smallest_subset(amounts: [Cents], edit progress: Progress, edit turn: Turn) -> List<Int>? {
-  spec net = amounts.sum()
-
-  proved require is_progress_on(amounts, progress)
-  claim if result is some(positions) {
-    can_reach(amounts, 0, positions.size, net)
-      and (positions.size == 0 or not can_reach(amounts, 0, positions.size - 1, net))
-      and positions == earliest(amounts, 0, positions.size, net)
-  } else {
-    (old turn).end is not none
+// Finds their positions in order. Of several such sets, it's the one that comes first. If the turn
+// ends before that's known, a later call can go on from `progress`.
+pub fn smallest_subset(
+  amounts: [Cents],
+  target: i128,
+  edit progress: Progress,
+  edit turn: Turn,
+) -> Outcome {
+  proved require -(1 << 111) <= target <= 1 << 111
+  proved require is_progress_on(amounts, target, progress)
+  claim match result {
+    :smallest(positions) => can_reach(amounts, 0, positions.size, target)
+      and (positions.size == 0 or not can_reach(amounts, 0, positions.size - 1, target))
+      and positions == earliest(amounts, 0, positions.size, target)
+    :no_subset => not can_reach(amounts, 0, amounts.size, target)
+    :unfinished => turn.end is not none
   }
 
-  claim is_progress_on(amounts, progress)
+  claim is_progress_on(amounts, target, progress) and turn.end == (old turn).end
 
-  target = amounts.sum(cents => i128(cents))
-  if target == 0 { return some([]) }
+  if target == 0 { return :smallest([]) }
+  all_will_do = amounts.sum(cents => i128(cents)) == target
   proof subsets.all_reach_their_sum(amounts, 0)
 
   var pruner = Pruner(amounts)
-  var enough = progress.best?.size else amounts.size
+  var enough = progress.best?.size else (if all_will_do { amounts.size } else { amounts.size + 1 })
   while progress.too_few + 1 < enough {
     invariant pruner.amounts == amounts and turn.end == (old turn).end
-    invariant enough == (progress.best?.size else amounts.size)
-      and is_progress_on(amounts, progress)
+    invariant enough == size_to_beat(amounts, target, progress.best)
+      and is_progress_on(amounts, target, progress)
 
     count = count_to_try(progress.too_few, enough)
     from = progress.paused_at.take() else Branch { taken: [], next: 0, rest: target }
     match first_subset(amounts, count, target, from, edit pruner, edit turn) {
       :found(found) => {
-        proof subsets.earliest_within(amounts, 0, count, net, found.size)
+        proof subsets.earliest_within(amounts, 0, count, target, found.size)
         prove progress.too_few < found.size by {
           if found.size <= progress.too_few {
-            subsets.more_can_reach(amounts, 0, found.size, net, 0, progress.too_few)
+            subsets.more_can_reach(amounts, 0, found.size, target, 0, progress.too_few)
           }
         }
 
@@ -97,14 +111,15 @@ pub fn smallest_subset(amounts: [Cents], edit progress: Progress, edit turn: Tur
       :out_of_reach => progress.too_few = count
       :paused(branch) => {
         progress.paused_at = branch
-        return none
+        return :unfinished
       }
     }
   }
 
-  if progress.best is some(found) { return found }
-  proof subsets.earliest_is_all(amounts, 0, net)
-  List.filled_by(amounts.size, at => at)
+  if progress.best is some(found) { return :smallest(found) }
+  if not all_will_do { return :no_subset }
+  proof subsets.earliest_is_all(amounts, 0, target)
+  :smallest(List.filled_by(amounts.size, at => at))
 }
 
 // A search costs much more for each amount that it may take, so small counts are tried one by one.

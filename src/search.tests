@@ -2,19 +2,27 @@ import random
 
 // Searches to the end in one turn, and again in the shortest turns that there are, which must make
 // no difference. An overstated size cuts each of those to a single step.
-fn searched(amounts: [Cents]) -> List<Int> {
-  positions = in_turns(amounts, Turn.endless())
-  expect in_turns(amounts, Turn(MonotonicTime.distant_past(), amounts.size)) == positions
-  expect in_turns(amounts, Turn(MonotonicTime.distant_past(), 3_000_000)) == positions
-  positions
+fn searched_for(amounts: [Cents], target: i128) -> Outcome {
+  outcome = in_turns(amounts, target, Turn.endless())
+  expect in_turns(amounts, target, Turn(MonotonicTime.distant_past(), amounts.size)) == outcome
+  expect in_turns(amounts, target, Turn(MonotonicTime.distant_past(), 3_000_000)) == outcome
+  outcome
 }
 
-fn in_turns(amounts: [Cents], each_turn: Turn) -> List<Int> {
+fn in_turns(amounts: [Cents], target: i128, each_turn: Turn) -> Outcome {
   var progress = Progress()
   loop {
     var turn = copy each_turn
-    if smallest_subset(amounts, edit progress, edit turn) is some(positions) { return positions }
+    outcome = smallest_subset(amounts, target, edit progress, edit turn)
+    if outcome is not :unfinished { return outcome }
   }
+}
+
+// Searches for the sum of all the amounts.
+fn searched(amounts: [Cents]) -> List<Int> {
+  net = amounts.sum(cents => i128(cents))
+  :smallest(positions) = searched_for(amounts, net) else panic("all of them would do")
+  positions
 }
 
 test searched {
@@ -80,4 +88,26 @@ type ShortList = List<Cents> where it.size <= 10
 
 test "agrees with brute force on any amounts" (amounts: ShortList) {
   expect searched(amounts) == by_brute_force(amounts)
+}
+
+test "a target other than the sum may be out of reach" {
+  expect searched_for([], 5) == :no_subset
+  expect searched_for([3, 4], 5) == :no_subset
+  expect searched_for([3, 4], 8) == :no_subset
+  expect searched_for([3, 4, -2, 9], 5) == :smallest([0, 1, 2])
+}
+
+test "agrees with brute force on any target" (seed: u64) {
+  var rng = random.new(seed)
+  spread = rng.choice([4, 30, 300]) else panic("there are choices")
+  amounts = List<Cents>.filled_by(rng.below(11), _ => rng.below(2 * spread + 1) - spread)
+  target = rng.below(6 * spread + 1) - 3 * spread
+
+  sets = List.filled_by(1 << amounts.size, bits => {
+    List.filled_by(amounts.size, at => at).filter(at => ((bits >> at) & 1) == 1)
+  })
+
+  best = sets.filter(set => set.sum(at => amounts[at]) == target).min_by(set => (set.size, set[..]))
+  expect searched_for(amounts, target)
+    == if best is some(set) { Outcome.smallest(set) } else { Outcome.no_subset }
 }
