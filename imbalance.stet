@@ -7,7 +7,7 @@ must terminate
 import io
 import system
 import ./src/amount { AmountError, Cents }
-import ./src/batch { UnparsedLine }
+import ./src/batch { Leg, UnparsedLine }
 import ./src/groups { Imbalance }
 
 pub data Report {
@@ -16,6 +16,22 @@ pub data Report {
   // The lines that couldn't be read, in file order. Mend these first, since a group may be out of
   // balance only because one of them is its leg.
   unparsed: List<UnparsedLine>,
+}
+
+// What `BatchFile.find_imbalances_with` is asked for.
+pub data Options {
+  // The lines that have been found good, in any order, and with any repeats. A cleared leg counts
+  // toward its group's net, but is never removed.
+  cleared_lines: List<Int> = [],
+  // A group that isn't solved within this time is undecided, as in `find_imbalances_within`.
+  time_limit: Duration? = none,
+}
+
+// The lowest of the cleared numbers that isn't a leg's line.
+pub data NotALeg { line: Int }
+
+NotALeg is Shown {
+  fn text(self) -> Text { "line {@line} can't be cleared, since it isn't a leg" }
 }
 
 // Reads the batch file at `path`, and finds the fewest lines to remove from each group that doesn't
@@ -63,27 +79,92 @@ export fn BatchFile.find_imbalances_within(self, limit: Duration) -> Report {
   reconcile(@contents, Clock.monotonic() + limit)
 }
 
+// Gives a report as `options` asks. It fails if a cleared number is the header's, is that of a
+// blank or unparsed line, or is outside the file.
+export fn BatchFile.find_imbalances_with(self, options: Options) -> Report fails NotALeg {
+  claim never uses files
+  claim succeeds == (reconcile_with returned _)
+  claim before reconcile_with(bytes, lines, deadline) {
+    bytes == @contents
+      and lines == options.cleared_lines
+      and (deadline is none) == (options.time_limit is none)
+  }
+
+  claim if succeeds {
+    any reconcile_with(_, _, _) returned report { result == report }
+  }
+
+  claim never panics
+
+  deadline = options.time_limit.map(limit => Clock.monotonic() + limit)
+  reconcile_with(@contents, options.cleared_lines, deadline)
+}
+
 fn reconcile(contents: [u8], deadline: MonotonicTime? = none) -> Report {
+  claim any reconcile_with(bytes, lines, _) returned report {
+    bytes == contents and lines.is_empty() and result == report
+  }
+
+  claim if deadline is none { groups.are_all_solved(result.imbalances) }
+  claim never panics
+
+  reconcile_with(contents, [], deadline) catch _ { panic("no line is cleared") }
+}
+
+fn reconcile_with(contents: [u8], cleared_lines: [Int], deadline: MonotonicTime?) -> Report
+    fails NotALeg {
   spec lines = batch.lines_of(contents)
   spec legs = batch.parse(contents).legs
 
-  claim batch.are_legs_of(lines, legs) and batch.are_unparsed_of(lines, result.unparsed)
-  claim batch.are_explained(lines, result.unparsed)
-  claim groups.are_imbalances_of(legs, result.imbalances)
-  claim groups.are_in_order_of_first_legs(legs, result.imbalances)
-  claim groups.lets_batch_settle(legs, result.imbalances)
-  claim groups.spares_good_lines(legs, result.imbalances)
-  claim if deadline is none { groups.are_all_solved(result.imbalances) }
-  claim every imbalance in result.imbalances {
-    imbalance.unparsed_lines == batch.unparsed_naming(lines, imbalance.group)
+  claim batch.are_legs_of(lines, legs)
+  claim succeeds == every line in cleared_lines { has_line(legs, line) }
+  claim if fails refusal { is_lowest_non_leg(legs, cleared_lines, refusal.line) }
+  claim if succeeds {
+    batch.are_unparsed_of(lines, result.unparsed)
+      and batch.are_explained(lines, result.unparsed)
+      and groups.are_imbalances_of(legs, Set.of(cleared_lines), result.imbalances)
+      and groups.are_in_order_of_first_legs(legs, result.imbalances)
+      and groups.lets_batch_settle(legs, result.imbalances)
+      and groups.spares_good_lines(legs, result.imbalances)
+      and (every line in cleared_lines { not groups.is_removed(result.imbalances, line) })
+      and every imbalance in result.imbalances {
+        imbalance.unparsed_lines == batch.unparsed_naming(lines, imbalance.group)
+      }
+  }
+
+  claim if succeeds and deadline is none {
+    groups.are_all_decided(result.imbalances)
+      and if cleared_lines.is_empty() { groups.are_all_solved(result.imbalances) }
   }
 
   // The `must` line takes the search's sums for counters, and would let them overflow.
   claim never panics
 
   parsed = batch.parse(contents)
-  imbalances = groups.imbalances_in(parsed.legs, parsed.unparsed_by_name, deadline)
+  non_legs = cleared_lines.filter(line => not is_leg_line(parsed.legs, line))
+  if non_legs.min() is some(line) { fail NotALeg { line } }
+
+  cleared = Set.of(cleared_lines)
+  imbalances = groups.imbalances_in(parsed.legs, parsed.unparsed_by_name, cleared, deadline)
   Report { imbalances, unparsed: parsed.unparsed }
+}
+
+spec fn has_line(legs: [Leg], line: Int) -> Bool {
+  any leg in legs { leg.line == line }
+}
+
+spec fn is_lowest_non_leg(legs: [Leg], lines: [Int], lowest: Int) -> Bool {
+  lines.has(lowest)
+    and not has_line(legs, lowest)
+    and every line in lines { line >= lowest or has_line(legs, line) }
+}
+
+fn is_leg_line(legs: [Leg], line: Int) -> Bool {
+  proved require batch.are_in_file_order(legs)
+  claim result == has_line(legs, line)
+
+  at = legs.partition_point(leg => leg.line < line)
+  at < legs.size and legs[at].line == line
 }
 
 // Reads an amount such as "-0.05" as exact cents, just as it would be read in a batch file.

@@ -1,6 +1,7 @@
 import clock { FakeClock }
 import system { FakeDisk }
 import ./src/batch { LineError }
+import ./src/removal { Remedy }
 
 with Fs, Disk, FileInfo, FileControl = FakeDisk.new()
 
@@ -146,4 +147,40 @@ test "with a time limit, a hard group is undecided and the rest is reported"
   expect report.imbalances.map(each => (each.group[..], each.remedy, each.unparsed_lines))
     == [("cards", :remove([6]), []), ("hard", :undecided, [11])]
   expect report.unparsed.map(each => each.line) == [10, 11]
+}
+
+fn report_with(contents: Str, options: Options) -> Report {
+  BatchFile { contents: copy contents.bytes }.find_imbalances_with(options)
+}
+
+test "with no options, the report is the usual one" {
+  expect report_with(nightly, Options { time_limit: each(none, some(10s)) }) == reconcile(nightly)
+}
+
+test "a cleared line is passed over, and clearing a balanced group's leg changes nothing" {
+  time_limit = each(none, some(10s))
+  remedies = each(
+    ([2, 2, 2], Remedy.remove([6])),
+    ([6, 6, 2], Remedy.remove([9])),
+    ([9, 6, 6], Remedy.stuck),
+  )
+
+  report = report_with(nightly, Options { cleared_lines: copy remedies.0[..], time_limit })
+  expect report.imbalances.map(each => (each.group[..], each.net_cents, each.remedy))
+    == [("cards", 1000, remedies.1)]
+}
+
+test "the lowest cleared number that isn't a leg's line is refused" {
+  contents = "group,amount\na,1\n\na,x\na,2\n"
+  line = each(Int.min_value(), -2, 0, 1, 3, 4, 6, 7)
+  _ = report_with(contents, Options { cleared_lines: [99, 5, line, 2] }) catch refusal {
+    expect refusal == NotALeg { line }
+    return
+  }
+
+  panic("the call wasn't refused")
+}
+
+test "no line of an empty file can be cleared" {
+  expect report_with("", Options { cleared_lines: [1] }) fails NotALeg { line: 1 }
 }

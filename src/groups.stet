@@ -19,16 +19,16 @@ spec fn legs_in(legs: [Leg], group: Str) -> [Leg] { legs.filter(leg => leg.group
 
 spec fn net_of(legs: [Leg], group: Str) -> Int { legs_in(legs, group).sum(leg => leg.cents) }
 
-spec fn is_imbalance_of(legs: [Leg], imbalance: Imbalance) -> Bool {
+spec fn is_imbalance_of(legs: [Leg], cleared: Set<Int>, imbalance: Imbalance) -> Bool {
   imbalance.net_cents == net_of(legs, imbalance.group)
     and imbalance.net_cents != 0
-    and removal.is_best_if_decided(legs_in(legs, imbalance.group), imbalance.remedy)
+    and removal.is_right_if_decided(legs_in(legs, imbalance.group), cleared, imbalance.remedy)
 }
 
-// Whether these are just the unbalanced groups, once each, with their nets, and with their best
-// lines unless they're undecided.
-pub spec fn are_imbalances_of(legs: [Leg], imbalances: [Imbalance]) -> Bool {
-  (every imbalance in imbalances { is_imbalance_of(legs, imbalance) })
+// Whether these are just the unbalanced groups, once each, with their nets, and with the right
+// remedies unless they're undecided.
+pub spec fn are_imbalances_of(legs: [Leg], cleared: Set<Int>, imbalances: [Imbalance]) -> Bool {
+  (every imbalance in imbalances { is_imbalance_of(legs, cleared, imbalance) })
     and (every leg in legs {
       net_of(legs, leg.group) == 0 or any imbalance in imbalances { imbalance.group == leg.group }
     })
@@ -54,15 +54,21 @@ pub spec fn are_all_solved(imbalances: [Imbalance]) -> Bool {
   every imbalance in imbalances { imbalance.remedy is :remove(_) }
 }
 
-spec fn is_undecided(imbalances: [Imbalance], group: Str) -> Bool {
-  any imbalance in imbalances { imbalance.group == group and imbalance.remedy is :undecided }
+pub spec fn are_all_decided(imbalances: [Imbalance]) -> Bool {
+  every imbalance in imbalances { imbalance.remedy is not :undecided }
+}
+
+spec fn is_unsolved(imbalances: [Imbalance], group: Str) -> Bool {
+  any imbalance in imbalances {
+    imbalance.group == group and imbalance.remedy is :undecided | :stuck
+  }
 }
 
 spec fn lines_to_remove(imbalance: Imbalance) -> [Int] {
   if imbalance.remedy is :remove(lines) { lines } else { [] }
 }
 
-spec fn is_removed(imbalances: [Imbalance], line: Int) -> Bool {
+pub spec fn is_removed(imbalances: [Imbalance], line: Int) -> Bool {
   any imbalance in imbalances { lines_to_remove(imbalance).has(line) }
 }
 
@@ -70,14 +76,14 @@ spec fn kept_cents(legs: [Leg], imbalances: [Imbalance], group: Str) -> Int {
   legs_in(legs, group).filter(leg => not is_removed(imbalances, leg.line)).sum(leg => leg.cents)
 }
 
-// Whether every group but the undecided ones sums to zero once all the reported lines are deleted
-// from the file.
+// Whether every group but the undecided and stuck ones sums to zero once all the reported lines are
+// deleted from the file.
 pub spec fn lets_batch_settle(legs: [Leg], imbalances: [Imbalance]) -> Bool {
   every leg in legs { settles(legs, imbalances, leg.group) }
 }
 
 spec fn settles(legs: [Leg], imbalances: [Imbalance], group: Str) -> Bool {
-  is_undecided(imbalances, group) or kept_cents(legs, imbalances, group) == 0
+  is_unsolved(imbalances, group) or kept_cents(legs, imbalances, group) == 0
 }
 
 // Whether every reported line is a leg of a group that doesn't balance.
@@ -93,12 +99,14 @@ pub spec fn spares_good_lines(legs: [Leg], imbalances: [Imbalance]) -> Bool {
 pub fn imbalances_in(
   legs: [Leg],
   unparsed: LinesByName,
+  cleared: Set<Int>,
   deadline: MonotonicTime?,
 ) -> List<Imbalance> {
   proved require are_in_file_order(legs)
-  claim are_imbalances_of(legs, result) and are_in_order_of_first_legs(legs, result)
+  claim are_imbalances_of(legs, cleared, result) and are_in_order_of_first_legs(legs, result)
   claim lets_batch_settle(legs, result) and spares_good_lines(legs, result)
-  claim if deadline is none { are_all_solved(result) }
+  claim if deadline is none { are_all_decided(result) }
+  claim if deadline is none and cleared.is_empty() { are_all_solved(result) }
   claim every imbalance in result {
     imbalance.unparsed_lines == (unparsed.get(imbalance.group) else [])
   }
@@ -114,7 +122,7 @@ pub fn imbalances_in(
       }
     }
 
-    invariant every imbalance in imbalances { is_imbalance_of(legs, imbalance) }
+    invariant every imbalance in imbalances { is_imbalance_of(legs, cleared, imbalance) }
     invariant every name, _ in groups {
       _rest.has(name)
         or net_of(legs, name) == 0
@@ -142,11 +150,11 @@ pub fn imbalances_in(
     unbalanced.push(members)
   }
 
-  for at, remedy in take schedule.remedies_for(unbalanced, deadline) {
+  for at, remedy in take schedule.remedies_for(unbalanced, cleared, deadline) {
     imbalances[at].remedy = remedy
   }
 
-  proof removals_do_no_harm(legs, imbalances)
+  proof removals_do_no_harm(legs, cleared, imbalances)
   imbalances
 }
 
@@ -188,28 +196,28 @@ proof fn group_is_in_file_order(legs: [Leg], group: Str) {
   claim are_in_file_order(legs_in(legs, group))
 }
 
-proof fn removals_do_no_harm(legs: [Leg], imbalances: [Imbalance]) {
-  require are_in_file_order(legs), are_imbalances_of(legs, imbalances)
+proof fn removals_do_no_harm(legs: [Leg], cleared: Set<Int>, imbalances: [Imbalance]) {
+  require are_in_file_order(legs), are_imbalances_of(legs, cleared, imbalances)
   claim lets_batch_settle(legs, imbalances) by {
     prove every leg in legs { settles(legs, imbalances, leg.group) } by {
-      group_settles(legs, imbalances, leg)
+      group_settles(legs, cleared, imbalances, leg)
     }
   }
 
   claim spares_good_lines(legs, imbalances) by {
     prove every imbalance in imbalances { names_own_legs(legs, imbalance) } by {
-      lines_are_its_own(legs, imbalance)
+      lines_are_its_own(legs, cleared, imbalance)
     }
   }
 }
 
-proof fn group_settles(legs: [Leg], imbalances: [Imbalance], leg: Leg) {
-  require are_in_file_order(legs), are_imbalances_of(legs, imbalances), legs.has(leg)
+proof fn group_settles(legs: [Leg], cleared: Set<Int>, imbalances: [Imbalance], leg: Leg) {
+  require are_in_file_order(legs), are_imbalances_of(legs, cleared, imbalances), legs.has(leg)
   claim settles(legs, imbalances, leg.group)
 
   members = legs_in(legs, leg.group)
   prove every imbalance in imbalances { names_own_legs(legs, imbalance) } by {
-    lines_are_its_own(legs, imbalance)
+    lines_are_its_own(legs, cleared, imbalance)
   }
 
   if imbalances.first_where(imbalance => imbalance.group == leg.group) is some(own) {
@@ -233,8 +241,8 @@ spec fn names_own_legs(legs: [Leg], imbalance: Imbalance) -> Bool {
     }
 }
 
-proof fn lines_are_its_own(legs: [Leg], imbalance: Imbalance) {
-  require are_in_file_order(legs), is_imbalance_of(legs, imbalance)
+proof fn lines_are_its_own(legs: [Leg], cleared: Set<Int>, imbalance: Imbalance) {
+  require are_in_file_order(legs), is_imbalance_of(legs, cleared, imbalance)
   claim names_own_legs(legs, imbalance)
 
   prove every line in lines_to_remove(imbalance) {
@@ -244,28 +252,31 @@ proof fn lines_are_its_own(legs: [Leg], imbalance: Imbalance) {
 
 // Two reports of the same legs differ only in which groups are undecided, so a time limit never
 // changes a solved group's lines.
-pub proof fn solved_groups_agree(legs: [Leg], limited: [Imbalance], unlimited: [Imbalance]) {
-  require are_imbalances_of(legs, limited)
-  require are_imbalances_of(legs, unlimited), are_all_solved(unlimited)
+pub proof fn solved_groups_agree(
+  legs: [Leg],
+  cleared: Set<Int>,
+  limited: [Imbalance],
+  unlimited: [Imbalance],
+) {
+  require are_imbalances_of(legs, cleared, limited)
+  require are_imbalances_of(legs, cleared, unlimited), are_all_decided(unlimited)
   claim every found in limited {
     any other in unlimited {
       other.group == found.group and (found.remedy is :undecided or found.remedy == other.remedy)
     }
   } by {
-    group_agrees(legs, found, unlimited)
+    group_agrees(legs, cleared, found, unlimited)
   }
 }
 
-proof fn group_agrees(legs: [Leg], found: Imbalance, unlimited: [Imbalance]) {
-  require is_imbalance_of(legs, found)
-  require are_imbalances_of(legs, unlimited), are_all_solved(unlimited)
+proof fn group_agrees(legs: [Leg], cleared: Set<Int>, found: Imbalance, unlimited: [Imbalance]) {
+  require is_imbalance_of(legs, cleared, found)
+  require are_imbalances_of(legs, cleared, unlimited), are_all_decided(unlimited)
   claim any other in unlimited {
     other.group == found.group and (found.remedy is :undecided or found.remedy == other.remedy)
   }
 
   members = legs_in(legs, found.group)
   other = unlimited.first_where(each => each.group == found.group) else return
-  if found.remedy is :remove(lines) and other.remedy is :remove(rival) {
-    removal.best_is_unique(members, lines, rival)
-  }
+  removal.remedy_is_unique(members, cleared, found.remedy, other.remedy)
 }

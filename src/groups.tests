@@ -2,7 +2,7 @@ import ./batch
 
 fn imbalances(contents: Str) -> List<Imbalance> {
   parsed = batch.parse(contents)
-  imbalances_in(parsed.legs, parsed.unparsed_by_name, none)
+  imbalances_in(parsed.legs, parsed.unparsed_by_name, Set(), none)
 }
 
 test "groups are judged apart, and come in the order of their first legs" {
@@ -36,6 +36,6 @@ test "however the legs are mixed, groups come in the order of their first" (post
 
   unbalanced =
     seen.filter(group => postings.filter(each => each.0 == group).sum(each => each.1) != 0)
-  expect imbalances_in(legs, Map(), none).map(found => found.group)
+  expect imbalances_in(legs, Map(), Set(), none).map(found => found.group)
     == unbalanced.map(group => "{group.name}")
 }

@@ -6,10 +6,11 @@ import ./search { Progress }
 import ./subsets { can_reach, earliest }
 import ./turn { Turn }
 
-// What to do about a group that doesn't balance. `remove` has the fewest lines whose removal
-// balances it, in ascending order. Of several such sets, it's the one with the earliest first line,
-// then the earliest second line, and so on. It's `undecided` if the time limit came first.
-pub type Remedy = remove(List<Int>) | undecided
+// What to do about a group that doesn't balance. `remove` has the fewest uncleared lines whose
+// removal balances it, in ascending order. Of several such sets, it's the one with the earliest
+// first line, then the earliest second line, and so on. It's `stuck` if it's certain that the group
+// can't balance without removing a cleared line, and `undecided` if the time limit came first.
+pub type Remedy = remove(List<Int>) | stuck | undecided
 
 // Whether the legs sum to zero once those on these lines are removed.
 pub spec fn balances(legs: [Leg], lines: [Int]) -> Bool {
@@ -21,12 +22,21 @@ pub spec fn lines_among(legs: [Leg], lines: [Int]) -> [Int] {
   legs.filter(leg => lines.has(leg.line)).map(leg => leg.line)
 }
 
-// Whether removing these lines balances the legs, and any other lines that would are more, or are
-// as many and come no earlier.
-pub spec fn is_best(legs: [Leg], lines: [Int]) -> Bool {
-  lines == lines_among(legs, lines) and balances(legs, lines) and every other: List<Int> {
-    if balances(legs, other) { is_no_worse(lines, lines_among(legs, other)) }
+// Whether none of these lines is cleared, and removing them balances the legs.
+pub spec fn will_do(legs: [Leg], cleared: Set<Int>, lines: [Int]) -> Bool {
+  balances(legs, lines) and every line in lines { not cleared.has(line) }
+}
+
+// Whether these lines will do, and any others that would are more, or are as many and come no
+// earlier.
+pub spec fn is_best(legs: [Leg], cleared: Set<Int>, lines: [Int]) -> Bool {
+  lines == lines_among(legs, lines) and will_do(legs, cleared, lines) and every other: List<Int> {
+    if will_do(legs, cleared, other) { is_no_worse(lines, lines_among(legs, other)) }
   }
+}
+
+pub spec fn is_stuck(legs: [Leg], cleared: Set<Int>) -> Bool {
+  every lines: List<Int> { not will_do(legs, cleared, lines) }
 }
 
 pub spec fn is_no_worse(lines: [Int], rival: [Int]) -> Bool {
@@ -40,11 +50,11 @@ pub spec fn comes_no_later(lines: [Int], rival: [Int]) -> Bool {
   lines[0] < rival[0] or (lines[0] == rival[0] and comes_no_later(lines[1..], rival[1..]))
 }
 
-pub proof fn best_is_unique(legs: [Leg], lines: [Int], rival: [Int]) {
-  require is_best(legs, lines), is_best(legs, rival)
-  claim lines == rival
+pub proof fn remedy_is_unique(legs: [Leg], cleared: Set<Int>, remedy: Remedy, other: Remedy) {
+  require is_right_if_decided(legs, cleared, remedy), is_right_if_decided(legs, cleared, other)
+  claim remedy is :undecided or other is :undecided or remedy == other
 
-  only_equal_sets_tie(lines, rival)
+  if remedy is :remove(lines) and other is :remove(rival) { only_equal_sets_tie(lines, rival) }
 }
 
 proof fn only_equal_sets_tie(lines: [Int], rival: [Int]) {
@@ -55,27 +65,50 @@ proof fn only_equal_sets_tie(lines: [Int], rival: [Int]) {
   if lines.size > 0 { only_equal_sets_tie(lines[1..], rival[1..]) }
 }
 
-pub spec fn is_best_if_decided(legs: [Leg], remedy: Remedy) -> Bool {
-  if remedy is :remove(lines) { is_best(legs, lines) }
+pub spec fn is_right_if_decided(legs: [Leg], cleared: Set<Int>, remedy: Remedy) -> Bool {
+  match remedy {
+    :remove(lines) => is_best(legs, cleared, lines)
+    :stuck => is_stuck(legs, cleared)
+    :undecided => true
+  }
 }
 
-pub spec fn is_progress_on(legs: [Leg], progress: Progress) -> Bool {
-  search.is_progress_on(legs.map(leg => leg.cents), legs.sum(leg => leg.cents), progress)
+pub spec fn uncleared(legs: [Leg], cleared: Set<Int>) -> [Leg] {
+  legs.filter(leg => not cleared.has(leg.line))
 }
 
-// Goes on from `progress` until the group is solved or the turn is over.
-pub fn find_remedy(legs: [Leg], edit progress: Progress, edit turn: Turn) -> Remedy {
-  proved require are_in_file_order(legs), is_progress_on(legs, progress)
-  claim is_best_if_decided(legs, result) and is_progress_on(legs, progress)
-  claim if (old turn).end is none { result is :remove(_) }
+pub spec fn is_progress_on(legs: [Leg], cleared: Set<Int>, progress: Progress) -> Bool {
+  amounts = uncleared(legs, cleared).map(leg => leg.cents)
+  search.is_progress_on(amounts, legs.sum(leg => leg.cents), progress)
+}
 
-  amounts = legs.map(leg => leg.cents)
+// Goes on from `progress` until the group is decided or the turn is over.
+pub fn find_remedy(
+  legs: [Leg],
+  cleared: Set<Int>,
+  edit progress: Progress,
+  edit turn: Turn,
+) -> Remedy {
+  proved require are_in_file_order(legs), is_progress_on(legs, cleared, progress)
+  claim is_right_if_decided(legs, cleared, result) and is_progress_on(legs, cleared, progress)
+  claim turn.end == (old turn).end and if turn.end is none { result is not :undecided }
+
+  // A cleared leg counts toward the net, but the search never sees it.
   net = legs.sum(leg => i128(leg.cents))
-  outcome = search.smallest_subset(amounts, net, edit progress, edit turn)
-  :smallest(positions) = outcome else return :undecided
-  lines = positions.map(at => legs[at].line)
-  proof smallest_subset_is_best(legs, amounts, positions.size, lines)
-  :remove(lines)
+  open = legs.filter(leg => not cleared.has(leg.line))
+  amounts = open.map(leg => leg.cents)
+  match search.smallest_subset(amounts, net, edit progress, edit turn) {
+    :smallest(positions) => {
+      lines = positions.map(at => open[at].line)
+      proof smallest_subset_is_best(legs, cleared, amounts, positions.size, lines)
+      :remove(lines)
+    }
+    :no_subset => {
+      proof no_subset_is_stuck(legs, cleared, amounts)
+      :stuck
+    }
+    :unfinished => :undecided
+  }
 }
 
 // What follows shows that the search's terms, which are about positions, mean what `is_best` says.
@@ -90,25 +123,61 @@ spec fn cents_on(legs: [Leg], lines: [Int]) -> Int {
   legs.filter(leg => lines.has(leg.line)).sum(leg => leg.cents)
 }
 
-proof fn smallest_subset_is_best(legs: [Leg], amounts: [Cents], count: Int, lines: [Int]) {
-  spec net = amounts.sum()
+proof fn smallest_subset_is_best(
+  legs: [Leg],
+  cleared: Set<Int>,
+  amounts: [Cents],
+  count: Int,
+  lines: [Int],
+) {
+  spec open = uncleared(legs, cleared)
+  spec net = legs.sum(leg => leg.cents)
 
-  require are_in_file_order(legs), amounts == legs.map(leg => leg.cents)
+  require are_in_file_order(legs), amounts == open.map(leg => leg.cents)
   require can_reach(amounts, 0, count, net)
   require count == 0 or not can_reach(amounts, 0, count - 1, net)
-  require lines == lines_at(legs, earliest(amounts, 0, count, net)), lines.size == count
+  require lines == lines_at(open, earliest(amounts, 0, count, net)), lines.size == count
 
-  claim is_best(legs, lines)
+  claim is_best(legs, cleared, lines)
 
-  prove net == legs.sum(leg => leg.cents)
-  earliest_adds_up(legs, amounts, 0, count, net, lines)
-  removes_the_net(legs, lines)
+  earliest_adds_up(open, amounts, 0, count, net, lines)
+  only_uncleared_legs_go(legs, cleared, lines)
   prove every other: List<Int> {
-    if balances(legs, other) { is_no_worse(lines, lines_among(legs, other)) }
+    if will_do(legs, cleared, other) { is_no_worse(lines, lines_among(legs, other)) }
   } by {
-    earliest_is_no_later(legs, amounts, 0, count, other)
-    earliest_is_no_later(legs, amounts, 0, count - 1, other)
+    only_uncleared_legs_go(legs, cleared, other)
+    earliest_is_no_later(open, amounts, 0, count, other)
+    earliest_is_no_later(open, amounts, 0, count - 1, other)
   }
+}
+
+proof fn no_subset_is_stuck(legs: [Leg], cleared: Set<Int>, amounts: [Cents]) {
+  spec open = uncleared(legs, cleared)
+
+  require are_in_file_order(legs), amounts == open.map(leg => leg.cents)
+  require not can_reach(amounts, 0, amounts.size, legs.sum(leg => leg.cents))
+
+  claim is_stuck(legs, cleared)
+
+  prove every lines: List<Int> { not will_do(legs, cleared, lines) } by {
+    if will_do(legs, cleared, lines) {
+      only_uncleared_legs_go(legs, cleared, lines)
+      earliest_is_no_later(open, amounts, 0, amounts.size, lines)
+    }
+  }
+}
+
+// Lines that aren't cleared can be judged among the uncleared legs alone.
+pub proof fn only_uncleared_legs_go(legs: [Leg], cleared: Set<Int>, lines: [Int]) {
+  spec open = uncleared(legs, cleared)
+
+  require every line in lines { not cleared.has(line) }
+
+  claim lines_among(open, lines) == lines_among(legs, lines)
+  claim balances(legs, lines) == (cents_on(open, lines) == legs.sum(leg => leg.cents))
+
+  prove open.filter(leg => lines.has(leg.line)) == legs.filter(leg => lines.has(leg.line))
+  removes_the_net(legs, lines)
 }
 
 proof fn removes_the_net(legs: [Leg], lines: [Int]) {

@@ -19,39 +19,39 @@ data Waiting { at: Size, legs: Size, progress: Progress }
 
 type Weight = Int where 1 <= it <= 1 << 58
 
-pub spec fn are_remedies_for(groups: [[Leg]], remedies: [Remedy]) -> Bool {
+pub spec fn are_remedies_for(groups: [[Leg]], cleared: Set<Int>, remedies: [Remedy]) -> Bool {
   remedies.size == groups.size
-    and every at, remedy in remedies { removal.is_best_if_decided(groups[at], remedy) }
+    and every at, remedy in remedies { removal.is_right_if_decided(groups[at], cleared, remedy) }
 }
 
-spec fn can_resume(groups: [[Leg]], each: Waiting) -> Bool {
+spec fn can_resume(groups: [[Leg]], cleared: Set<Int>, each: Waiting) -> Bool {
   each.at < groups.size
     and are_in_file_order(groups[each.at])
-    and removal.is_progress_on(groups[each.at], each.progress)
+    and removal.is_progress_on(groups[each.at], cleared, each.progress)
 }
 
 // Returns a remedy for each group. With no deadline, each one is searched to the end.
-pub fn remedies_for(groups: [[Leg]], deadline: MonotonicTime?) -> List<Remedy> {
+pub fn remedies_for(groups: [[Leg]], cleared: Set<Int>, deadline: MonotonicTime?) -> List<Remedy> {
   proved require every legs in groups { are_in_file_order(legs) }
-  claim are_remedies_for(groups, result)
+  claim are_remedies_for(groups, cleared, result)
   claim if deadline is none {
-    every remedy in result { remedy is :remove(_) }
+    every remedy in result { remedy is not :undecided }
   }
 
-  if deadline is some(end) { return remedies_by(groups, end) }
+  if deadline is some(end) { return remedies_by(groups, cleared, end) }
 
   var remedies = List<Remedy>()
   for legs in groups {
     var progress = Progress(), turn = Turn.endless()
-    remedies.push(removal.find_remedy(legs, edit progress, edit turn))
+    remedies.push(removal.find_remedy(legs, cleared, edit progress, edit turn))
   }
 
   remedies
 }
 
-fn remedies_by(groups: [[Leg]], deadline: MonotonicTime) -> List<Remedy> {
+fn remedies_by(groups: [[Leg]], cleared: Set<Int>, deadline: MonotonicTime) -> List<Remedy> {
   proved require every legs in groups { are_in_file_order(legs) }
-  claim are_remedies_for(groups, result)
+  claim are_remedies_for(groups, cleared, result)
 
   var remedies = List.filled(groups.size, Remedy.undecided)
   var waiting =
@@ -62,14 +62,21 @@ fn remedies_by(groups: [[Leg]], deadline: MonotonicTime) -> List<Remedy> {
 
   now = Clock.monotonic()
   first_end = now + (deadline - now) / first_round_divisor
-  run_round(groups, edit waiting, edit remedies, first_end, cutoff: deadline + first_round_grace)
+  run_round(
+    groups,
+    cleared,
+    edit waiting,
+    edit remedies,
+    first_end,
+    cutoff: deadline + first_round_grace,
+  )
   loop {
     decreases waiting.size
 
     unsolved = waiting.size
-    run_round(groups, edit waiting, edit remedies, deadline, cutoff: deadline)
+    run_round(groups, cleared, edit waiting, edit remedies, deadline, cutoff: deadline)
 
-    // A round's last turn lasts until its end, so if that group wasn't solved, the time is up.
+    // A round's last turn lasts until its end, so if that group wasn't decided, the time is up.
     if waiting.size == unsolved { return remedies }
   }
 }
@@ -78,14 +85,16 @@ fn remedies_by(groups: [[Leg]], deadline: MonotonicTime) -> List<Remedy> {
 // A turn may overrun, so a round may too, but no turn starts after `cutoff`.
 fn run_round(
   groups: [[Leg]],
+  cleared: Set<Int>,
   edit waiting: List<Waiting>,
   edit remedies: List<Remedy>,
   end: MonotonicTime,
   cutoff: MonotonicTime,
 ) {
-  proved require are_remedies_for(groups, remedies),
-    every each in waiting { can_resume(groups, each) }
-  claim are_remedies_for(groups, remedies) and every each in waiting { can_resume(groups, each) }
+  proved require are_remedies_for(groups, cleared, remedies),
+    every each in waiting { can_resume(groups, cleared, each) }
+  claim are_remedies_for(groups, cleared, remedies)
+    and every each in waiting { can_resume(groups, cleared, each) }
   claim waiting.size <= old waiting.size
 
   weights = weights_of(waiting.map(each => each.legs))
@@ -97,7 +106,7 @@ fn run_round(
     if now >= cutoff { break }
     var turn = Turn(now + share_of(end - now, weights[place], weight_left), each.legs)
     weight_left -= weights[place]
-    remedies[each.at] = removal.find_remedy(groups[each.at], edit each.progress, edit turn)
+    remedies[each.at] = removal.find_remedy(groups[each.at], cleared, edit each.progress, edit turn)
   }
 
   waiting.retain(each => remedies[each.at] is :undecided)

@@ -25,7 +25,7 @@ test "an easy group is solved wherever it stands, and the hard ones use all of t
   groups = List<[Leg]>.filled_by(21, at => if at == place { easy } else { hard })
 
   deadline = Clock.monotonic() + each(0s, 300ms)
-  expect remedies_for(groups, deadline)
+  expect remedies_for(groups, Set(), deadline)
     == List<Remedy>.filled_by(21, at => if at == place { :remove([3]) } else { :undecided })
   expect deadline <= Clock.monotonic() < deadline + 100ms
 }
@@ -33,7 +33,7 @@ test "an easy group is solved wherever it stands, and the hard ones use all of t
 test "no turn starts once the first round's grace is over" {
   hard = hard_group()
   deadline = Clock.monotonic()
-  _ = remedies_for(List<[Leg]>.filled(1000, hard), deadline)
+  _ = remedies_for(List<[Leg]>.filled(1000, hard), Set(), deadline)
   expect Clock.monotonic() < deadline + first_round_grace + 10ms
 }
 
@@ -47,10 +47,11 @@ test "a deadline changes no answer, and nothing is given up before it" (
   drawn =
     List.filled_by(rng.below(6), _ => drawn_group(rng.below(15), 1 << rng.below(14), edit rng))
   groups = List<[Leg]>.filled_by(drawn.size, at => drawn[at])
-  unlimited = remedies_for(groups, none)
+  cleared = Set.of(List.filled_by(rng.below(4), _ => 1 + rng.below(14)))
+  unlimited = remedies_for(groups, cleared, none)
 
   deadline = Clock.monotonic() + limit * 1ms
-  for at, remedy in remedies_for(groups, deadline) {
+  for at, remedy in remedies_for(groups, cleared, deadline) {
     if remedy is :undecided {
       expect Clock.monotonic() >= deadline
     } else {

@@ -74,6 +74,7 @@ fn print_report(report: &Report) -> io::Result<()> {
         write!(out, "group {:?} nets to {net}: ", imbalance.group)?;
         match &imbalance.remedy {
             Remedy::Remove(lines) => write!(out, "remove {}", numbered(lines))?,
+            Remedy::Stuck => write!(out, "can't balance without removing a cleared line")?,
             Remedy::Undecided => write!(out, "undecided at the time limit")?,
         }
         if !imbalance.unparsed_lines.is_empty() {

@@ -83,3 +83,21 @@ fn threads_search_one_file_at_the_same_time_with_their_own_limits() {
         }
     });
 }
+
+#[test]
+fn one_file_can_be_asked_again_with_more_lines_cleared() {
+    let file = block_on(BatchFile::read(&batch_file("rounds", "a,1\na,1\na,-1\na,x"))).unwrap();
+    let clear = |lines: &[i64]| {
+        let options = Options { cleared_lines: lines.into(), ..Options::with_defaults() };
+        file.find_imbalances_with(&options).map(|mut report| report.imbalances.remove(0))
+    };
+
+    assert_eq!(clear(&[]).unwrap().remedy, Remedy::Remove(vec![1]));
+    assert_eq!(clear(&[1, 1]).unwrap().remedy, Remedy::Remove(vec![2]));
+    let stuck = clear(&[2, 1]).unwrap();
+    assert_eq!(
+        (stuck.remedy, stuck.net_cents, stuck.unparsed_lines),
+        (Remedy::Stuck, 100, vec![4])
+    );
+    assert!(matches!(clear(&[9, 1, 4]), Err(Error::Failed(NotALeg { line: 4 }))));
+}
