@@ -1,14 +1,14 @@
 //! Prints the lines to remove from a batch file, and those that couldn't be read.
 //!
 //! Exits with 0 if the batch is clean, 1 if there's something to mend, and 2 if there's no answer.
+mod arguments;
+
+use arguments::Arguments;
 use std::io::{self, BufWriter, Write};
 use std::sync::mpsc::{self, RecvTimeoutError};
 use std::time::{Duration, Instant};
 use std::{env, error::Error, process::ExitCode, thread};
-use stet_imbalance::{find_imbalances, stet, BatchFile, Remedy, Report};
-
-/// A century is as good as no limit, and the library refuses the longest Durations.
-const LONGEST_LIMIT: Duration = Duration::from_secs(100 * 365 * 24 * 60 * 60);
+use stet_imbalance::{stet, BatchFile, Options, Remedy, Report};
 
 // `env::args` and `println!` panic on a bad argument or a failed write, which would exit with 101.
 fn main() -> ExitCode {
@@ -23,7 +23,7 @@ fn run() -> Result<ExitCode, Box<dyn Error>> {
         .skip(1)
         .map(|arg| arg.into_string().map_err(|arg| format!("{arg:?} isn't UTF-8")))
         .collect::<Result<_, _>>()?;
-    let report = reconcile(&args)?;
+    let report = reconcile(&Arguments::parse(&args)?)?;
     if report.imbalances.is_empty() && report.unparsed.is_empty() {
         writeln!(io::stdout(), "every group balances")?;
         return Ok(ExitCode::SUCCESS);
@@ -33,20 +33,23 @@ fn run() -> Result<ExitCode, Box<dyn Error>> {
     Ok(ExitCode::from(1))
 }
 
-fn reconcile(args: &[String]) -> Result<Report, Box<dyn Error>> {
-    match args {
-        [path] => Ok(stet::block_on(find_imbalances(path))?),
-        [path, seconds] => {
-            let seconds = seconds
-                .parse()
-                .map_err(|_| format!("{seconds:?} isn't a time limit in whole seconds"))?;
-            let limit = Duration::from_secs(seconds).min(LONGEST_LIMIT);
-            let start = Instant::now();
-            let file = read_within(path.clone(), limit)?;
-            Ok(file.find_imbalances_within(limit.saturating_sub(start.elapsed()).into())?)
+fn reconcile(args: &Arguments) -> Result<Report, Box<dyn Error>> {
+    let start = Instant::now();
+    let file = match args.time_limit {
+        Some(limit) => read_within(args.path.into(), limit)?,
+        None => stet::block_on(BatchFile::read(args.path))?,
+    };
+    let options = Options {
+        cleared_lines: args.cleared_lines(),
+        time_limit: args.time_limit.map(|limit| limit.saturating_sub(start.elapsed()).into()),
+    };
+    file.find_imbalances_with(&options).map_err(|error| match error {
+        stet::Error::Failed(refusal) => {
+            let number = args.cleared_as(refusal.line).expect("only a cleared number is refused");
+            format!("line {number} can't be cleared, since it isn't a leg").into()
         }
-        _ => Err("usage: reconcile BATCH_FILE [TIME_LIMIT_IN_SECONDS]".into()),
-    }
+        stopped => stopped.into(),
+    })
 }
 
 /// `stet::Limits` stops a read that never ends, but not one that's blocked. So the call gets a

@@ -100,4 +100,6 @@ fn one_file_can_be_asked_again_with_more_lines_cleared() {
         (Remedy::Stuck, 100, vec![4])
     );
     assert!(matches!(clear(&[9, 1, 4]), Err(Error::Failed(NotALeg { line: 4 }))));
+    let refusal = clear(&[-1]).unwrap_err();
+    assert_eq!(refusal.to_string(), "line -1 can't be cleared, since it isn't a leg");
 }
