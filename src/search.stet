@@ -17,9 +17,9 @@ pub type Progress {
 }
 
 // A search has taken these positions, and needs `rest` from `next` on.
-data Branch { taken: List<Int>, next: Int, rest: i128 }
+pub data Branch { taken: List<Int>, next: Int, rest: i128 }
 
-type Attempt = found(List<Int>) | out_of_reach | paused(Branch)
+pub type Attempt = found(List<Int>) | out_of_reach | paused(Branch)
 
 // It's `unfinished` if the turn ended first.
 pub type Outcome = smallest(List<Int>) | no_subset | unfinished
@@ -130,7 +130,7 @@ fn count_to_try(too_few: Size, enough: Size) -> Size {
 
 // Finds the positions of the earliest `count` or fewer amounts that add up to `target`. It's a
 // depth-first search, which keeps its own stack since it may go as deep as the list is long.
-fn first_subset(
+pub fn first_subset(
   amounts: [Cents],
   count: Size,
   target: i128,
@@ -139,7 +139,7 @@ fn first_subset(
   edit turn: Turn,
 ) -> Attempt {
   proved require pruner.amounts == amounts
-  proved require -(1 << 111) <= target <= 1 << 111
+  proved require -(1 << 112) <= target <= 1 << 112
   proved require is_on_track(amounts, count, target, from.taken, from.next, from.rest)
   claim pruner.amounts == amounts and turn.end == (old turn).end
   claim match result {
@@ -191,7 +191,7 @@ spec fn steps_from(remaining: Int) -> Int {
 
 // Whether a search that has taken these positions, and needs `rest` from `next` on, has passed over
 // only amounts that couldn't have led to the target.
-spec fn is_on_track(
+pub spec fn is_on_track(
   amounts: [Cents],
   count: Int,
   target: Int,

@@ -42,3 +42,10 @@ pub fn Turn.is_over(edit self) -> Bool {
   @steps_until_reading = @steps_between_readings
   false
 }
+
+// Call this before work that costs far more than a step, so that the next step reads the clock.
+pub fn Turn.expect_slow_work(edit self) {
+  claim @end == old @end
+
+  @steps_until_reading = 0
+}

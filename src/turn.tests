@@ -21,3 +21,9 @@ test steps_past_the_end {
   1_000_000  => 4
   10_000_000 => 0
 }
+
+test "no step is allowed past the end after slow work" {
+  var turn = Turn(MonotonicTime.distant_past(), 10)
+  turn.expect_slow_work()
+  expect turn.is_over()
+}
