@@ -9,6 +9,7 @@ import system
 import ./src/amount { AmountError, Cents }
 import ./src/batch { Leg, UnparsedLine }
 import ./src/groups { Imbalance }
+import ./src/schedule { Request }
 
 pub data Report {
   // The groups that don't balance, in the order of their first legs.
@@ -20,10 +21,12 @@ pub data Report {
 
 // What `BatchFile.find_imbalances_with` is asked for.
 pub data Options {
+  // Whether to give each group's `other_suspects`.
+  wants_suspects: Bool = false,
   // The lines that have been found good, in any order, and with any repeats. A cleared leg counts
-  // toward its group's net, but is never removed.
+  // toward its group's net, but is never removed and is never a suspect.
   cleared_lines: List<Int> = [],
-  // A group that isn't solved within this time is undecided, as in `find_imbalances_within`.
+  // What isn't found within this time is undecided, as in `find_imbalances_within`.
   time_limit: Duration? = none,
 }
 
@@ -84,9 +87,10 @@ export fn BatchFile.find_imbalances_within(self, limit: Duration) -> Report {
 export fn BatchFile.find_imbalances_with(self, options: Options) -> Report fails NotALeg {
   claim never uses files
   claim succeeds == (reconcile_with returned _)
-  claim before reconcile_with(bytes, lines, deadline) {
+  claim before reconcile_with(bytes, request, deadline) {
     bytes == @contents
-      and lines == options.cleared_lines
+      and request.cleared == Set.of(options.cleared_lines)
+      and request.wants_suspects == options.wants_suspects
       and (deadline is none) == (options.time_limit is none)
   }
 
@@ -97,36 +101,37 @@ export fn BatchFile.find_imbalances_with(self, options: Options) -> Report fails
   claim never panics
 
   deadline = options.time_limit.map(limit => Clock.monotonic() + limit)
-  reconcile_with(@contents, options.cleared_lines, deadline)
+  cleared = Set.of(options.cleared_lines)
+  reconcile_with(@contents, Request { cleared, wants_suspects: options.wants_suspects }, deadline)
 }
 
 fn reconcile(contents: [u8], deadline: MonotonicTime? = none) -> Report {
-  claim any reconcile_with(bytes, lines, _) returned report {
-    bytes == contents and lines.is_empty() and result == report
+  claim any reconcile_with(bytes, request, _) returned report {
+    bytes == contents and request == Request {} and result == report
   }
 
   claim if deadline is none { groups.are_all_solved(result.imbalances) }
   claim never panics
 
-  reconcile_with(contents, [], deadline) catch _ { panic("no line is cleared") }
+  reconcile_with(contents, Request {}, deadline) catch _ { panic("no line is cleared") }
 }
 
-fn reconcile_with(contents: [u8], cleared_lines: [Int], deadline: MonotonicTime?) -> Report
+fn reconcile_with(contents: [u8], request: Request, deadline: MonotonicTime?) -> Report
     fails NotALeg {
   spec lines = batch.lines_of(contents)
   spec legs = batch.parse(contents).legs
 
   claim batch.are_legs_of(lines, legs)
-  claim succeeds == every line in cleared_lines { has_line(legs, line) }
-  claim if fails refusal { is_lowest_non_leg(legs, cleared_lines, refusal.line) }
+  claim succeeds == every line in request.cleared { has_line(legs, line) }
+  claim if fails refusal { is_lowest_non_leg(legs, request.cleared, refusal.line) }
   claim if succeeds {
     batch.are_unparsed_of(lines, result.unparsed)
       and batch.are_explained(lines, result.unparsed)
-      and groups.are_imbalances_of(legs, Set.of(cleared_lines), result.imbalances)
+      and groups.are_imbalances_of(legs, request, result.imbalances)
       and groups.are_in_order_of_first_legs(legs, result.imbalances)
       and groups.lets_batch_settle(legs, result.imbalances)
       and groups.spares_good_lines(legs, result.imbalances)
-      and (every line in cleared_lines { not groups.is_removed(result.imbalances, line) })
+      and (every line in request.cleared { not groups.is_removed(result.imbalances, line) })
       and every imbalance in result.imbalances {
         imbalance.unparsed_lines == batch.unparsed_naming(lines, imbalance.group)
       }
@@ -134,18 +139,17 @@ fn reconcile_with(contents: [u8], cleared_lines: [Int], deadline: MonotonicTime?
 
   claim if succeeds and deadline is none {
     groups.are_all_decided(result.imbalances)
-      and if cleared_lines.is_empty() { groups.are_all_solved(result.imbalances) }
+      and if request.cleared.is_empty() { groups.are_all_solved(result.imbalances) }
   }
 
   // The `must` line takes the search's sums for counters, and would let them overflow.
   claim never panics
 
   parsed = batch.parse(contents)
-  non_legs = cleared_lines.filter(line => not is_leg_line(parsed.legs, line))
+  non_legs = request.cleared.keys().filter(line => not is_leg_line(parsed.legs, line))
   if non_legs.min() is some(line) { fail NotALeg { line } }
 
-  cleared = Set.of(cleared_lines)
-  imbalances = groups.imbalances_in(parsed.legs, parsed.unparsed_by_name, cleared, deadline)
+  imbalances = groups.imbalances_in(parsed.legs, parsed.unparsed_by_name, request, deadline)
   Report { imbalances, unparsed: parsed.unparsed }
 }
 
@@ -153,7 +157,7 @@ spec fn has_line(legs: [Leg], line: Int) -> Bool {
   any leg in legs { leg.line == line }
 }
 
-spec fn is_lowest_non_leg(legs: [Leg], lines: [Int], lowest: Int) -> Bool {
+spec fn is_lowest_non_leg(legs: [Leg], lines: Set<Int>, lowest: Int) -> Bool {
   lines.has(lowest)
     and not has_line(legs, lowest)
     and every line in lines { line >= lowest or has_line(legs, line) }

@@ -25,7 +25,13 @@ test "a batch file is reported with its imbalances and its bad lines" {
   Fs.files["nightly.csv"] = copy nightly.bytes
   expect find_imbalances("nightly.csv") == Report {
     imbalances: [
-      Imbalance { group: "cards", net_cents: 1000, remedy: :remove([6]), unparsed_lines: [] },
+      Imbalance {
+        group: "cards",
+        net_cents: 1000,
+        remedy: :remove([6]),
+        other_suspects: :not_asked,
+        unparsed_lines: [],
+      },
     ],
     unparsed: [UnparsedLine { line: 10, text: "fx,1.005", reason: :bad_amount(:too_many_places) }],
   }
@@ -46,8 +52,15 @@ test "a failing disk never gives a wrong report" {
 
 test "a group is judged without its unparsed lines" {
   report = reconcile("a,-1.00\na,1.000")
-  expect report.imbalances
-    == [Imbalance { group: "a", net_cents: -100, remedy: :remove([1]), unparsed_lines: [2] }]
+  expect report.imbalances == [
+    Imbalance {
+      group: "a",
+      net_cents: -100,
+      remedy: :remove([1]),
+      other_suspects: :not_asked,
+      unparsed_lines: [2],
+    },
+  ]
   expect report.unparsed.map(each => each.line) == [2]
 }
 

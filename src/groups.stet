@@ -2,7 +2,8 @@
 
 import ./batch { Leg, LinesByName, are_in_file_order }
 import ./removal { Remedy }
-import ./schedule
+import ./schedule { Request }
+import ./suspects { Suspects }
 
 // A settlement group whose legs don't sum to zero.
 pub data Imbalance {
@@ -10,6 +11,7 @@ pub data Imbalance {
   // The sum of the group's legs, and so also the sum of any to remove.
   net_cents: i128,
   remedy: Remedy,
+  other_suspects: Suspects,
   // The unparsed lines that have this group's name before their first comma, in ascending order.
   // Mend these first, since the group was judged without them.
   unparsed_lines: List<Int>,
@@ -19,16 +21,21 @@ spec fn legs_in(legs: [Leg], group: Str) -> [Leg] { legs.filter(leg => leg.group
 
 spec fn net_of(legs: [Leg], group: Str) -> Int { legs_in(legs, group).sum(leg => leg.cents) }
 
-spec fn is_imbalance_of(legs: [Leg], cleared: Set<Int>, imbalance: Imbalance) -> Bool {
+spec fn is_imbalance_of(legs: [Leg], request: Request, imbalance: Imbalance) -> Bool {
   imbalance.net_cents == net_of(legs, imbalance.group)
     and imbalance.net_cents != 0
-    and removal.is_right_if_decided(legs_in(legs, imbalance.group), cleared, imbalance.remedy)
+    and schedule.is_right(
+      legs_in(legs, imbalance.group),
+      request,
+      imbalance.remedy,
+      imbalance.other_suspects,
+    )
 }
 
 // Whether these are just the unbalanced groups, once each, with their nets, and with the right
-// remedies unless they're undecided.
-pub spec fn are_imbalances_of(legs: [Leg], cleared: Set<Int>, imbalances: [Imbalance]) -> Bool {
-  (every imbalance in imbalances { is_imbalance_of(legs, cleared, imbalance) })
+// remedies and suspects unless they're undecided.
+pub spec fn are_imbalances_of(legs: [Leg], request: Request, imbalances: [Imbalance]) -> Bool {
+  (every imbalance in imbalances { is_imbalance_of(legs, request, imbalance) })
     and (every leg in legs {
       net_of(legs, leg.group) == 0 or any imbalance in imbalances { imbalance.group == leg.group }
     })
@@ -55,7 +62,9 @@ pub spec fn are_all_solved(imbalances: [Imbalance]) -> Bool {
 }
 
 pub spec fn are_all_decided(imbalances: [Imbalance]) -> Bool {
-  every imbalance in imbalances { imbalance.remedy is not :undecided }
+  every imbalance in imbalances {
+    imbalance.remedy is not :undecided and imbalance.other_suspects is not :undecided
+  }
 }
 
 spec fn is_unsolved(imbalances: [Imbalance], group: Str) -> Bool {
@@ -99,14 +108,14 @@ pub spec fn spares_good_lines(legs: [Leg], imbalances: [Imbalance]) -> Bool {
 pub fn imbalances_in(
   legs: [Leg],
   unparsed: LinesByName,
-  cleared: Set<Int>,
+  request: Request,
   deadline: MonotonicTime?,
 ) -> List<Imbalance> {
   proved require are_in_file_order(legs)
-  claim are_imbalances_of(legs, cleared, result) and are_in_order_of_first_legs(legs, result)
+  claim are_imbalances_of(legs, request, result) and are_in_order_of_first_legs(legs, result)
   claim lets_batch_settle(legs, result) and spares_good_lines(legs, result)
   claim if deadline is none { are_all_decided(result) }
-  claim if deadline is none and cleared.is_empty() { are_all_solved(result) }
+  claim if deadline is none and request.cleared.is_empty() { are_all_solved(result) }
   claim every imbalance in result {
     imbalance.unparsed_lines == (unparsed.get(imbalance.group) else [])
   }
@@ -122,7 +131,7 @@ pub fn imbalances_in(
       }
     }
 
-    invariant every imbalance in imbalances { is_imbalance_of(legs, cleared, imbalance) }
+    invariant every imbalance in imbalances { is_imbalance_of(legs, request, imbalance) }
     invariant every name, _ in groups {
       _rest.has(name)
         or net_of(legs, name) == 0
@@ -144,17 +153,19 @@ pub fn imbalances_in(
       group,
       net_cents,
       remedy: :undecided,
+      other_suspects: if request.wants_suspects { :undecided } else { :not_asked },
       unparsed_lines: unparsed.get(group) else [],
     })
 
     unbalanced.push(members)
   }
 
-  for at, remedy in take schedule.remedies_for(unbalanced, cleared, deadline) {
-    imbalances[at].remedy = remedy
+  for at, finding in take schedule.findings_for(unbalanced, request, deadline) {
+    imbalances[at].remedy = finding.remedy
+    imbalances[at].other_suspects = finding.other_suspects
   }
 
-  proof removals_do_no_harm(legs, cleared, imbalances)
+  proof removals_do_no_harm(legs, request, imbalances)
   imbalances
 }
 
@@ -196,28 +207,28 @@ proof fn group_is_in_file_order(legs: [Leg], group: Str) {
   claim are_in_file_order(legs_in(legs, group))
 }
 
-proof fn removals_do_no_harm(legs: [Leg], cleared: Set<Int>, imbalances: [Imbalance]) {
-  require are_in_file_order(legs), are_imbalances_of(legs, cleared, imbalances)
+proof fn removals_do_no_harm(legs: [Leg], request: Request, imbalances: [Imbalance]) {
+  require are_in_file_order(legs), are_imbalances_of(legs, request, imbalances)
   claim lets_batch_settle(legs, imbalances) by {
     prove every leg in legs { settles(legs, imbalances, leg.group) } by {
-      group_settles(legs, cleared, imbalances, leg)
+      group_settles(legs, request, imbalances, leg)
     }
   }
 
   claim spares_good_lines(legs, imbalances) by {
     prove every imbalance in imbalances { names_own_legs(legs, imbalance) } by {
-      lines_are_its_own(legs, cleared, imbalance)
+      lines_are_its_own(legs, request, imbalance)
     }
   }
 }
 
-proof fn group_settles(legs: [Leg], cleared: Set<Int>, imbalances: [Imbalance], leg: Leg) {
-  require are_in_file_order(legs), are_imbalances_of(legs, cleared, imbalances), legs.has(leg)
+proof fn group_settles(legs: [Leg], request: Request, imbalances: [Imbalance], leg: Leg) {
+  require are_in_file_order(legs), are_imbalances_of(legs, request, imbalances), legs.has(leg)
   claim settles(legs, imbalances, leg.group)
 
   members = legs_in(legs, leg.group)
   prove every imbalance in imbalances { names_own_legs(legs, imbalance) } by {
-    lines_are_its_own(legs, cleared, imbalance)
+    lines_are_its_own(legs, request, imbalance)
   }
 
   if imbalances.first_where(imbalance => imbalance.group == leg.group) is some(own) {
@@ -241,8 +252,8 @@ spec fn names_own_legs(legs: [Leg], imbalance: Imbalance) -> Bool {
     }
 }
 
-proof fn lines_are_its_own(legs: [Leg], cleared: Set<Int>, imbalance: Imbalance) {
-  require are_in_file_order(legs), is_imbalance_of(legs, cleared, imbalance)
+proof fn lines_are_its_own(legs: [Leg], request: Request, imbalance: Imbalance) {
+  require are_in_file_order(legs), is_imbalance_of(legs, request, imbalance)
   claim names_own_legs(legs, imbalance)
 
   prove every line in lines_to_remove(imbalance) {
@@ -254,29 +265,29 @@ proof fn lines_are_its_own(legs: [Leg], cleared: Set<Int>, imbalance: Imbalance)
 // changes a solved group's lines.
 pub proof fn solved_groups_agree(
   legs: [Leg],
-  cleared: Set<Int>,
+  request: Request,
   limited: [Imbalance],
   unlimited: [Imbalance],
 ) {
-  require are_imbalances_of(legs, cleared, limited)
-  require are_imbalances_of(legs, cleared, unlimited), are_all_decided(unlimited)
+  require are_imbalances_of(legs, request, limited)
+  require are_imbalances_of(legs, request, unlimited), are_all_decided(unlimited)
   claim every found in limited {
     any other in unlimited {
       other.group == found.group and (found.remedy is :undecided or found.remedy == other.remedy)
     }
   } by {
-    group_agrees(legs, cleared, found, unlimited)
+    group_agrees(legs, request, found, unlimited)
   }
 }
 
-proof fn group_agrees(legs: [Leg], cleared: Set<Int>, found: Imbalance, unlimited: [Imbalance]) {
-  require is_imbalance_of(legs, cleared, found)
-  require are_imbalances_of(legs, cleared, unlimited), are_all_decided(unlimited)
+proof fn group_agrees(legs: [Leg], request: Request, found: Imbalance, unlimited: [Imbalance]) {
+  require is_imbalance_of(legs, request, found)
+  require are_imbalances_of(legs, request, unlimited), are_all_decided(unlimited)
   claim any other in unlimited {
     other.group == found.group and (found.remedy is :undecided or found.remedy == other.remedy)
   }
 
   members = legs_in(legs, found.group)
   other = unlimited.first_where(each => each.group == found.group) else return
-  removal.remedy_is_unique(members, cleared, found.remedy, other.remedy)
+  removal.remedy_is_unique(members, request.cleared, found.remedy, other.remedy)
 }

@@ -2,15 +2,22 @@ import ./batch
 
 fn imbalances(contents: Str) -> List<Imbalance> {
   parsed = batch.parse(contents)
-  imbalances_in(parsed.legs, parsed.unparsed_by_name, Set(), none)
+  imbalances_in(parsed.legs, parsed.unparsed_by_name, Request {}, none)
+}
+
+fn solved(group: Str, net_cents: i128, take lines: List<Int>) -> Imbalance {
+  Imbalance {
+    group,
+    net_cents,
+    remedy: :remove(lines),
+    other_suspects: :not_asked,
+    unparsed_lines: [],
+  }
 }
 
 test "groups are judged apart, and come in the order of their first legs" {
-  expect imbalances("z,1\nok,5\na,-1\nz,-1\nok,-5\nz,0.05\nOK,2") == [
-    Imbalance { group: "z", net_cents: 5, remedy: :remove([6]), unparsed_lines: [] },
-    Imbalance { group: "a", net_cents: -100, remedy: :remove([3]), unparsed_lines: [] },
-    Imbalance { group: "OK", net_cents: 200, remedy: :remove([7]), unparsed_lines: [] },
-  ]
+  expect imbalances("z,1\nok,5\na,-1\nz,-1\nok,-5\nz,0.05\nOK,2")
+    == [solved("z", 5, [6]), solved("a", -100, [3]), solved("OK", 200, [7])]
 }
 
 test "a group that balances keeps every line, even those that cancel or are zero" {
@@ -18,9 +25,8 @@ test "a group that balances keeps every line, even those that cancel or are zero
 }
 
 test "a net beyond 64 bits is exact" {
-  expect imbalances("a,92233720368547758.07\na,92233720368547758.07\na,0.02") == [
-    Imbalance { group: "a", net_cents: 1 << 64, remedy: :remove([1, 2, 3]), unparsed_lines: [] },
-  ]
+  expect imbalances("a,92233720368547758.07\na,92233720368547758.07\na,0.02")
+    == [solved("a", 1 << 64, [1, 2, 3])]
 }
 
 type Group = rent | fees | cards | wires | fx
@@ -36,6 +42,6 @@ test "however the legs are mixed, groups come in the order of their first" (post
 
   unbalanced =
     seen.filter(group => postings.filter(each => each.0 == group).sum(each => each.1) != 0)
-  expect imbalances_in(legs, Map(), Set(), none).map(found => found.group)
+  expect imbalances_in(legs, Map(), Request {}, none).map(found => found.group)
     == unbalanced.map(group => "{group.name}")
 }

@@ -4,6 +4,8 @@
 import ./batch { Leg, are_in_file_order }
 import ./removal { Remedy }
 import ./search { Progress }
+import ./suspects { Suspects }
+import ./ties { Sweep }
 import ./turn { Turn }
 
 // The first round is short. It clears the easy groups away, so that the others get long turns,
@@ -14,87 +16,150 @@ const first_round_divisor = 16
 // even if parsing took up the time.
 const first_round_grace = 500ms
 
-// A group that isn't solved yet, by its position among all of them.
-data Waiting { at: Size, legs: Size, progress: Progress }
+// What the caller wants of every group.
+pub data Request { cleared: Set<Int> = Set(), wants_suspects: Bool = false }
+
+pub data Finding { remedy: Remedy, other_suspects: Suspects }
+
+// A group that has something undecided, by its position among all of them.
+data Waiting { at: Size, legs: Size, progress: Progress, sweep: Sweep }
 
 type Weight = Int where 1 <= it <= 1 << 58
 
-pub spec fn are_remedies_for(groups: [[Leg]], cleared: Set<Int>, remedies: [Remedy]) -> Bool {
-  remedies.size == groups.size
-    and every at, remedy in remedies { removal.is_right_if_decided(groups[at], cleared, remedy) }
+pub spec fn is_right(legs: [Leg], request: Request, remedy: Remedy, others: Suspects) -> Bool {
+  removal.is_right_if_decided(legs, request.cleared, remedy)
+    and suspects.are_right_if_found(legs, request.cleared, remedy, others)
+    and request.wants_suspects == (others is not :not_asked)
 }
 
-spec fn can_resume(groups: [[Leg]], cleared: Set<Int>, each: Waiting) -> Bool {
-  each.at < groups.size
-    and are_in_file_order(groups[each.at])
-    and removal.is_progress_on(groups[each.at], cleared, each.progress)
+pub spec fn are_findings_for(groups: [[Leg]], request: Request, findings: [Finding]) -> Bool {
+  findings.size == groups.size and every at, finding in findings {
+    is_right(groups[at], request, finding.remedy, finding.other_suspects)
+  }
 }
 
-// Returns a remedy for each group. With no deadline, each one is searched to the end.
-pub fn remedies_for(groups: [[Leg]], cleared: Set<Int>, deadline: MonotonicTime?) -> List<Remedy> {
+spec fn can_resume(
+  legs: [Leg],
+  cleared: Set<Int>,
+  remedy: Remedy,
+  progress: Progress,
+  sweep: Sweep,
+) -> Bool {
+  are_in_file_order(legs)
+    and removal.is_progress_on(legs, cleared, progress)
+    and suspects.is_sweep_of(legs, cleared, remedy, sweep)
+}
+
+spec fn can_all_resume(
+  groups: [[Leg]],
+  cleared: Set<Int>,
+  findings: [Finding],
+  waiting: [Waiting],
+) -> Bool {
+  findings.size == groups.size and every each in waiting {
+    each.at < groups.size
+      and can_resume(groups[each.at], cleared, findings[each.at].remedy, each.progress, each.sweep)
+  }
+}
+
+fn Finding.new(request: Request) -> Finding {
+  Finding {
+    remedy: :undecided,
+    other_suspects: if request.wants_suspects { :undecided } else { :not_asked },
+  }
+}
+
+fn Finding.is_decided(self) -> Bool {
+  @remedy is not :undecided and @other_suspects is not :undecided
+}
+
+// Goes on with a group until nothing is undecided or the turn is over. Its set comes first, and
+// stands whatever becomes of its suspects.
+fn Finding.advance(
+  edit self,
+  legs: [Leg],
+  request: Request,
+  edit progress: Progress,
+  edit sweep: Sweep,
+  edit turn: Turn,
+) {
+  proved require is_right(legs, request, @remedy, @other_suspects)
+  proved require can_resume(legs, request.cleared, @remedy, progress, sweep)
+  claim is_right(legs, request, @remedy, @other_suspects)
+  claim can_resume(legs, request.cleared, @remedy, progress, sweep)
+  claim (old @remedy) is :undecided or @remedy == old @remedy
+  claim if (old turn).end is none { @is_decided() }
+
+  if @remedy is :undecided {
+    @remedy = removal.find_remedy(legs, request.cleared, edit progress, edit turn)
+  }
+
+  if @other_suspects is :undecided {
+    @other_suspects = suspects.find_others(legs, request.cleared, @remedy, edit sweep, edit turn)
+  }
+}
+
+// Returns a finding for each group. With no deadline, each one is searched to the end.
+pub fn findings_for(groups: [[Leg]], request: Request, deadline: MonotonicTime?) -> List<Finding> {
   proved require every legs in groups { are_in_file_order(legs) }
-  claim are_remedies_for(groups, cleared, result)
+  claim are_findings_for(groups, request, result)
   claim if deadline is none {
-    every remedy in result { remedy is not :undecided }
+    every finding in result { finding.is_decided() }
   }
 
-  if deadline is some(end) { return remedies_by(groups, cleared, end) }
+  if deadline is some(end) { return findings_by(groups, request, end) }
 
-  var remedies = List<Remedy>()
+  var findings = List<Finding>()
   for legs in groups {
-    var progress = Progress(), turn = Turn.endless()
-    remedies.push(removal.find_remedy(legs, cleared, edit progress, edit turn))
+    var finding = Finding(request), progress = Progress(), sweep = Sweep(), turn = Turn.endless()
+    finding.advance(legs, request, edit progress, edit sweep, edit turn)
+    findings.push(finding)
   }
 
-  remedies
+  findings
 }
 
-fn remedies_by(groups: [[Leg]], cleared: Set<Int>, deadline: MonotonicTime) -> List<Remedy> {
+fn findings_by(groups: [[Leg]], request: Request, deadline: MonotonicTime) -> List<Finding> {
   proved require every legs in groups { are_in_file_order(legs) }
-  claim are_remedies_for(groups, cleared, result)
+  claim are_findings_for(groups, request, result)
 
-  var remedies = List.filled(groups.size, Remedy.undecided)
-  var waiting =
-    List.filled_by(groups.size, at => Waiting { at, legs: groups[at].size, progress: Progress() })
+  var findings = List.filled(groups.size, Finding(request))
+  var waiting = List.filled_by(groups.size, at => {
+    Waiting { at, legs: groups[at].size, progress: Progress(), sweep: Sweep() }
+  })
 
   // The smallest go first, since a large group is likelier to overrun its turn.
   waiting.sort_by_int(each => each.legs)
 
   now = Clock.monotonic()
   first_end = now + (deadline - now) / first_round_divisor
-  run_round(
-    groups,
-    cleared,
-    edit waiting,
-    edit remedies,
-    first_end,
-    cutoff: deadline + first_round_grace,
-  )
+  grace_end = deadline + first_round_grace
+  run_round(groups, request, edit waiting, edit findings, first_end, cutoff: grace_end)
   loop {
     decreases waiting.size
 
-    unsolved = waiting.size
-    run_round(groups, cleared, edit waiting, edit remedies, deadline, cutoff: deadline)
+    undecided = waiting.size
+    run_round(groups, request, edit waiting, edit findings, deadline, cutoff: deadline)
 
-    // A round's last turn lasts until its end, so if that group wasn't decided, the time is up.
-    if waiting.size == unsolved { return remedies }
+    // A round's last turn lasts until its end, so if that group is still waiting, the time is up.
+    if waiting.size == undecided { return findings }
   }
 }
 
-// Gives each waiting group its share of the time until `end`, and keeps those that aren't solved.
-// A turn may overrun, so a round may too, but no turn starts after `cutoff`.
+// Gives each waiting group its share of the time until `end`, and keeps those that need more. A
+// turn may overrun, so a round may too, but no turn starts after `cutoff`.
 fn run_round(
   groups: [[Leg]],
-  cleared: Set<Int>,
+  request: Request,
   edit waiting: List<Waiting>,
-  edit remedies: List<Remedy>,
+  edit findings: List<Finding>,
   end: MonotonicTime,
   cutoff: MonotonicTime,
 ) {
-  proved require are_remedies_for(groups, cleared, remedies),
-    every each in waiting { can_resume(groups, cleared, each) }
-  claim are_remedies_for(groups, cleared, remedies)
-    and every each in waiting { can_resume(groups, cleared, each) }
+  proved require are_findings_for(groups, request, findings)
+  proved require can_all_resume(groups, request.cleared, findings, waiting)
+  claim are_findings_for(groups, request, findings)
+  claim can_all_resume(groups, request.cleared, findings, waiting)
   claim waiting.size <= old waiting.size
 
   weights = weights_of(waiting.map(each => each.legs))
@@ -106,10 +171,11 @@ fn run_round(
     if now >= cutoff { break }
     var turn = Turn(now + share_of(end - now, weights[place], weight_left), each.legs)
     weight_left -= weights[place]
-    remedies[each.at] = removal.find_remedy(groups[each.at], cleared, edit each.progress, edit turn)
+    edit finding = findings[each.at]
+    finding.advance(groups[each.at], request, edit each.progress, edit each.sweep, edit turn)
   }
 
-  waiting.retain(each => remedies[each.at] is :undecided)
+  waiting.retain(each => not findings[each.at].is_decided())
 }
 
 // Half of the time is shared equally and half by size, since even an easy group takes long if it's

@@ -25,16 +25,37 @@ test "an easy group is solved wherever it stands, and the hard ones use all of t
   groups = List<[Leg]>.filled_by(21, at => if at == place { easy } else { hard })
 
   deadline = Clock.monotonic() + each(0s, 300ms)
-  expect remedies_for(groups, Set(), deadline)
-    == List<Remedy>.filled_by(21, at => if at == place { :remove([3]) } else { :undecided })
+  request = Request { wants_suspects: each(false, true) }
+  solved = Finding {
+    remedy: :remove([3]),
+    other_suspects: if request.wants_suspects { :found([]) } else { :not_asked },
+  }
+
+  expect findings_for(groups, request, deadline)
+    == List.filled_by(21, at => if at == place { solved } else { Finding(request) })
   expect deadline <= Clock.monotonic() < deadline + 100ms
 }
 
 test "no turn starts once the first round's grace is over" {
   hard = hard_group()
   deadline = Clock.monotonic()
-  _ = remedies_for(List<[Leg]>.filled(1000, hard), Set(), deadline)
+  _ = findings_for(List<[Leg]>.filled(1000, hard), Request {}, deadline)
   expect Clock.monotonic() < deadline + first_round_grace + 10ms
+}
+
+test "a group keeps its lines if its suspects are undecided, and holds up no other group" {
+  // The first few legs are the only ones small enough to take, unless the huge ones cancel.
+  var rng = random.new(2)
+  huge = List<Cents>.filled_by(40, _ => (1 << 50) + rng.below(1 << 50))
+  slow = group([1, 2, 4, 8] + huge + huge.map(cents => -cents))
+  easy = group([500, -500, 500])
+
+  deadline = Clock.monotonic() + 300ms
+  expect findings_for([slow, easy], Request { wants_suspects: true }, deadline) == [
+    Finding { remedy: :remove([1, 2, 3, 4]), other_suspects: :undecided },
+    Finding { remedy: :remove([1]), other_suspects: :found([3]) },
+  ]
+  expect deadline <= Clock.monotonic() < deadline + 100ms
 }
 
 type Milliseconds = Int where 0 <= it <= 150
@@ -42,21 +63,22 @@ type Milliseconds = Int where 0 <= it <= 150
 test "a deadline changes no answer, and nothing is given up before it" (
   seed: u64,
   limit: Milliseconds,
+  wants_suspects: Bool,
 ) {
   var rng = random.new(seed)
   drawn =
     List.filled_by(rng.below(6), _ => drawn_group(rng.below(15), 1 << rng.below(14), edit rng))
   groups = List<[Leg]>.filled_by(drawn.size, at => drawn[at])
   cleared = Set.of(List.filled_by(rng.below(4), _ => 1 + rng.below(14)))
-  unlimited = remedies_for(groups, cleared, none)
+  request = Request { cleared, wants_suspects }
+  unlimited = findings_for(groups, request, none)
 
   deadline = Clock.monotonic() + limit * 1ms
-  for at, remedy in remedies_for(groups, cleared, deadline) {
-    if remedy is :undecided {
-      expect Clock.monotonic() >= deadline
-    } else {
-      expect remedy == unlimited[at]
-    }
+  for at, finding in findings_for(groups, request, deadline) {
+    expect finding.is_decided() or Clock.monotonic() >= deadline
+    expect finding.remedy is :undecided or finding.remedy == unlimited[at].remedy
+    expect finding.other_suspects is :undecided
+      or finding.other_suspects == unlimited[at].other_suspects
   }
 }
 

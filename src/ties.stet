@@ -93,12 +93,13 @@ pub fn members_of_sets(
   edit turn: Turn,
 ) -> List<Bool>? {
   proved require -(1 << 111) <= target <= 1 << 111
-  proved require count > 0, is_sweep_of(amounts, count, target, sweep)
+  proved require is_sweep_of(amounts, count, target, sweep)
   proved require every at in known { is_in_a_set(amounts, count, target, at) }
   claim if result is some(members) { are_members(amounts, count, target, members) }
   claim turn.end == (old turn).end and if turn.end is none { result is not none }
   claim is_sweep_of(amounts, count, target, sweep)
 
+  if count == 0 { return List.filled(amounts.size, false) }
   if count == 1 { return amounts.map(cents => cents == target) }
   if count == 2 { return members_of_pairs(amounts, target) }
 

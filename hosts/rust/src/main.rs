@@ -40,6 +40,7 @@ fn reconcile(args: &Arguments) -> Result<Report, Box<dyn Error>> {
         None => stet::block_on(BatchFile::read(args.path))?,
     };
     let options = Options {
+        wants_suspects: false,
         cleared_lines: args.cleared_lines(),
         time_limit: args.time_limit.map(|limit| limit.saturating_sub(start.elapsed()).into()),
     };

@@ -16,6 +16,7 @@ fn a_report_has_the_imbalances_and_the_unparsed_lines() {
             group: "b".into(),
             net_cents: 200,
             remedy: Remedy::Remove(vec![2]),
+            other_suspects: Suspects::NotAsked,
             unparsed_lines: vec![]
         }]
     );
