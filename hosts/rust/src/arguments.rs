@@ -1,7 +1,8 @@
 //! Reads the command's arguments.
 use std::time::Duration;
 
-const USAGE: &str = "usage: reconcile [--clear LINES] BATCH_FILE [TIME_LIMIT_IN_SECONDS]";
+const USAGE: &str =
+    "usage: reconcile [--suspects] [--clear LINES] BATCH_FILE [TIME_LIMIT_IN_SECONDS]";
 
 /// A century is as good as no limit, and the library refuses the longest Durations.
 const LONGEST_LIMIT: Duration = Duration::from_secs(100 * 365 * 24 * 60 * 60);
@@ -9,15 +10,21 @@ const LONGEST_LIMIT: Duration = Duration::from_secs(100 * 365 * 24 * 60 * 60);
 pub struct Arguments<'a> {
     pub path: &'a str,
     pub time_limit: Option<Duration>,
+    pub wants_suspects: bool,
     /// The digits of each cleared number, lowest first. A number may be too large for any integer.
     cleared: Vec<&'a str>,
 }
 
 impl<'a> Arguments<'a> {
     pub fn parse(mut args: &'a [String]) -> Result<Self, String> {
+        let mut wants_suspects = false;
         let mut cleared = vec![];
         loop {
             args = match args {
+                [option, rest @ ..] if option == "--suspects" => {
+                    wants_suspects = true;
+                    rest
+                }
                 [option, list, rest @ ..] if option == "--clear" => {
                     cleared.extend(numbers_in(list)?);
                     rest
@@ -34,8 +41,10 @@ impl<'a> Arguments<'a> {
         cleared.sort_by_key(|&digits| (digits.len(), digits));
 
         match args {
-            [path] => Ok(Self { path, time_limit: None, cleared }),
-            [path, seconds] => Ok(Self { path, time_limit: Some(time_limit(seconds)?), cleared }),
+            [path] => Ok(Self { path, time_limit: None, wants_suspects, cleared }),
+            [path, seconds] => {
+                Ok(Self { path, time_limit: Some(time_limit(seconds)?), wants_suspects, cleared })
+            }
             _ => Err(USAGE.into()),
         }
     }

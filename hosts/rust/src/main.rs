@@ -8,7 +8,7 @@ use std::io::{self, BufWriter, Write};
 use std::sync::mpsc::{self, RecvTimeoutError};
 use std::time::{Duration, Instant};
 use std::{env, error::Error, process::ExitCode, thread};
-use stet_imbalance::{stet, BatchFile, Options, Remedy, Report};
+use stet_imbalance::{stet, BatchFile, Options, Remedy, Report, Suspects};
 
 // `env::args` and `println!` panic on a bad argument or a failed write, which would exit with 101.
 fn main() -> ExitCode {
@@ -40,7 +40,7 @@ fn reconcile(args: &Arguments) -> Result<Report, Box<dyn Error>> {
         None => stet::block_on(BatchFile::read(args.path))?,
     };
     let options = Options {
-        wants_suspects: false,
+        wants_suspects: args.wants_suspects,
         cleared_lines: args.cleared_lines(),
         time_limit: args.time_limit.map(|limit| limit.saturating_sub(start.elapsed()).into()),
     };
@@ -77,7 +77,10 @@ fn print_report(report: &Report) -> io::Result<()> {
         let net = decimal(imbalance.net_cents);
         write!(out, "group {:?} nets to {net}: ", imbalance.group)?;
         match &imbalance.remedy {
-            Remedy::Remove(lines) => write!(out, "remove {}", numbered(lines))?,
+            Remedy::Remove(lines) => {
+                write!(out, "remove {}", numbered(lines))?;
+                print_suspects(&mut out, &imbalance.other_suspects)?
+            }
             Remedy::Stuck => write!(out, "can't balance without removing a cleared line")?,
             Remedy::Undecided => write!(out, "undecided at the time limit")?,
         }
@@ -87,6 +90,15 @@ fn print_report(report: &Report) -> io::Result<()> {
         writeln!(out)?;
     }
     out.flush()
+}
+
+fn print_suspects(out: &mut impl Write, suspects: &Suspects) -> io::Result<()> {
+    match suspects {
+        Suspects::NotAsked => Ok(()),
+        Suspects::Found(lines) if lines.is_empty() => write!(out, " (no other suspects)"),
+        Suspects::Found(lines) => write!(out, " (other suspects: {})", numbered(lines)),
+        Suspects::Undecided => write!(out, " (other suspects undecided at the time limit)"),
+    }
 }
 
 /// Returns "line 3", or "lines 3, 6".

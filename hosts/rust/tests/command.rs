@@ -100,7 +100,7 @@ fn names_with_spaces_digits_and_minus_signs_still_balance() {
 
 #[test]
 fn the_wrong_number_of_arguments_exits_with_two() {
-    let usage = "reconcile: usage: reconcile [--clear LINES] BATCH_FILE [TIME_LIMIT_IN_SECONDS]\n";
+    let usage = "reconcile: usage: reconcile [--suspects] [--clear LINES] BATCH_FILE [TIME_LIMIT_IN_SECONDS]\n";
     assert_eq!(reconcile(&[]), (2, "".into(), usage.into()));
     assert_eq!(reconcile(&[EXAMPLE, "60", "more"]), (2, "".into(), usage.into()));
 }

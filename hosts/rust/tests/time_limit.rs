@@ -31,9 +31,13 @@ fn hard_groups(count: usize) -> (String, String) {
 /// Returns what's printed, having checked that the command exits with 1, no sooner than its limit
 /// and at most two seconds later.
 fn report_at_limit(name: &str, contents: String, seconds: u64) -> String {
+    report_at_limit_with(&[], name, contents, seconds)
+}
+
+fn report_at_limit_with(options: &[&str], name: &str, contents: String, seconds: u64) -> String {
     let path = batch_file(name, contents);
     let start = Instant::now();
-    let (code, report, errors) = reconcile(&[&path, &seconds.to_string()]);
+    let (code, report, errors) = reconcile(&[options, &[&path, &seconds.to_string()]].concat());
     let took = start.elapsed();
     assert_eq!((code, errors), (1, "".into()));
     assert!((seconds..seconds + 2).contains(&took.as_secs()), "{name} took {took:?}");
@@ -63,6 +67,16 @@ fn an_easy_group_is_solved_behind_twenty_hard_ones() {
     assert_eq!(
         report_at_limit("twenty-hard", hard + "fees,1.00\n", 3),
         expected + "group \"fees\" nets to 1.00: remove line 4001\n"
+    );
+}
+
+#[test]
+fn an_easy_group_gets_its_suspects_behind_twenty_hard_ones() {
+    let (hard, expected) = hard_groups(20);
+    let contents = hard + &group("fees", &[100, 100, 100, -200]);
+    assert_eq!(
+        report_at_limit_with(&["--suspects", "--clear", "4001"], "hard-suspects", contents, 3),
+        expected + "group \"fees\" nets to 1.00: remove line 4002 (other suspects: line 4003)\n"
     );
 }
 

@@ -1,0 +1,95 @@
+//! Runs the command with `--suspects`.
+mod common;
+
+use common::{amounts, batch_file, reconcile, EXAMPLE};
+use std::time::{Duration, Instant};
+
+#[test]
+fn prints_the_other_suspects_in_the_example() {
+    let expected = "line 14 \"fx,1.005\": the amount has more than two decimal places\n\
+                    group \"cards\" nets to 10.00: remove line 6 (other suspects: line 9)\n\
+                    group \"wires\" nets to -18.00: remove lines 11, 13 (no other suspects)\n";
+    assert_eq!(reconcile(&["--suspects", EXAMPLE]), (1, expected.into(), "".into()));
+    assert_eq!(reconcile(&["--suspects", EXAMPLE, "60"]), (1, expected.into(), "".into()));
+}
+
+#[test]
+fn a_stuck_group_is_printed_without_suspects() {
+    let expected = "line 14 \"fx,1.005\": the amount has more than two decimal places\n\
+                    group \"cards\" nets to 10.00: can't balance without removing a cleared line\n\
+                    group \"wires\" nets to -18.00: remove lines 11, 13 (no other suspects)\n";
+    let args = ["--clear", "9,6,6", "--suspects", "--clear", "2", EXAMPLE];
+    assert_eq!(reconcile(&args), (1, expected.into(), "".into()));
+}
+
+#[test]
+fn each_round_of_clearing_gives_the_next_answer() {
+    let legs = "-5.00 5.00 -7.00 7.09 -4.91 4.91 0 7.00 -3.00 -4.00 x".split(' ');
+    let path = batch_file("checking", legs.map(|leg| format!("a,{leg}\n")).collect::<String>());
+    for (clear, between) in [
+        (&[][..], "remove lines 2, 5 (other suspects: lines 3, 4)"),
+        (&["--clear", "2"], "remove lines 3, 4 (no other suspects)"),
+        (&["--clear", "2,3"], "remove lines 4, 9, 10 (no other suspects)"),
+        (&["--clear", "2,4"], "can't balance without removing a cleared line"),
+    ] {
+        let expected = format!(
+            "line 11 \"a,x\": the amount isn't a plain decimal number\n\
+             group \"a\" nets to 0.09: {between} (mend unparsed line 11 first)\n"
+        );
+        assert_eq!(
+            reconcile(&[&["--suspects"], clear, &[&path]].concat()),
+            (1, expected, "".into())
+        );
+    }
+}
+
+#[test]
+fn a_balanced_group_is_clean_whatever_is_asked() {
+    let path = batch_file("clean-cleared", "a,1.00\na,-1.00\n");
+    let expected = (0, "every group balances\n".into(), "".into());
+    assert_eq!(reconcile(&["--suspects", "--clear", "1", &path]), expected);
+}
+
+/// Checks what's printed for one group of these whole amounts, and that it takes under ten seconds.
+fn assert_quick(name: &str, legs: &[i64], options: &[&str], removed: &str, others: &[usize]) {
+    let path = batch_file(name, legs.iter().map(|leg| format!("p,{leg}\n")).collect::<String>());
+    let others: Vec<String> = others.iter().map(usize::to_string).collect();
+    let net: i64 = legs.iter().sum();
+    let expected = format!(
+        "group \"p\" nets to {net}.00: remove {removed} (other suspects: lines {})\n",
+        others.join(", ")
+    );
+
+    let start = Instant::now();
+    let outcome = reconcile(&[&["--suspects"], options, &[&path]].concat());
+    assert!(start.elapsed() < Duration::from_secs(10), "{name} took {:?}", start.elapsed());
+    assert!(outcome == (1, expected, "".into()), "{name} printed {:.200}", outcome.1);
+}
+
+/// Pairs of legs from 101 on, of which the last is one too large.
+fn pairs_with_a_slip(count: i64) -> Vec<i64> {
+    let mut legs: Vec<i64> = (101..101 + count / 2).flat_map(|k| [-k, k]).collect();
+    *legs.last_mut().unwrap() += 1;
+    legs
+}
+
+#[test]
+fn nearly_every_leg_is_a_suspect_where_any_pair_of_neighbors_would_do() {
+    for count in [10_000, 1_000_000] {
+        let others: Vec<_> =
+            (1..=count).filter(|line| ![1, 4, 2, count - 3].contains(line)).collect();
+        assert_quick("neighbors", &pairs_with_a_slip(count as i64), &[], "lines 1, 4", &others);
+    }
+}
+
+#[test]
+fn a_million_legs_that_lose_one_line() {
+    let mut legs = vec![5; 999_999];
+    legs.push(-5 * 999_998);
+    let others: Vec<_> = (3..1_000_000).collect();
+    assert_quick("one-of-many", &legs, &["--clear", "1"], "line 2", &others);
+
+    let mut legs: Vec<_> = amounts(499_998, 8, 1 << 40).iter().flat_map(|&k| [k, -k]).collect();
+    legs.extend([7, 7, -7, 7, -7]);
+    assert_quick("one-of-few", &legs, &[], "line 999997", &[999_998, 1_000_000]);
+}
