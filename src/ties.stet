@@ -36,7 +36,8 @@ pub spec fn is_in_a_set(amounts: [Cents], count: Int, target: Int, at: Int) -> B
 pub type Sweep {
   // Whether each amount that's been judged is in a set. Equal amounts are judged as one.
   verdicts: Map<Cents, Bool>,
-  paused_at: Trial?,
+  // It's boxed because every waiting group has a sweep, and there may be a million.
+  paused_at: Box<Trial>?,
 }
 
 // A search for the rest of a set that has the amount at `at`. It's alone if that amount has been
@@ -68,7 +69,7 @@ spec fn are_verdicts_on(
   }
 }
 
-spec fn can_resume(amounts: [Cents], count: Int, target: Int, paused_at: Trial?) -> Bool {
+spec fn can_resume(amounts: [Cents], count: Int, target: Int, paused_at: Box<Trial>?) -> Bool {
   trial = paused_at else return true
   0 <= trial.at < amounts.size
     and search.is_on_track(
@@ -158,7 +159,7 @@ fn judge(
   target: i128,
   at: Size,
   edit shared: Pruner?,
-  edit paused_at: Trial?,
+  edit paused_at: Box<Trial>?,
   edit turn: Turn,
 ) -> Bool? {
   from amounts
@@ -174,7 +175,7 @@ fn judge(
   rest = target - amounts[at]
   start = Branch { taken: [], next: 0, rest }
   var trial = Trial { at, is_alone: false, branch: start }
-  if paused_at.take() is some(paused) and paused.at == at { trial = paused }
+  if paused_at.take() is some(paused) and paused.at == at { trial = paused.value }
 
   if not trial.is_alone {
     var pruner = shared.take() else Pruner(amounts)
@@ -183,7 +184,7 @@ fn judge(
     proof earliest_does_without(amounts, at, 0, count - 1, rest)
     match attempt {
       :paused(branch) => {
-        paused_at = Trial { at, is_alone: false, branch }
+        paused_at = Box.of(Trial { at, is_alone: false, branch })
         return none
       }
       // That set would use the amount twice. The tables are dropped to make room for the next ones.
@@ -203,7 +204,7 @@ fn judge(
   attempt = search.first_subset(others, count - 1, rest, trial.branch, edit pruner, edit turn)
   turn.expect_slow_work()
   if attempt is :paused(branch) {
-    paused_at = Trial { at, is_alone: true, branch }
+    paused_at = Box.of(Trial { at, is_alone: true, branch })
     return none
   }
 

@@ -212,3 +212,45 @@ fn twenty_hard_groups_fit_in_the_memory_that_one_takes() {
     let report = limits.run(|| file.find_imbalances_within(Duration::from_secs(5).into()));
     assert_eq!(report.unwrap().imbalances.len(), 20);
 }
+
+/// The first three legs are the set to remove. Each of the last `count` would complete one too if it
+/// could be used twice, so it takes a search of its own to rule it out.
+fn legs_with_slow_suspects(count: i64) -> Vec<i64> {
+    let third = 1_000_000_000_000;
+    let twice: Vec<i64> = (1..=count).map(|k| third + 3000 * k + 7).collect();
+    let rests = twice.iter().map(|cents| 3 * third - 2 * cents);
+    let others = with_balancing_debit(rests.chain(twice.iter().copied()).collect());
+    [vec![third + 1, third + 2, third - 3], others].concat()
+}
+
+fn undecided_suspects(name: &str, first: usize) -> String {
+    format!(
+        "group {name:?} nets to 30000000000.00: remove lines {first}, {}, {} \
+         (other suspects undecided at the time limit)\n",
+        first + 1,
+        first + 2
+    )
+}
+
+#[test]
+fn groups_keep_their_lines_when_their_suspects_are_undecided_and_hold_up_no_other() {
+    let legs = legs_with_slow_suspects(10_000);
+    let (contents, expected): (String, String) = (0..20)
+        .map(|at| (format!("s{at}"), at * legs.len() + 1))
+        .map(|(name, first)| (group(&name, &legs), undecided_suspects(&name, first)))
+        .unzip();
+    let contents = contents + &group("fees", &[100, 200, 400, 100, -100]);
+    assert_eq!(
+        report_at_limit_with(&["--suspects"], "slow-suspects", contents, 3),
+        expected
+            + "group \"fees\" nets to 7.00: remove lines 400081, 400082, 400083 \
+               (other suspects: line 400084)\n"
+    );
+}
+
+#[test]
+fn the_suspects_of_a_million_legs_are_given_up_in_time() {
+    let contents = group("a", &legs_with_slow_suspects(499_998));
+    let report = report_at_limit_with(&["--suspects"], "million-suspects", contents, 4);
+    assert_eq!(report, undecided_suspects("a", 1));
+}
