@@ -131,7 +131,7 @@ fn reconcile_with(contents: [u8], request: Request, deadline: MonotonicTime?) ->
       and groups.are_in_order_of_first_legs(legs, result.imbalances)
       and groups.lets_batch_settle(legs, result.imbalances)
       and groups.spares_good_lines(legs, result.imbalances)
-      and (every line in request.cleared { not groups.is_removed(result.imbalances, line) })
+      and groups.spares_cleared_lines(request.cleared, result.imbalances)
       and every imbalance in result.imbalances {
         imbalance.unparsed_lines == batch.unparsed_naming(lines, imbalance.group)
       }
@@ -146,8 +146,7 @@ fn reconcile_with(contents: [u8], request: Request, deadline: MonotonicTime?) ->
   claim never panics
 
   parsed = batch.parse(contents)
-  non_legs = request.cleared.keys().filter(line => not is_leg_line(parsed.legs, line))
-  if non_legs.min() is some(line) { fail NotALeg { line } }
+  if lowest_non_leg(parsed.legs, request.cleared) is some(line) { fail NotALeg { line } }
 
   imbalances = groups.imbalances_in(parsed.legs, parsed.unparsed_by_name, request, deadline)
   Report { imbalances, unparsed: parsed.unparsed }
@@ -161,6 +160,23 @@ spec fn is_lowest_non_leg(legs: [Leg], lines: Set<Int>, lowest: Int) -> Bool {
   lines.has(lowest)
     and not has_line(legs, lowest)
     and every line in lines { line >= lowest or has_line(legs, line) }
+}
+
+fn lowest_non_leg(legs: [Leg], lines: Set<Int>) -> Int? {
+  proved require batch.are_in_file_order(legs)
+  claim if result is some(lowest) {
+    is_lowest_non_leg(legs, lines, lowest)
+  } else {
+    every line in lines { has_line(legs, line) }
+  }
+
+  var lowest: Int? = none
+  for line in lines {
+    if is_leg_line(legs, line) { continue }
+    lowest = min(line, lowest else line)
+  }
+
+  lowest
 }
 
 fn is_leg_line(legs: [Leg], line: Int) -> Bool {

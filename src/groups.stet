@@ -77,7 +77,7 @@ spec fn lines_to_remove(imbalance: Imbalance) -> [Int] {
   if imbalance.remedy is :remove(lines) { lines } else { [] }
 }
 
-pub spec fn is_removed(imbalances: [Imbalance], line: Int) -> Bool {
+spec fn is_removed(imbalances: [Imbalance], line: Int) -> Bool {
   any imbalance in imbalances { lines_to_remove(imbalance).has(line) }
 }
 
@@ -93,6 +93,10 @@ pub spec fn lets_batch_settle(legs: [Leg], imbalances: [Imbalance]) -> Bool {
 
 spec fn settles(legs: [Leg], imbalances: [Imbalance], group: Str) -> Bool {
   is_unsolved(imbalances, group) or kept_cents(legs, imbalances, group) == 0
+}
+
+pub spec fn spares_cleared_lines(cleared: Set<Int>, imbalances: [Imbalance]) -> Bool {
+  every line in cleared { not is_removed(imbalances, line) }
 }
 
 // Whether every reported line is a leg of a group that doesn't balance.
@@ -114,6 +118,7 @@ pub fn imbalances_in(
   proved require are_in_file_order(legs)
   claim are_imbalances_of(legs, request, result) and are_in_order_of_first_legs(legs, result)
   claim lets_batch_settle(legs, result) and spares_good_lines(legs, result)
+  claim spares_cleared_lines(request.cleared, result)
   claim if deadline is none { are_all_decided(result) }
   claim if deadline is none and request.cleared.is_empty() { are_all_solved(result) }
   claim every imbalance in result {
@@ -166,6 +171,12 @@ pub fn imbalances_in(
   }
 
   proof removals_do_no_harm(legs, request, imbalances)
+  prove every imbalance in imbalances {
+    if request.cleared.is_empty() { imbalance.remedy is not :stuck }
+  } by {
+    removal.only_clearing_makes_stuck(legs_in(legs, imbalance.group), request.cleared)
+  }
+
   imbalances
 }
 
@@ -215,6 +226,7 @@ proof fn removals_do_no_harm(legs: [Leg], request: Request, imbalances: [Imbalan
     }
   }
 
+  claim spares_cleared_lines(request.cleared, imbalances)
   claim spares_good_lines(legs, imbalances) by {
     prove every imbalance in imbalances { names_own_legs(legs, imbalance) } by {
       lines_are_its_own(legs, request, imbalance)

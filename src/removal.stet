@@ -113,13 +113,13 @@ pub fn find_remedy(
 
 // What follows shows that the search's terms, which are about positions, mean what `is_best` says.
 
-spec fn lines_at(legs: [Leg], positions: [Int]) -> [Int] {
+pub spec fn lines_at(legs: [Leg], positions: [Int]) -> [Int] {
   require every at in positions { 0 <= at < legs.size }
 
   positions.map(at => legs[at].line)
 }
 
-spec fn cents_on(legs: [Leg], lines: [Int]) -> Int {
+pub spec fn cents_on(legs: [Leg], lines: [Int]) -> Int {
   legs.filter(leg => lines.has(leg.line)).sum(leg => leg.cents)
 }
 
@@ -176,8 +176,41 @@ pub proof fn only_uncleared_legs_go(legs: [Leg], cleared: Set<Int>, lines: [Int]
   claim lines_among(open, lines) == lines_among(legs, lines)
   claim balances(legs, lines) == (cents_on(open, lines) == legs.sum(leg => leg.cents))
 
-  prove open.filter(leg => lines.has(leg.line)) == legs.filter(leg => lines.has(leg.line))
+  clearing_hides_no_other_leg(legs, cleared, lines)
   removes_the_net(legs, lines)
+}
+
+proof fn clearing_hides_no_other_leg(legs: [Leg], cleared: Set<Int>, lines: [Int]) {
+  require every line in lines { not cleared.has(line) }
+  decreases legs.size
+  claim identical(
+    uncleared(legs, cleared).filter(leg => lines.has(leg.line)),
+    legs.filter(leg => lines.has(leg.line)),
+  )
+
+  last = legs.last() else return
+  before = legs[..legs.size - 1]
+  clearing_hides_no_other_leg(before, cleared, lines)
+  filter_join(before, [last], leg => not cleared.has(leg.line))
+  filter_join(before, [last], leg => lines.has(leg.line))
+  filter_join(uncleared(before, cleared), uncleared([last], cleared), leg => lines.has(leg.line))
+}
+
+// Removing all of a group's lines balances it, so it takes a cleared line to make it stuck.
+pub proof fn only_clearing_makes_stuck(legs: [Leg], cleared: Set<Int>) {
+  require legs.size <= 1 << 48
+  claim if cleared.is_empty() { not is_stuck(legs, cleared) }
+
+  all = legs.map(leg => leg.line)
+  filter_none(legs, leg => not all.has(leg.line))
+  prove if cleared.is_empty() { will_do(legs, cleared, all) }
+}
+
+pub proof fn net_is_small(legs: [Leg]) {
+  decreases legs.size
+  claim subsets.is_small(legs.sum(leg => leg.cents), legs.size)
+
+  if legs.size > 0 { net_is_small(legs[..legs.size - 1]) }
 }
 
 proof fn removes_the_net(legs: [Leg], lines: [Int]) {
@@ -238,7 +271,7 @@ proof fn earliest_is_no_later(legs: [Leg], amounts: [Cents], start: Int, count: 
   earliest_is_no_later(legs, amounts, start + 1, count, other)
 }
 
-proof fn split_first(legs: [Leg], start: Int, lines: [Int]) {
+pub proof fn split_first(legs: [Leg], start: Int, lines: [Int]) {
   require 0 <= start < legs.size
 
   spec first = legs[start]

@@ -166,6 +166,8 @@ fn run_round(
   var weight_left = weights.sum(weight => i128(weight))
   for place, edit each in waiting {
     invariant weight_left == weights[place..].sum()
+    invariant are_findings_for(groups, request, findings)
+    invariant can_all_resume(groups, request.cleared, findings, waiting)
 
     now = Clock.monotonic()
     if now >= cutoff { break }

@@ -138,13 +138,22 @@ fn members_of_pairs(amounts: [Cents], target: i128) -> List<Bool> {
   claim are_members(amounts, 2, target, result)
 
   var last_at = Map<i128, Int>()
-  for at, cents in amounts { last_at[cents] = at }
+  for at, cents in amounts {
+    invariant every key, last in last_at { 0 <= last < at and amounts[last] == key }
+    invariant every done in 0..at { last_at.get(amounts[done]) is some(last) and done <= last }
+
+    last_at[cents] = at
+  }
 
   var members = List<Bool>()
   for at, cents in amounts {
+    invariant members.size == at
+      and every done, is_member in members { is_member == is_in_a_set(amounts, 2, target, done) }
+
     rest = target - cents
     has_partner = last_at.get(rest) is some(last) and (last != at or amounts[..at].has(cents))
     proof one_other_reaches(amounts, at, 0, rest)
+    prove has_partner == any other in 0..amounts.size { other != at and amounts[other] == rest }
     members.push(rest == 0 or has_partner)
   }
 
