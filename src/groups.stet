@@ -273,28 +273,35 @@ proof fn lines_are_its_own(legs: [Leg], request: Request, imbalance: Imbalance) 
   }
 }
 
-// Two reports of the same legs differ only in which groups are undecided, so a time limit never
-// changes a solved group's lines.
+// Two reports of the same legs, with the same lines cleared, differ in their remedies only where
+// one is undecided. So neither a time limit nor asking for suspects changes a solved group's lines.
 pub proof fn solved_groups_agree(
   legs: [Leg],
   request: Request,
   limited: [Imbalance],
+  other_request: Request,
   unlimited: [Imbalance],
 ) {
-  require are_imbalances_of(legs, request, limited)
-  require are_imbalances_of(legs, request, unlimited), are_all_decided(unlimited)
+  require request.cleared == other_request.cleared, are_imbalances_of(legs, request, limited)
+  require are_imbalances_of(legs, other_request, unlimited), are_all_decided(unlimited)
   claim every found in limited {
     any other in unlimited {
       other.group == found.group and (found.remedy is :undecided or found.remedy == other.remedy)
     }
   } by {
-    group_agrees(legs, request, found, unlimited)
+    group_agrees(legs, request, found, other_request, unlimited)
   }
 }
 
-proof fn group_agrees(legs: [Leg], request: Request, found: Imbalance, unlimited: [Imbalance]) {
-  require is_imbalance_of(legs, request, found)
-  require are_imbalances_of(legs, request, unlimited), are_all_decided(unlimited)
+proof fn group_agrees(
+  legs: [Leg],
+  request: Request,
+  found: Imbalance,
+  other_request: Request,
+  unlimited: [Imbalance],
+) {
+  require request.cleared == other_request.cleared, is_imbalance_of(legs, request, found)
+  require are_imbalances_of(legs, other_request, unlimited), are_all_decided(unlimited)
   claim any other in unlimited {
     other.group == found.group and (found.remedy is :undecided or found.remedy == other.remedy)
   }
