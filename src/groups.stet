@@ -153,7 +153,6 @@ pub fn imbalances_in(
 
     net_cents = members.sum(leg => i128(leg.cents))
     if net_cents == 0 { continue }
-    proof group_is_in_file_order(legs, group)
     imbalances.push(Imbalance {
       group,
       net_cents,
@@ -211,11 +210,6 @@ spec fn are_sorted_by_first_leg(legs: [Leg], names: [Str]) -> Bool {
       first_leg_at(legs, names[earlier]) < first_leg_at(legs, names[later])
     }
   }
-}
-
-proof fn group_is_in_file_order(legs: [Leg], group: Str) {
-  require are_in_file_order(legs)
-  claim are_in_file_order(legs_in(legs, group))
 }
 
 proof fn removals_do_no_harm(legs: [Leg], request: Request, imbalances: [Imbalance]) {

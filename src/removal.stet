@@ -191,8 +191,6 @@ proof fn clearing_hides_no_other_leg(legs: [Leg], cleared: Set<Int>, lines: [Int
   last = legs.last() else return
   before = legs[..legs.size - 1]
   clearing_hides_no_other_leg(before, cleared, lines)
-  filter_join(before, [last], leg => not cleared.has(leg.line))
-  filter_join(before, [last], leg => lines.has(leg.line))
   filter_join(uncleared(before, cleared), uncleared([last], cleared), leg => lines.has(leg.line))
 }
 

@@ -90,7 +90,6 @@ pub fn smallest_subset(
   var pruner = Pruner(amounts)
   var enough = progress.best?.size else (if all_will_do { amounts.size } else { amounts.size + 1 })
   while progress.too_few + 1 < enough {
-    invariant pruner.amounts == amounts and turn.end == (old turn).end
     invariant enough == size_to_beat(amounts, target, progress.best)
       and is_progress_on(amounts, target, progress)
 
@@ -152,7 +151,6 @@ pub fn first_subset(
 
   var taken = take from.taken, next = from.next, rest = from.rest, may_scan = true
   while rest != 0 {
-    invariant pruner.amounts == amounts and turn.end == (old turn).end
     invariant is_on_track(amounts, count, target, taken, next, rest)
     decreases steps_from(amounts.size - next) + taken.sum(at => steps_from(amounts.size - at - 1))
 

@@ -106,11 +106,6 @@ fn lines_where(legs: [Leg], is_chosen: [Bool], except: Set<Int>) -> List<Int> {
 
   var lines = List<Int>()
   for at, leg in legs {
-    invariant is_ascending(lines)
-    invariant every line: Int {
-      lines.has(line) == (is_chosen_before(legs, is_chosen, at, line) and not except.has(line))
-    }
-
     if is_chosen[at] and not except.has(leg.line) { lines.push(leg.line) }
   }
 
@@ -173,8 +168,6 @@ proof fn members_are_suspects(legs: [Leg], cleared: Set<Int>, amounts: [Cents], 
       member_is_suspect(legs, cleared, amounts, lines, at)
     }
   }
-
-  prove is_smallest(legs, cleared, lines)
 }
 
 proof fn suspect_is_member(
@@ -197,7 +190,6 @@ proof fn suspect_is_member(
       is_in_a_set(amounts, lines.size, net, at)
     }
   } by {
-    prove set.size == lines.size
     removal.only_uncleared_legs_go(legs, cleared, set)
     rest_of_set_is_reached(open, amounts, set, at, 0)
   }
@@ -238,11 +230,10 @@ proof fn member_is_suspect(
   rest = net - amounts[at]
   positions = set_with(amounts, at, 0, lines.size - 1, rest)
   set = lines_at(open, positions)
-  prove every each in 0..open.size { set.has(open[each].line) == positions.has(each) }
   set_adds_up(open, amounts, at, 0, lines.size - 1, rest, set)
-  prove every line in set { not cleared.has(line) }
   removal.only_uncleared_legs_go(legs, cleared, set)
-  prove set.size <= lines.size and set.has(open[at].line)
+
+  // It will do, and it's no larger than the lines to remove.
   prove is_smallest(legs, cleared, set)
 }
 

@@ -105,8 +105,6 @@ pub fn members_of_sets(
   if count == 2 { return members_of_pairs(amounts, target) }
 
   for at in known {
-    invariant is_sweep_of(amounts, count, target, sweep)
-
     proof equal_amounts_agree(amounts, count, target, at)
     sweep.verdicts[amounts[at]] = true
   }
@@ -116,7 +114,6 @@ pub fn members_of_sets(
   for at, cents in reverse amounts {
     invariant is_sweep_of(amounts, count, target, sweep) and turn.end == (old turn).end
     invariant every done in amounts[at..] { sweep.verdicts.has(done) }
-    invariant if shared is some(pruner) { pruner.amounts == amounts }
 
     if sweep.verdicts.has(cents) { continue }
     verdict = try judge(amounts, count, target, at, edit shared, edit sweep.paused_at, edit turn)
@@ -153,6 +150,8 @@ fn members_of_pairs(amounts: [Cents], target: i128) -> List<Bool> {
     rest = target - cents
     has_partner = last_at.get(rest) is some(last) and (last != at or amounts[..at].has(cents))
     proof one_other_reaches(amounts, at, 0, rest)
+
+    // If the last candidate is this amount itself, only an earlier copy can be its partner.
     prove has_partner == any other in 0..amounts.size { other != at and amounts[other] == rest }
     members.push(rest == 0 or has_partner)
   }
@@ -314,7 +313,6 @@ proof fn either_can_be_skipped(
 
   if start == first {
     reaches_with_or_without(amounts, first, start + 1, count, target)
-    reaches_with_or_without(amounts, second, start + 1, count, target)
   } else {
     either_can_be_skipped(amounts, first, second, start + 1, count - 1, target - amounts[start])
     either_can_be_skipped(amounts, first, second, start + 1, count, target)
