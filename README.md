@@ -2,7 +2,8 @@
 
 A library for Rust that reads a batch file of debit and credit legs. For each settlement group that
 doesn't net to zero, it returns the fewest lines whose removal balances it. It also returns the
-lines that it couldn't parse.
+lines that it couldn't parse. On request it names the other suspects, and passes over the lines that
+you've checked.
 
 ## Try it
 
@@ -16,10 +17,39 @@ That builds the crate, and runs the small caller in hosts/rust, which prints:
     group "wires" nets to -18.00: remove lines 11, 13
 
 It exits with 0 for a clean batch, 1 if there's something to mend, and 2 if it has no answer or
-can't print it. A second argument is a time limit in whole seconds. A group that isn't solved by then
-is printed as below, and a file that isn't read by then gives no report.
+can't print it. An argument after the file is a time limit in whole seconds. A group that isn't solved
+by then is printed as below, and a file that isn't read by then gives no report.
 
     group "subs" nets to 9630.01: undecided at the time limit
+
+## Check and clear
+
+Several sets may tie for smallest, and the lines to remove are only the earliest of them. With
+`--suspects`, a solved group also lists every other line that's in some smallest set. Here
+`reconcile` is the command above, and only its line for cards is shown.
+
+    reconcile --suspects examples/nightly.csv
+    group "cards" nets to 10.00: remove line 6 (other suspects: line 9)
+
+Say that you check line 6, and it's good. Clear it, and ask again:
+
+    reconcile --suspects --clear 6 examples/nightly.csv
+    group "cards" nets to 10.00: remove line 9 (no other suspects)
+
+A cleared leg still counts toward its group's net, but is never removed and is never a suspect, so
+the answer may grow. If line 9 is good too, no set is left, and the group is stuck:
+
+    reconcile --suspects --clear 6,9 examples/nightly.csv
+    group "cards" nets to 10.00: can't balance without removing a cleared line
+
+**A bad line that's in no smallest set isn't a suspect.** If two bad legs add up to the same as one
+good leg, only the good one is named until you clear it. So `(no other suspects)` means that no other
+set is as small, and not that the other lines are good.
+
+The options come before the file, in either order, and a second `--clear` adds to the first. Clearing
+a number that isn't a leg's line gives no report, and exits with 2. If the time limit comes after a
+group's set is found but before all of its suspects are, it keeps its lines, and gains
+`(other suspects undecided at the time limit)`.
 
 ## Call it
 
@@ -40,6 +70,7 @@ fn main() -> Result<(), Box<dyn std::error::Error>> {
         println!("{} is off by {} cents", found.group, found.net_cents);
         match &found.remedy {
             Remedy::Remove(lines) => println!("remove {lines:?}"),
+            Remedy::Stuck => println!("can't balance without removing a cleared line"),
             Remedy::Undecided => println!("undecided"),
         }
     }
@@ -48,6 +79,22 @@ fn main() -> Result<(), Box<dyn std::error::Error>> {
 ```
 
 With no time limit, `find_imbalances(path).await?` reads the file and searches every group to the end.
+
+For suspects or cleared lines, with or without a limit, pass `Options`. One `BatchFile` can be asked
+again in each round of checking.
+
+```rust
+let options = Options { wants_suspects: true, cleared_lines: vec![6], time_limit: None };
+for found in file.find_imbalances_with(&options)?.imbalances {
+    match &found.other_suspects {
+        Suspects::Found(lines) => println!("also check {lines:?}"), // There may be none.
+        Suspects::Undecided => println!("the time ran out"),
+        Suspects::NotAsked => {}
+    }
+}
+```
+
+That call fails with `NotALeg` if a cleared number isn't a leg's line, and names the lowest.
 
 **Mend the unparsed lines first.** They count toward no group, so a group may be reported only
 because one of its legs couldn't be read. A group's `unparsed_lines` are those that have its name
@@ -103,6 +150,18 @@ hosts/rust/src/main.rs shows how to stop waiting for one.
 | 1,000 charges at 9.99, 19.99 or 49.99, whose debit is a third short | about two minutes |
 | A slip among 60 huge amounts | stopped after two minutes |
 
+Suspects add little time to a group that loses one or two lines. Where it loses more, each different
+amount takes a search, so they can take far longer than the set did. They're sought in the group's
+share of a time limit.
+
+| A group that we timed | Its set | With its suspects |
+|-|-|-|
+| A million legs, of which one or two have to go | under a second | under a second |
+| 200 legs, of which six are strays | under a second | under a second |
+| Two debits and 500 credits, of which some 200 have to go | under a second | about 8 s |
+| 207 legs, of which seven are strays | under a second | about 12 s |
+| 100,000 varied credits, of which 17 have to go | under a second | stopped after two minutes |
+
 The file is held in memory, and the tables for a hard group took up to 600 MB more. Only one group
 has tables at a time.
 
@@ -111,12 +170,19 @@ has tables at a time.
 For whatever bytes are read from the file:
 
 - Removing the returned lines makes every group's parsed legs sum to zero cents, except in the groups
-  that are undecided. With no time limit, none is.
-- No smaller set of lines would balance the same group. Among sets of that size, the one that's
-  returned has the earliest first line, then the earliest second line, and so on.
-- A time limit never changes a solved group's lines, whatever the clock says.
-- Each unbalanced group is reported once, solved or undecided, with its exact net, and the groups come
-  in the order of their first legs. A group that balances is never reported.
+  that are undecided or stuck. With no time limit nothing is undecided, and if no line is cleared
+  either, every group is solved.
+- A cleared line is never removed, and a group is stuck only if no set of its uncleared lines
+  balances it.
+- No smaller set of uncleared lines would balance the same group. Among such sets of that size, the
+  one that's returned has the earliest first line, then the earliest second line, and so on.
+- A group's lines to remove and its other suspects, where those are given, are together exactly the
+  lines that are in some smallest set with no cleared line. The others come once each, in ascending
+  order, and are marked as not asked for just when they weren't.
+- Neither asking for suspects nor a time limit changes a solved group's lines, whatever the clock says.
+- A call is refused just when a cleared number isn't a leg's line, and it names the lowest.
+- Each unbalanced group is reported once, solved, stuck or undecided, with its exact net, and the
+  groups come in the order of their first legs. A group that balances is never reported.
 - A reported group lists all of the unparsed lines that name it, in order, and no others.
 - An amount is read as exactly the cents that it spells, and one with more than two places is
   rejected. No sum overflows.
@@ -128,8 +194,8 @@ For whatever bytes are read from the file:
 - Unparsed lines come in file order, each with its own trimmed text and with the first thing that's
   wrong with it.
 - Given enough memory, parsing and searching always end and never panic, though they aren't proved
-  to end soon. A call fails only if the file can't be read, or if the caller stops it with
-  `stet::Limits`. It writes no files.
+  to end soon. A call fails only if the file can't be read, if it's refused as above, or if the
+  caller stops it with `stet::Limits`. It writes no files.
 
 The proofs start at the bytes that were read, and stop at the report that's handed to Rust. None of
 those rules relies on a check at run time. These are only tested:
@@ -139,15 +205,15 @@ those rules relies on a check at run time. These are only tested:
   one with spaces.
 - That values reach Rust unchanged, that calls can run on several threads, and that `stet::Limits`
   stops one.
-- How the time is shared: that easy groups are solved behind hard ones, that none is given up early,
-  and that the report comes soon after the limit.
+- How the time is shared: that easy groups get their sets and suspects behind hard ones, that
+  nothing is given up early, and that the report comes soon after the limit.
 - The Rust command's output, arguments and exit codes.
-- That the batches in hosts/rust/tests/large.rs finish within a minute. The times and the memory
-  above were measured by hand.
+- That the batches in hosts/rust/tests/large.rs finish within a minute, and those in suspects.rs
+  within ten seconds. The times and the memory above were measured by hand.
 
-In case a claim is itself wrong, the tests also compare the search with brute force, and read back
-drawn batches that are written in every allowed form, with bad lines among them. test/hosts.sh runs
-the Rust tests.
+In case a claim is itself wrong, the tests also compare the search, the suspects and rounds of
+clearing with brute force, and read back drawn batches that are written in every allowed form, with
+bad lines among them. test/hosts.sh runs the Rust tests.
 
 ## Where things are
 
@@ -159,5 +225,7 @@ the Rust tests.
 | tests/other_dialects.tests | That a file with other separators isn't misread |
 | src/groups.stet, src/removal.stet | The rules for a whole batch, and for one group |
 | src/search.stet, src/subsets.stet | The search, and the terms that it's proved in |
+| src/suspects.stet, src/ties.stet | A group's other suspects, and the search for them |
+| tests/checking_rounds.tests | That rounds of checking and clearing agree with brute force |
 | src/schedule.stet, src/turn.stet | How the groups share a time limit |
 | src/pruner.stet, and what it imports | The bounds and tables that make the search fast |
