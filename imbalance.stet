@@ -87,6 +87,10 @@ export fn BatchFile.find_imbalances_within(self, limit: Duration) -> Report {
 export fn BatchFile.find_imbalances_with(self, options: Options) -> Report fails NotALeg {
   claim never uses files
   claim succeeds == (reconcile_with returned _)
+  claim if fails refusal {
+    is_lowest_non_leg(batch.parse(@contents).legs, Set.of(options.cleared_lines), refusal.line)
+  }
+
   claim before reconcile_with(bytes, request, deadline) {
     bytes == @contents
       and request.cleared == Set.of(options.cleared_lines)
