@@ -1,7 +1,13 @@
 # Notes
 
 ## Open questions
-None.
+- **Should a first line that may be a mistyped leg be skipped as a header?** The ticket on headers
+  tells one by its having no amount after its comma. But `fx,1.005`, `rent,$5` and `rent,` have none
+  either, and skipping them would break rules 5 to 7 and could pass a bad batch as clean. So they're
+  still reported, by the test in README.md. The price is that a few headers, such as `col1,col2` and
+  `Batch,2027 total`, are reported too, since they look like `rent,usd2` and `rent,2027 euros`.
+  A first leg with a word for its amount, such as `rent,N/A` or `rent,minus 5`, can't be told from
+  `Batch,Value` or `Batch,Amount 2027`, and is skipped.
 
 ## Rules that must always hold
 1. Removing the returned lines makes every group sum to zero cents, except those that are undecided
@@ -13,7 +19,7 @@ None.
 5. An amount is read as its exact cents. One with more than two decimal places is rejected, and
    never rounded.
 6. No line is silently lost: one that holds anything but the header is either counted as a leg or
-   reported as unparsed.
+   reported as unparsed. A first line that's a leg is never taken as the header.
 7. A reported group lists all of the unparsed lines that name it, and no others.
 8. Neither asking for suspects nor a time limit changes a solved group's lines.
 9. Every unbalanced group is reported once, solved, stuck or undecided, and a balanced one never is.
@@ -22,6 +28,8 @@ None.
 11. A group's lines to remove and its other suspects, where given, are together exactly the lines
     that are in some smallest set with no cleared line. Part of the list is never given.
 12. A call that clears a number that isn't a leg's line gets no report, and names the lowest one.
+13. Only line 1 can be the header. Every later line keeps its number, and is read the same way
+    whatever line 1 holds.
 
 ## Other rules
 - With a time limit, an easy group is "solved at once" if it's solved within its share of the limit.
@@ -51,8 +59,8 @@ None.
 - Lines end in LF or CR LF, and never in CR alone.
 - Byte order marks at the start of any line are ignored, so files can be joined. Anywhere else one is
   ordinary text.
-- The header is optional, may be in any case, and is only recognized on line 1. With whitespace
-  around its comma, it's reported as unparsed.
+- A header needn't be UTF-8, and its first column needn't have a name. Bytes that aren't UTF-8 count
+  as neither letters nor digits.
 - An amount may have a `+`, leading zeros, or no digits on one side of its point, as in `.5` or `5.`.
 - An amount beyond ±92233720368547758.07 is reported as unparsed. A group's net has no such limit.
 - A line with several faults is reported for the first of these: it hasn't exactly one comma, its
