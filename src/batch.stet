@@ -1,6 +1,7 @@
 // Reads a batch file, which has a leg on each line, as `group,amount`.
 
 import ./amount { AmountError, Cents }
+import ./header
 
 // Lines are numbered from 1, as in an editor.
 pub data Leg { line: Int, group: Str, cents: Cents }
@@ -43,7 +44,6 @@ pub type LinesByName = Map<[u8], List<Int>>
 pub data Batch { legs: List<Leg>, unparsed: List<UnparsedLine>, unparsed_by_name: LinesByName }
 
 const byte_order_mark = "\u{feff}"
-const header = "group,amount"
 
 pub spec fn lines_of(contents: [u8]) -> List<List<u8>> {
   contents.parts('\n').map(line => unmarked(line))
@@ -55,10 +55,9 @@ pub spec fn unmarked(line: [u8]) -> [u8] {
   if line.starts_with(byte_order_mark) { unmarked(line[byte_order_mark.size..]) } else { line }
 }
 
-// Whether a line is blank, or is the header at the top of the file. It spells the header out, so
-// that a slip in the parser's constant can't hide a leg.
+// Whether a line is blank, or is the header at the top of the file.
 pub spec fn is_filler(number: Int, line: [u8]) -> Bool {
-  line.trim().size == 0 or (number == 1 and line.trim().equals_no_case_ascii("group,amount"))
+  line.trim().size == 0 or (number == 1 and header.is_header(line))
 }
 
 spec fn group_field(line: [u8]) -> [u8] { line.cut(',').0.trim() }
@@ -177,7 +176,7 @@ pub fn parse(contents: [u8]) -> Batch {
     line = skip_marks(marked)
     prove line == all[at]
     text = line.trim()
-    if text.is_empty() or (number == 1 and text.equals_no_case_ascii(header)) { continue }
+    if text.is_empty() or (number == 1 and header.names_columns(line)) { continue }
     leg = parse_leg(number, line) catch reason {
       unparsed.push(UnparsedLine { line: number, text: text.utf8_lossy(), reason })
       if line.cut(',') is (name, some(_)) {

@@ -49,8 +49,71 @@ test complaint {
   "a,99999999999999999999.00"          => "the amount's cents don't fit in 64 bits"
 }
 
-test "a header with padding inside it is reported, and not skipped" {
-  expect parse("group, amount").unparsed.map(each => each.line) == [1]
+test "a header is skipped whatever its columns are called" {
+  first = each(
+    "Settlement Group,Amount (USD)",
+    "group, amount",
+    `"Group","Amount"`,
+    "settlement_id,net_amount",
+    "Règlement,Montant en €",
+    "グループ,金額",
+    "Batch,$",
+    ",Amount",
+    "Batch 7;a,Value",
+    "Column1,Column2",
+    "Batch,Amount (ISO 4217)",
+    "Группа,Сумма 2027",
+  )
+
+  contents = "{first}\nrent,-1200.00"
+  expect parse(contents)
+    == Batch { legs: [leg(2, "rent", -120_000)], unparsed: [], unparsed_by_name: Map() }
+}
+
+test "a header needn't be UTF-8" {
+  contents = concat(["R", [0xe8], "glement,", [0xd1, 0xf3, 0xec, 0xec, 0xe0]])
+  expect parse(contents).unparsed.is_empty()
+}
+
+test "a first line that may be a mistyped leg is reported, just as it is further down" {
+  first = each(
+    "fx,1.005",
+    "rent,99999999999999999999",
+    "rent,",
+    "rent, - ",
+    `"rent",""`,
+    `"rent","-5"`,
+    "rent,$5",
+    "rent,−€5",
+    "rent,(5)",
+    "rent,1e3",
+    "rent,1 000",
+    "rent,12OO",
+    "rent,O.50",
+    "rent,500 dollars",
+    "rent,USD 500",
+    "rent,руб 500",
+    "rent,١٢٠٠",
+    "rent,１２００",
+    "rent,about 5.00",
+    "-1200.00,rent",
+    "rent;-5.00;late, again",
+    "col1,col2",
+  )
+
+  contents = "{first}\n{first}"
+  [on_first, on_second] = parse(contents).unparsed else panic("both lines are reported")
+  expect on_first == UnparsedLine { ..on_second, line: 1 }
+}
+
+test "a first line without exactly one comma is reported" {
+  text = each("Batch,Value,Reference", "Batch,Value,", "Batch;Value", "Batch")
+  expect parse(text).unparsed == [UnparsedLine { line: 1, text, reason: :not_two_fields }]
+}
+
+test "a header is only recognized on line 1" {
+  contents = "{each("", "Batch,Value", "a,1")}\nBatch,Value"
+  expect parse(contents).unparsed.map(each => each.line) == [2]
 }
 
 test "a CR by itself doesn't end a line" {

@@ -92,17 +92,30 @@ fn Fault.spoil(self, name: Str, amount: Amount, accent: [u8]) -> List<u8> {
   }
 }
 
-// Each bit makes one letter of the header a capital.
-fn header_in_case(capitals: u16) -> List<u8> {
-  var header = copy "group,amount".bytes
-  for at in 0..header.size {
+table Header | text: Str                       | reason_after_line_1: LineError {
+  usual      | "group,amount"                  | :bad_amount(:not_a_number)
+  padded     | "group , amount"                | :bad_amount(:not_a_number)
+  spaced     | "Settlement Group,Amount (USD)" | :bad_amount(:not_a_number)
+  french     | "Règlement,Montant en €"        | :bad_amount(:not_a_number)
+  numbered   | "Column1,Column2"               | :bad_amount(:not_a_number)
+  quoted     | `"Group","Amount"`              | :bad_group
+}
+
+// Each bit makes one of the header's first letters a capital.
+fn Header.in_case(self, capitals: u16) -> List<u8> {
+  var header = copy @text.bytes
+  for at in 0..min(header.size, 16) {
     if ((capitals >> at) & 1) == 1 { header[at] = header[at].upper_ascii() }
   }
 
   header
 }
 
-type Content = leg(Name, Margins, Amount, Margins) | bad(Fault, Name, Amount) | header(u16) | blank
+type Content =
+  | leg(Name, Margins, Amount, Margins)
+  | bad(Fault, Name, Amount)
+  | header(Header, u16)
+  | blank
 
 // Where files were joined, a line starts with the byte order marks of its own file and of any empty
 // ones before it.
@@ -125,13 +138,13 @@ test "a batch reads back as it was written" (lines: Lines, has_last_end: Bool) {
         unparsed.push(UnparsedLine { line, text, reason: fault.reason })
         fault.spoil(name.text, amount, [0xe9])
       }
-      :header(capitals) => {
-        text = header_in_case(capitals).into_text() else panic("it's ASCII")
+      :header(header, capitals) => {
+        text = header.in_case(capitals).into_text() else panic("it's UTF-8")
         if line > 1 {
-          unparsed.push(UnparsedLine { line, text, reason: :bad_amount(:not_a_number) })
+          unparsed.push(UnparsedLine { line, text, reason: header.reason_after_line_1 })
         }
 
-        header_in_case(capitals)
+        header.in_case(capitals)
       }
       :blank => List<u8>()
     }

@@ -1,0 +1,59 @@
+// Tells a header from a leg. It isn't enough that a line has no valid amount, since a mistyped leg
+// such as `fx,1.005` has none either, and skipping that could pass a bad batch as clean.
+
+import unicode
+
+// A currency's code or symbol may come before a figure, as in `USD 500`. A longer word is a name.
+const longest_currency = 3
+
+pub spec fn is_header(line: [u8]) -> Bool {
+  line.cut(',').1 is some(rest)
+    and not rest.has(',')
+    and not has_decimal_places(line)
+    and is_column_name(rest)
+}
+
+pub spec fn has_decimal_places(line: [u8]) -> Bool {
+  any at in 1..line.size - 1 {
+    '0' <= line[at - 1] <= '9' and line[at] == '.' and '0' <= line[at + 1] <= '9'
+  }
+}
+
+// Whether the text has more than a bare figure would, and four letters before any digit.
+spec fn is_column_name(text: [u8]) -> Bool {
+  chars = text.utf8_lossy().char_list()
+  (any c in text {
+    not c.is_space() and c is not '0'..='9' | '+' | '-' | '.' | '"'
+  })
+    and every at, c in chars {
+      if unicode.is_digit(c) { chars[..at].count(each => unicode.is_letter(each)) >= 4 }
+    }
+}
+
+// Whether a file's first line names its two columns.
+pub fn names_columns(line: [u8]) -> Bool {
+  claim result == is_header(line)
+
+  rest = line.cut(',').1 else return false
+  not rest.has(',') and not has_point_between_digits(line) and reads_as_name(rest)
+}
+
+fn has_point_between_digits(line: [u8]) -> Bool {
+  claim result == has_decimal_places(line)
+
+  for at in 1..line.size - 1 {
+    if line[at] == '.' and line[at - 1].is_digit() and line[at + 1].is_digit() { return true }
+  }
+
+  false
+}
+
+fn reads_as_name(text: [u8]) -> Bool {
+  claim result == is_column_name(text)
+
+  if text.all(c => c.is_digit() or c.is_space() or c is '+' | '-' | '.' | '"') { return false }
+
+  chars = text.utf8_lossy().char_list()
+  first_digit = chars.find_where(c => unicode.is_digit(c)) else return true
+  chars[..first_digit].count(c => unicode.is_letter(c)) > longest_currency
+}
