@@ -1,0 +1,91 @@
+//! Runs the command and the library on files with different first lines.
+mod common;
+
+use common::{batch_file, reconcile, EXAMPLE};
+use std::{fs, time::Duration};
+use stet_imbalance::{find_imbalances, stet::block_on, BatchFile, Options};
+
+fn clean() -> (i32, String, String) {
+    (0, "every group balances\n".into(), "".into())
+}
+
+fn to_mend(report: &str) -> (i32, String, String) {
+    (1, report.into(), "".into())
+}
+
+fn example_with_header(name: &str, header: &str) -> String {
+    batch_file(name, fs::read_to_string(EXAMPLE).unwrap().replacen("group,amount", header, 1))
+}
+
+#[test]
+fn a_header_is_skipped_whatever_its_columns_are_called() {
+    for header in [
+        "Settlement Group,Amount (USD)",
+        "group, amount",
+        "\"Group\",\"Amount\"",
+        "settlement_id,net_amount",
+        "Règlement,Montant en €",
+    ] {
+        let path = batch_file("any-header", format!("{header}\nrent,-1200.00\nrent,1200.00\n"));
+        assert_eq!(reconcile(&[&path]), clean(), "{header}");
+    }
+}
+
+#[test]
+fn a_file_with_only_a_header_is_clean() {
+    assert_eq!(reconcile(&[&batch_file("only-header", "\u{feff}Batch,Value\r\n")]), clean());
+}
+
+#[test]
+fn a_header_counts_as_line_1_and_cannot_be_cleared() {
+    let path = example_with_header("renamed", "Batch,Value");
+    let expected = "line 14 \"fx,1.005\": the amount has more than two decimal places\n\
+                    group \"cards\" nets to 10.00: remove line 9 (no other suspects)\n\
+                    group \"wires\" nets to -18.00: remove lines 11, 13 (no other suspects)\n";
+    assert_eq!(reconcile(&["--suspects", "--clear", "6", &path]), to_mend(expected));
+
+    let refusal = "reconcile: line 1 can't be cleared, since it isn't a leg\n";
+    assert_eq!(reconcile(&["--suspects", "--clear", "1", &path]), (2, "".into(), refusal.into()));
+}
+
+#[test]
+fn a_first_line_that_is_a_leg_is_counted() {
+    let path = batch_file("no-header", "cards,10.00\ncards,-30.00\ncards,30.00\n");
+    assert_eq!(reconcile(&[&path]), to_mend("group \"cards\" nets to 10.00: remove line 1\n"));
+}
+
+#[test]
+fn a_second_header_is_reported() {
+    let path = batch_file("two-headers", "Batch,Value\na,1.00\nBatch,Value\na,-1.00\n");
+    let expected = "line 3 \"Batch,Value\": the amount isn't a plain decimal number\n";
+    assert_eq!(reconcile(&[&path]), to_mend(expected));
+}
+
+#[test]
+fn a_first_line_without_exactly_one_comma_is_reported() {
+    for first in ["Batch,Value,Reference", "Batch;Value"] {
+        let path = batch_file("not-two-columns", format!("{first}\na,1.00\na,-1.00\n"));
+        let reason = "the line isn't a group and an amount with one comma between them";
+        assert_eq!(reconcile(&[&path]), to_mend(&format!("line 1 \"{first}\": {reason}\n")));
+    }
+}
+
+#[test]
+fn a_mistyped_first_leg_is_reported_and_listed_with_its_group() {
+    let path = batch_file("mistyped-first", "a,40.000\na,-40.00\n");
+    let expected = "line 1 \"a,40.000\": the amount has more than two decimal places\n\
+                    group \"a\" nets to -40.00: remove line 2 (mend unparsed line 1 first)\n";
+    assert_eq!(reconcile(&[&path]), to_mend(expected));
+}
+
+#[test]
+fn every_call_gives_the_report_that_it_does_for_the_usual_header() {
+    let usual = block_on(find_imbalances(EXAMPLE)).unwrap();
+
+    // Its first column is named like an unbalanced group, which mustn't list it as unparsed.
+    let path = example_with_header("every-call", "cards,Value");
+    let file = block_on(BatchFile::read(&path)).unwrap();
+    assert_eq!(block_on(find_imbalances(&path)).unwrap(), usual);
+    assert_eq!(file.find_imbalances_within(Duration::from_secs(60).into()).unwrap(), usual);
+    assert_eq!(file.find_imbalances_with(&Options::with_defaults()).unwrap(), usual);
+}
