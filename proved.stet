@@ -124,3 +124,45 @@ proof fn padding_is_trimmed(text: [u8], margins: Margins) {
   require is_unpadded(text), are_blank(margins)
   claim padded(text, margins).trim() == text
 }
+
+// Whatever passes for a header, a first line that's a leg is counted.
+pub proof fn first_leg_is_counted(contents: [u8]) {
+  spec lines = batch.lines_of(contents)
+
+  require batch.is_leg(lines[0])
+
+  claim any leg in batch.parse(contents).legs { leg.line == 1 and batch.spells(lines[0], leg) }
+
+  leg_is_listed(lines, batch.parse(contents).legs, 1)
+}
+
+// Whether a line has a number after its comma, however long, or a point between two digits
+// anywhere.
+spec fn has_figure(line: [u8]) -> Bool {
+  amount.is_decimal(batch.amount_field(line)) or any at in 0..line.size - 2 {
+    line[at].is_digit() and line[at + 1] == '.' and line[at + 2].is_digit()
+  }
+}
+
+// A mistyped leg such as `fx,1.005` is never lost as a header.
+pub proof fn first_figure_is_not_lost(contents: [u8]) {
+  spec line = batch.lines_of(contents)[0]
+  spec parsed = batch.parse(contents)
+
+  require has_figure(line)
+
+  claim parsed.legs.any(leg => leg.line == 1) or parsed.unparsed.any(bad => bad.line == 1)
+
+  figure_is_not_filler(line)
+  prove range_list(1, batch.lines_of(contents).size + 1)[0] == 1
+  if batch.is_leg(line) {
+    first_leg_is_counted(contents)
+  } else {
+    prove parsed.unparsed.map(each => each.line).has(1)
+  }
+}
+
+proof fn figure_is_not_filler(line: [u8]) {
+  require has_figure(line)
+  claim not batch.is_filler(1, line)
+}

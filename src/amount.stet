@@ -40,7 +40,7 @@ pub spec fn is_amount(text: [u8]) -> Bool {
 
 // Whether the text is a decimal number, of any size and with any number of places. This judges each
 // byte where it stands, so that it doesn't share a slip with `parse`, which cuts the text up.
-spec fn is_decimal(text: [u8]) -> Bool {
+pub spec fn is_decimal(text: [u8]) -> Bool {
   (any c in text { '0' <= c <= '9' }) and every at, c in text {
     '0' <= c <= '9'
       or (at == 0 and (c == '-' or c == '+'))

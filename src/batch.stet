@@ -57,11 +57,13 @@ pub spec fn unmarked(line: [u8]) -> [u8] {
 
 // Whether a line is blank, or is the header at the top of the file.
 pub spec fn is_filler(number: Int, line: [u8]) -> Bool {
+  opaque
+
   line.trim().size == 0 or (number == 1 and header.is_header(line))
 }
 
 spec fn group_field(line: [u8]) -> [u8] { line.cut(',').0.trim() }
-spec fn amount_field(line: [u8]) -> [u8] { (line.cut(',').1 else []).trim() }
+pub spec fn amount_field(line: [u8]) -> [u8] { (line.cut(',').1 else []).trim() }
 
 spec fn has_other_separator(group: [u8]) -> Bool {
   group.has(';') or group.has('\t') or group.has('|')
@@ -118,12 +120,22 @@ pub spec fn are_in_file_order(legs: [Leg]) -> Bool {
   }
 }
 
+spec fn leg_numbers(lines: [List<u8>]) -> [Int] {
+  range_list(1, lines.size + 1).filter(number => {
+    not is_filler(number, lines[number - 1]) and is_leg(lines[number - 1])
+  })
+}
+
+spec fn unparsed_numbers(lines: [List<u8>]) -> [Int] {
+  range_list(1, lines.size + 1).filter(number => {
+    not is_filler(number, lines[number - 1]) and not is_leg(lines[number - 1])
+  })
+}
+
 // Whether these are all of the legs that the lines spell, and no others.
 pub spec fn are_legs_of(lines: [List<u8>], legs: [Leg]) -> Bool {
   are_in_file_order(legs)
-    and legs.map(leg => leg.line) == range_list(1, lines.size + 1).filter(number => {
-      not is_filler(number, lines[number - 1]) and is_leg(lines[number - 1])
-    })
+    and legs.map(leg => leg.line) == leg_numbers(lines)
     and every leg in legs {
       1 <= leg.line <= lines.size and spells(lines[leg.line - 1], leg)
     }
@@ -131,17 +143,18 @@ pub spec fn are_legs_of(lines: [List<u8>], legs: [Leg]) -> Bool {
 
 // Whether these are all of the lines that are neither legs nor filler, and no others.
 pub spec fn are_unparsed_of(lines: [List<u8>], unparsed: [UnparsedLine]) -> Bool {
-  unparsed.map(each => each.line) == range_list(1, lines.size + 1).filter(number => {
-    not is_filler(number, lines[number - 1]) and not is_leg(lines[number - 1])
-  })
+  unparsed.map(each => each.line) == unparsed_numbers(lines)
 }
 
 // The numbers of the unparsed lines that have this name before their first comma.
 pub spec fn unparsed_naming(lines: [List<u8>], name: [u8]) -> [Int] {
-  range_list(1, lines.size + 1).filter(number => {
-    line = lines[number - 1]
-    not is_filler(number, line) and not is_leg(line) and line.has(',') and group_field(line) == name
-  })
+  range_list(1, lines.size + 1).filter(number => is_naming(number, lines[number - 1], name))
+}
+
+spec fn is_naming(number: Int, line: [u8], name: [u8]) -> Bool {
+  opaque
+
+  not is_filler(number, line) and not is_leg(line) and line.has(',') and group_field(line) == name
 }
 
 pub spec fn are_unparsed_by_name(lines: [List<u8>], by_name: LinesByName) -> Bool {
@@ -175,10 +188,17 @@ pub fn parse(contents: [u8]) -> Batch {
     number = at + 1
     line = skip_marks(marked)
     prove line == all[at]
-    text = line.trim()
-    if text.is_empty() or (number == 1 and header.names_columns(line)) { continue }
+    proof one_more_line(all, at)
+    prove every name: [u8] {
+      unparsed_naming(all[..number], name)
+        == unparsed_naming(all[..at], name) + only_if(is_naming(number, line, name), number)
+    } by {
+      one_more_naming(all, at, name)
+    }
+
+    if is_skipped(number, line) { continue }
     leg = parse_leg(number, line) catch reason {
-      unparsed.push(UnparsedLine { line: number, text: text.utf8_lossy(), reason })
+      unparsed.push(UnparsedLine { line: number, text: line.trim().utf8_lossy(), reason })
       if line.cut(',') is (name, some(_)) {
         unparsed_by_name.get_or_insert(name.trim(), []).push(number)
       }
@@ -190,6 +210,40 @@ pub fn parse(contents: [u8]) -> Batch {
   }
 
   Batch { legs, unparsed, unparsed_by_name }
+}
+
+spec fn only_if(condition: Bool, number: Int) -> [Int] {
+  if condition { [number] } else { [] }
+}
+
+proof fn one_more_line(lines: [List<u8>], at: Int) {
+  require 0 <= at < lines.size
+
+  spec is_read = not is_filler(at + 1, lines[at])
+  claim leg_numbers(lines[..at + 1])
+    == leg_numbers(lines[..at]) + only_if(is_read and is_leg(lines[at]), at + 1)
+  claim unparsed_numbers(lines[..at + 1])
+    == unparsed_numbers(lines[..at]) + only_if(is_read and not is_leg(lines[at]), at + 1)
+}
+
+proof fn one_more_naming(lines: [List<u8>], at: Int, name: [u8]) {
+  require 0 <= at < lines.size
+  claim unparsed_naming(lines[..at + 1], name)
+    == unparsed_naming(lines[..at], name) + only_if(is_naming(at + 1, lines[at], name), at + 1)
+
+  prove range_list(1, at + 2) == range_list(1, at + 1) + [at + 1]
+
+  filter_same(
+    range_list(1, at + 1),
+    number => is_naming(number, lines[..at + 1][number - 1], name),
+    number => is_naming(number, lines[..at][number - 1], name),
+  )
+}
+
+fn is_skipped(number: Int, line: [u8]) -> Bool {
+  claim result == is_filler(number, line)
+
+  line.trim().is_empty() or (number == 1 and header.names_columns(line))
 }
 
 // Where files were joined, each one's byte order mark starts a line, and an empty one's adds to it.

@@ -7,28 +7,34 @@ import unicode
 const longest_currency = 3
 
 pub spec fn is_header(line: [u8]) -> Bool {
+  opaque
+
   line.cut(',').1 is some(rest)
     and not rest.has(',')
     and not has_decimal_places(line)
     and is_column_name(rest)
 }
 
-pub spec fn has_decimal_places(line: [u8]) -> Bool {
+spec fn has_decimal_places(line: [u8]) -> Bool {
   any at in 1..line.size - 1 {
     '0' <= line[at - 1] <= '9' and line[at] == '.' and '0' <= line[at + 1] <= '9'
   }
 }
 
-// Whether the text has more than a bare figure would, and four letters before any digit.
+// Whether the text has more than a bare figure would, and four letters before its first digit.
 spec fn is_column_name(text: [u8]) -> Bool {
-  chars = text.utf8_lossy().char_list()
+  codes = utf8_chars(text.utf8_lossy())
   (any c in text {
     not c.is_space() and c is not '0'..='9' | '+' | '-' | '.' | '"'
   })
-    and every at, c in chars {
-      if unicode.is_digit(c) { chars[..at].count(each => unicode.is_letter(each)) >= 4 }
+    and if codes.find_where(code => is_digit(code)) is some(first) {
+      codes[..first].count(code => is_letter(code)) >= 4
     }
 }
+
+spec fn char_of(code: Int) -> Char? { Char.of(try u32.of(code)) }
+spec fn is_digit(code: Int) -> Bool { char_of(code) is some(c) and unicode.is_digit(c) }
+spec fn is_letter(code: Int) -> Bool { char_of(code) is some(c) and unicode.is_letter(c) }
 
 // Whether a file's first line names its two columns.
 pub fn names_columns(line: [u8]) -> Bool {
@@ -55,5 +61,8 @@ fn reads_as_name(text: [u8]) -> Bool {
 
   chars = text.utf8_lossy().char_list()
   first_digit = chars.find_where(c => unicode.is_digit(c)) else return true
+  spec codes = utf8_chars(text.utf8_lossy())
+  prove codes.find_where(code => is_digit(code)) == first_digit
+  prove codes[..first_digit] == chars[..first_digit].map(c => Int(u32(c)))
   chars[..first_digit].count(c => unicode.is_letter(c)) > longest_currency
 }
