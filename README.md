@@ -105,14 +105,30 @@ before their first comma, and the command ends its line with ` (mend unparsed li
 ## The batch file
 
 Each line is a leg, as `group,amount`, where a debit is negative. Lines are numbered from 1, and a
-group's legs needn't be together. Blank lines are skipped, and so is a first line of `group,amount`.
+group's legs needn't be together. Blank lines are skipped, and so is a header, as below.
 There's no quoting, so a group's name can't have a comma or a quotation mark. Nor can it have a
 semicolon, a tab or a `|`, or a last word that begins with a minus sign and a digit, so that lines
 such as `rent;-5,00` and `rent -5,00` are reported and not misread. An amount is a plain decimal with
 at most two places, so `1.005`, `1.500`, `1e3` and `1,000.00` are all rejected.
 
+The header is optional, and only line 1 can be one. It still counts as line 1, and can't be cleared.
+Its columns may have any names, in any language or case, with spaces or quotation marks, as in
+`Settlement Group,Amount (USD)`, `"Group","Amount"` or `Règlement,Montant en €`. **A first line with
+exactly one comma is taken as the header, unless it may be a leg,** even a mistyped one:
+
+| A first line isn't a header if | Such as |
+|-|-|
+| What follows its comma has only digits, signs, points, quotation marks or whitespace, or is empty | `rent,5`, `rent,-`, `rent,` |
+| What follows its comma has a digit, with fewer than four letters before it, in any script | `rent,$5`, `rent,1e3`, `rent,USD 500` |
+| It has a point between two ASCII digits anywhere | `fx,1.005`, `-1200.00,rent` |
+
+Those are counted or reported like any other line. So `Column1,Column2` and `Batch,Amount 2027` are
+headers, but `col1,col2` and `Batch,2027 total` are reported as unparsed.
+
 These can't be detected, so they get no warning:
 
+- **A leg on line 1 with a word for its amount.** In a file with no header, `rent,N/A` or
+  `rent,minus 5` is taken for one, and skipped.
 - **The credits of a file that's separated by spaces.** Names may have spaces, so `rent 700,00` is
   still misread, as 0.00 for a group named `rent 700`. So is a debit whose last word doesn't begin
   with a minus sign and a digit, such as `rent -1 200,00`.
@@ -188,6 +204,10 @@ For whatever bytes are read from the file:
   rejected. No sum overflows.
 - Every line but the header and blank ones is either counted as the leg that it spells or reported
   as unparsed, and a valid leg is never reported as unparsed.
+- A line is skipped as the header just when it's line 1 and passes the test above. Which characters
+  are letters and digits there is taken from Stet's Unicode tables.
+- A first line that's a leg is counted. One that has a plain decimal after its comma, of any size and
+  with any number of places, or has a point between two digits, is always counted or reported.
 - A leg that's written with two places is read back with its own name, cents and line number,
   whatever its padding and the other lines, with LF or CR LF, and with or without byte order marks
   at the start of its line.
@@ -221,6 +241,7 @@ bad lines among them. test/hosts.sh runs the Rust tests.
 |-|-|
 | imbalance.stet | What Rust calls |
 | src/amount.stet, src/batch.stet | Reading amounts and lines |
+| src/header.stet | Telling a header from a leg |
 | proved.stet, tests/read_back.tests | That what's written is read back |
 | tests/other_dialects.tests | That a file with other separators isn't misread |
 | src/groups.stet, src/removal.stet | The rules for a whole batch, and for one group |
