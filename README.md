@@ -118,7 +118,7 @@ exactly one comma is taken as the header, unless it may be a leg,** even a misty
 
 | A first line isn't a header if | Such as |
 |-|-|
-| What follows its comma has only digits, signs, points, quotation marks or whitespace, or is empty | `rent,5`, `rent,-`, `rent,` |
+| What follows its comma has only ASCII digits, signs, points, quotation marks or whitespace, or is empty | `rent,5`, `rent,-`, `rent,` |
 | What follows its comma has a digit, with fewer than four letters before it, in any script | `rent,$5`, `rent,1e3`, `rent,USD 500` |
 | It has a point between two ASCII digits anywhere | `fx,1.005`, `-1200.00,rent` |
 
@@ -127,8 +127,8 @@ headers, but `col1,col2` and `Batch,2027 total` are reported as unparsed.
 
 These can't be detected, so they get no warning:
 
-- **A leg on line 1 with a word for its amount.** In a file with no header, `rent,N/A` or
-  `rent,minus 5` is taken for one, and skipped.
+- **A leg on line 1 with a word or a symbol for its amount.** In a file with no header, `rent,N/A`,
+  `rent,minus 5` or `rent,—` is taken for one, and skipped.
 - **The credits of a file that's separated by spaces.** Names may have spaces, so `rent 700,00` is
   still misread, as 0.00 for a group named `rent 700`. So is a debit whose last word doesn't begin
   with a minus sign and a digit, such as `rent -1 200,00`.
@@ -193,10 +193,10 @@ For whatever bytes are read from the file:
 - No smaller set of uncleared lines would balance the same group. Among such sets of that size, the
   one that's returned has the earliest first line, then the earliest second line, and so on.
 - A group's lines to remove and its other suspects, where those are given, are together exactly the
-  lines that are in some smallest set with no cleared line. The others come once each, in ascending
-  order, and are marked as not asked for just when they weren't.
+  lines that are in some smallest set with no cleared line. The other suspects come once each, in
+  ascending order. They're `NotAsked` just when you didn't ask for them.
 - Neither asking for suspects nor a time limit changes a solved group's lines, whatever the clock says.
-- A call is refused just when a cleared number isn't a leg's line, and it names the lowest.
+- A call fails with `NotALeg` just when a cleared number isn't a leg's line, and it names the lowest.
 - Each unbalanced group is reported once, solved, stuck or undecided, with its exact net, and the
   groups come in the order of their first legs. A group that balances is never reported.
 - A reported group lists all of the unparsed lines that name it, in order, and no others.
@@ -204,21 +204,24 @@ For whatever bytes are read from the file:
   rejected. No sum overflows.
 - Every line but the header and blank ones is either counted as the leg that it spells or reported
   as unparsed, and a valid leg is never reported as unparsed.
-- A line is skipped as the header just when it's line 1 and passes the test above. Which characters
-  are letters and digits there is taken from Stet's Unicode tables.
-- A first line that's a leg is counted. One that has a plain decimal after its comma, of any size and
-  with any number of places, or has a point between two digits, is always counted or reported.
-- A leg that's written with two places is read back with its own name, cents and line number,
-  whatever its padding and the other lines, with LF or CR LF, and with or without byte order marks
-  at the start of its line.
+- A line is skipped as the header just when it's line 1 and passes the test under "The batch file".
+  Stet's Unicode tables say which characters are letters and digits.
+- A valid leg on line 1 is counted. A first line is never skipped if it has a plain decimal after
+  its comma, however long, or a point between two ASCII digits. Other mistyped first legs, such as
+  `rent,N/A`, can pass for the header and be lost.
+- A leg that's written with two places is read with its own name, cents and line number. Padding,
+  CR LF, byte order marks at the start of its line and the other lines make no difference.
 - Unparsed lines come in file order, each with its own trimmed text and with the first thing that's
   wrong with it.
 - Given enough memory, parsing and searching always end and never panic, though they aren't proved
-  to end soon. A call fails only if the file can't be read, if it's refused as above, or if the
-  caller stops it with `stet::Limits`. It writes no files.
+  to end soon. Apart from `NotALeg`, you get a report unless the file can't be read. The library
+  writes no files.
 
-The proofs start at the bytes that were read, and stop at the report that's handed to Rust. None of
-those rules relies on a check at run time. These are only tested:
+The proofs start at the bytes that were read, and stop at the report that's handed to Rust. So a call
+can also fail if you stop it with `stet::Limits`, or give it a time limit that's too long for Stet,
+such as `Duration::MAX`. None of the rules above relies on a check at run time.
+
+These are only tested:
 
 - The wording of the reasons.
 - That every line of an export with semicolons, tabs or bars is reported, and every plain debit of
