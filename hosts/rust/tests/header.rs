@@ -89,3 +89,45 @@ fn every_call_gives_the_report_that_it_does_for_the_usual_header() {
     assert_eq!(file.find_imbalances_within(Duration::from_secs(60).into()).unwrap(), usual);
     assert_eq!(file.find_imbalances_with(&Options::with_defaults()).unwrap(), usual);
 }
+
+const NOT_A_NUMBER: &str = "the amount isn't a plain decimal number";
+
+#[test]
+fn a_first_leg_with_a_word_for_its_amount_is_reported() {
+    for amount in ["#REF!", "NULL", "N/A", "Debit 1200", "—"] {
+        let path = batch_file("word-first", format!("rent,{amount}\nrent,-5.00\nrent,5.00\n"));
+        let expected = format!("line 1 \"rent,{amount}\": {NOT_A_NUMBER}\n");
+        assert_eq!(reconcile(&[&path]), to_mend(&expected));
+    }
+}
+
+#[test]
+fn a_good_line_is_not_blamed_without_a_word_about_the_first() {
+    let path = batch_file("blamed", "rent,#REF!\nrent,1200.00\n");
+    let expected = format!(
+        "line 1 \"rent,#REF!\": {NOT_A_NUMBER}\n\
+         group \"rent\" nets to 1200.00: remove line 2 (mend unparsed line 1 first)\n"
+    );
+    assert_eq!(reconcile(&[&path]), to_mend(&expected));
+}
+
+#[test]
+fn a_header_is_reported_only_if_a_group_has_exactly_its_name() {
+    let path = batch_file("other-case", "Batch,Value\nbatch,1.00\nbatch,-1.00\n");
+    assert_eq!(reconcile(&[&path]), clean());
+
+    let path = batch_file("same-case", "Batch,Value\nBatch,1.00\nBatch,-1.00\n");
+    assert_eq!(reconcile(&[&path]), to_mend(&format!("line 1 \"Batch,Value\": {NOT_A_NUMBER}\n")));
+}
+
+#[test]
+fn every_call_reports_a_first_line_that_names_a_group() {
+    let path = example_with_header("every-call-named", "cards,Value");
+    let report = block_on(find_imbalances(&path)).unwrap();
+    assert_eq!(report.unparsed.iter().map(|bad| bad.line).collect::<Vec<_>>(), [1, 14]);
+    assert_eq!(report.imbalances[0].unparsed_lines, [1]);
+
+    let file = block_on(BatchFile::read(&path)).unwrap();
+    assert_eq!(file.find_imbalances_within(Duration::from_secs(60).into()).unwrap(), report);
+    assert_eq!(file.find_imbalances_with(&Options::with_defaults()).unwrap(), report);
+}
