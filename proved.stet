@@ -166,3 +166,13 @@ proof fn figure_is_not_filler(line: [u8]) {
   require has_figure(line)
   claim not batch.is_filler(1, line)
 }
+
+// A first line that names a group with a leg in the file is never lost, whatever else it holds.
+pub proof fn first_line_of_a_group_is_not_lost(contents: [u8]) {
+  spec line = batch.lines_of(contents)[0]
+  spec parsed = batch.parse(contents)
+
+  require line.has(','), parsed.legs.any(leg => leg.group == line.cut(',').0.trim())
+
+  claim parsed.legs.any(leg => leg.line == 1) or parsed.unparsed.any(bad => bad.line == 1)
+}
