@@ -1,13 +1,7 @@
 # Notes
 
 ## Open questions
-- **Should a first line that may be a mistyped leg be skipped as a header?** The ticket on headers
-  tells one by its having no amount after its comma. But `fx,1.005`, `rent,$5` and `rent,` have none
-  either, and skipping them would break rules 5 to 7 and could pass a bad batch as clean. So they're
-  still reported, by the test in README.md. The price is that a few headers, such as `col1,col2` and
-  `Batch,2027 total`, are reported too, since they look like `rent,usd2` and `rent,2027 euros`.
-  A first leg with a word for its amount, such as `rent,N/A` or `rent,minus 5`, can't be told from
-  `Batch,Value` or `Batch,Amount 2027`, and is skipped.
+None.
 
 ## Rules that must always hold
 1. Removing the returned lines makes every group sum to zero cents, except those that are undecided
@@ -19,7 +13,8 @@
 5. An amount is read as its exact cents. One with more than two decimal places is rejected, and
    never rounded.
 6. No line is silently lost: one that holds anything but the header is either counted as a leg or
-   reported as unparsed. A first line that's a leg is never taken as the header.
+   reported as unparsed. A first line that's a leg, or that names a group with a leg in the file, is
+   never taken as the header.
 7. A reported group lists all of the unparsed lines that name it, and no others.
 8. Neither asking for suspects nor a time limit changes a solved group's lines.
 9. Every unbalanced group is reported once, solved, stuck or undecided, and a balanced one never is.

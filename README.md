@@ -121,14 +121,18 @@ exactly one comma is taken as the header, unless it may be a leg,** even a misty
 | What follows its comma has only ASCII digits, signs, points, quotation marks or whitespace, or is empty | `rent,5`, `rent,-`, `rent,` |
 | What follows its comma has a digit, with fewer than four letters before it, in any script | `rent,$5`, `rent,1e3`, `rent,USD 500` |
 | It has a point between two ASCII digits anywhere | `fx,1.005`, `-1200.00,rent` |
+| What comes before its comma is the name of a group that has a leg in the file | `rent,#REF!`, with `rent,5` on another line |
 
 Those are counted or reported like any other line. So `Column1,Column2` and `Batch,Amount 2027` are
-headers, but `col1,col2` and `Batch,2027 total` are reported as unparsed.
+headers, but `col1,col2` and `Batch,2027 total` are reported as unparsed. So is `Batch,Value`, if a
+group is called `Batch`.
 
 These can't be detected, so they get no warning:
 
-- **A leg on line 1 with a word or a symbol for its amount.** In a file with no header, `rent,N/A`,
-  `rent,minus 5` or `rent,—` is taken for one, and skipped.
+- **A broken leg on line 1 that names no group with a leg.** In a file with no header, `1200,rent` is
+  taken for one, and skipped. So is `rent,N/A` or `rent,—`, if `rent` has no other leg.
+- **A file that holds only an error message.** `Service unavailable, try again later` passes for a
+  header, and a file with nothing else in it is clean.
 - **The credits of a file that's separated by spaces.** Names may have spaces, so `rent 700,00` is
   still misread, as 0.00 for a group named `rent 700`. So is a debit whose last word doesn't begin
   with a minus sign and a digit, such as `rent -1 200,00`.
@@ -206,9 +210,9 @@ For whatever bytes are read from the file:
   as unparsed, and a valid leg is never reported as unparsed.
 - A line is skipped as the header just when it's line 1 and passes the test under "The batch file".
   Stet's Unicode tables say which characters are letters and digits.
-- A valid leg on line 1 is counted. A first line is never skipped if it has a plain decimal after
-  its comma, however long, or a point between two ASCII digits. Other mistyped first legs, such as
-  `rent,N/A`, can pass for the header and be lost.
+- A valid leg on line 1 is counted. A first line is never skipped if it names a group that has a leg
+  in the file, or has a plain decimal after its comma, however long, or a point between two ASCII
+  digits. Other mistyped first legs, such as `1200,rent`, can pass for the header and be lost.
 - A leg that's written with two places is read with its own name, cents and line number. Padding,
   CR LF, byte order marks at the start of its line and the other lines make no difference.
 - Unparsed lines come in file order, each with its own trimmed text and with the first thing that's
@@ -244,7 +248,7 @@ bad lines among them. test/hosts.sh runs the Rust tests.
 |-|-|
 | imbalance.stet | What Rust calls |
 | src/amount.stet, src/batch.stet | Reading amounts and lines |
-| src/header.stet | Telling a header from a leg |
+| src/header.stet | Whether a line looks like a header |
 | proved.stet, tests/read_back.tests | That what's written is read back |
 | tests/other_dialects.tests | That a file with other separators isn't misread |
 | src/groups.stet, src/removal.stet | The rules for a whole batch, and for one group |

@@ -39,7 +39,7 @@ NotALeg is Shown {
 
 // Reads the batch file at `path`, and finds the fewest lines to remove from each group that doesn't
 // net to zero. The file has a leg on each line, as `group,amount`, and lines are numbered from 1.
-// Line 1 may be a header, whatever its two columns are called.
+// Line 1 may be a header, whatever its two columns are called, unless it names a group with a leg.
 // It fails only if the file can't be read. Every group is searched to the end, which can take
 // longer than anyone would wait, so see `BatchFile` for a time limit.
 export fn find_imbalances(path: Str) waits -> Report fails io.Error {
@@ -123,7 +123,7 @@ fn reconcile(contents: [u8], deadline: MonotonicTime? = none) -> Report {
 
 fn reconcile_with(contents: [u8], request: Request, deadline: MonotonicTime?) -> Report
     fails NotALeg {
-  spec lines = batch.lines_of(contents)
+  spec lines = batch.body_of(contents)
   spec legs = batch.parse(contents).legs
 
   claim batch.are_legs_of(lines, legs)

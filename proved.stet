@@ -3,6 +3,7 @@
 
 import ./src/amount { Cents }
 import ./src/batch { Leg }
+import ./src/header
 
 spec fn is_padding(text: [u8]) -> Bool {
   every c in text { c == ' ' or c == '\t' or c == '\r' or c == 12 }
@@ -65,8 +66,8 @@ pub proof fn leg_reads_back(
 
   marks_are_skipped(text, marks)
   amount_reads_back(cents)
-  line_reads_back(text, at + 1, name, name_margins, with_two_places(cents), amount_margins)
-  leg_is_listed(batch.lines_of(contents), batch.parse(contents).legs, at + 1)
+  line_reads_back(text, name, name_margins, with_two_places(cents), amount_margins)
+  leg_is_listed(batch.body_of(contents), batch.parse(contents).legs, at + 1)
 }
 
 proof fn marks_are_skipped(text: [u8], marks: Int) {
@@ -78,7 +79,7 @@ proof fn marks_are_skipped(text: [u8], marks: Int) {
 
 proof fn leg_is_listed(lines: [List<u8>], legs: [Leg], number: Int) {
   require batch.are_legs_of(lines, legs), 1 <= number <= lines.size
-  require batch.is_leg(lines[number - 1]), not batch.is_filler(number, lines[number - 1])
+  require batch.is_leg(lines[number - 1]), not batch.is_blank(lines[number - 1])
   claim any leg in legs { leg.line == number and batch.spells(lines[number - 1], leg) }
 
   prove range_list(1, lines.size + 1)[number - 1] == number
@@ -95,7 +96,6 @@ proof fn amount_reads_back(cents: Int) {
 
 proof fn line_reads_back(
   line: [u8],
-  number: Int,
   name: Str,
   name_margins: Margins,
   digits: [u8],
@@ -106,7 +106,7 @@ proof fn line_reads_back(
   require '0' <= digits[digits.size - 1] <= '9'
   require line == padded(name, name_margins) + "," + padded(digits, amount_margins)
 
-  claim batch.is_leg(line) and not batch.is_filler(number, line)
+  claim batch.is_leg(line) and not batch.is_blank(line)
   claim line.cut(',').0.trim() == name and (line.cut(',').1 else []).trim() == digits
 
   prove line.cut(',').0 == padded(name, name_margins)
@@ -133,7 +133,7 @@ pub proof fn first_leg_is_counted(contents: [u8]) {
 
   claim any leg in batch.parse(contents).legs { leg.line == 1 and batch.spells(lines[0], leg) }
 
-  leg_is_listed(lines, batch.parse(contents).legs, 1)
+  leg_is_listed(batch.body_of(contents), batch.parse(contents).legs, 1)
 }
 
 // Whether a line has a number after its comma, however long, or a point between two digits
@@ -153,18 +153,13 @@ pub proof fn first_figure_is_not_lost(contents: [u8]) {
 
   claim parsed.legs.any(leg => leg.line == 1) or parsed.unparsed.any(bad => bad.line == 1)
 
-  figure_is_not_filler(line)
-  prove range_list(1, batch.lines_of(contents).size + 1)[0] == 1
-  if batch.is_leg(line) {
-    first_leg_is_counted(contents)
-  } else {
-    prove parsed.unparsed.map(each => each.line).has(1)
-  }
+  figure_is_no_header(line)
+  first_line_is_read(contents)
 }
 
-proof fn figure_is_not_filler(line: [u8]) {
+proof fn figure_is_no_header(line: [u8]) {
   require has_figure(line)
-  claim not batch.is_filler(1, line)
+  claim not batch.is_blank(line) and not header.looks_like_header(line)
 }
 
 // A first line that names a group with a leg in the file is never lost, whatever else it holds.
@@ -175,4 +170,22 @@ pub proof fn first_line_of_a_group_is_not_lost(contents: [u8]) {
   require line.has(','), parsed.legs.any(leg => leg.group == line.cut(',').0.trim())
 
   claim parsed.legs.any(leg => leg.line == 1) or parsed.unparsed.any(bad => bad.line == 1)
+
+  first_line_is_read(contents)
+}
+
+proof fn first_line_is_read(contents: [u8]) {
+  spec lines = batch.lines_of(contents)
+  spec parsed = batch.parse(contents)
+
+  require not batch.is_blank(lines[0]), not batch.has_header(lines)
+
+  claim parsed.legs.any(leg => leg.line == 1) or parsed.unparsed.any(bad => bad.line == 1)
+
+  prove range_list(1, lines.size + 1)[0] == 1
+  if batch.is_leg(lines[0]) {
+    first_leg_is_counted(contents)
+  } else {
+    prove parsed.unparsed.map(each => each.line).has(1)
+  }
 }

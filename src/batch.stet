@@ -55,11 +55,24 @@ pub spec fn unmarked(line: [u8]) -> [u8] {
   if line.starts_with(byte_order_mark) { unmarked(line[byte_order_mark.size..]) } else { line }
 }
 
-// Whether a line is blank, or is the header at the top of the file.
-pub spec fn is_filler(number: Int, line: [u8]) -> Bool {
+// Whether the first line is a header. One that names a group isn't, since it may be a leg with a
+// word for its amount.
+pub spec fn has_header(lines: [List<u8>]) -> Bool {
+  lines.first() is some(first)
+    and header.looks_like_header(first)
+    and not any line in lines { is_leg(line) and group_field(line) == group_field(first) }
+}
+
+// The lines, with a blank one in place of the header.
+pub spec fn body_of(contents: [u8]) -> List<List<u8>> {
+  lines = lines_of(contents)
+  if has_header(lines) { lines.with_item_at(0, []) } else { lines }
+}
+
+pub spec fn is_blank(line: [u8]) -> Bool {
   opaque
 
-  line.trim().size == 0 or (number == 1 and header.is_header(line))
+  line.trim().size == 0
 }
 
 spec fn group_field(line: [u8]) -> [u8] { line.cut(',').0.trim() }
@@ -122,13 +135,13 @@ pub spec fn are_in_file_order(legs: [Leg]) -> Bool {
 
 spec fn leg_numbers(lines: [List<u8>]) -> [Int] {
   range_list(1, lines.size + 1).filter(number => {
-    not is_filler(number, lines[number - 1]) and is_leg(lines[number - 1])
+    not is_blank(lines[number - 1]) and is_leg(lines[number - 1])
   })
 }
 
 spec fn unparsed_numbers(lines: [List<u8>]) -> [Int] {
   range_list(1, lines.size + 1).filter(number => {
-    not is_filler(number, lines[number - 1]) and not is_leg(lines[number - 1])
+    not is_blank(lines[number - 1]) and not is_leg(lines[number - 1])
   })
 }
 
@@ -141,20 +154,20 @@ pub spec fn are_legs_of(lines: [List<u8>], legs: [Leg]) -> Bool {
     }
 }
 
-// Whether these are all of the lines that are neither legs nor filler, and no others.
+// Whether these are all of the lines that are neither legs nor blank, and no others.
 pub spec fn are_unparsed_of(lines: [List<u8>], unparsed: [UnparsedLine]) -> Bool {
   unparsed.map(each => each.line) == unparsed_numbers(lines)
 }
 
 // The numbers of the unparsed lines that have this name before their first comma.
 pub spec fn unparsed_naming(lines: [List<u8>], name: [u8]) -> [Int] {
-  range_list(1, lines.size + 1).filter(number => is_naming(number, lines[number - 1], name))
+  range_list(1, lines.size + 1).filter(number => is_naming(lines[number - 1], name))
 }
 
-spec fn is_naming(number: Int, line: [u8], name: [u8]) -> Bool {
+spec fn is_naming(line: [u8], name: [u8]) -> Bool {
   opaque
 
-  not is_filler(number, line) and not is_leg(line) and line.has(',') and group_field(line) == name
+  not is_blank(line) and not is_leg(line) and line.has(',') and group_field(line) == name
 }
 
 pub spec fn are_unparsed_by_name(lines: [List<u8>], by_name: LinesByName) -> Bool {
@@ -171,32 +184,31 @@ pub spec fn are_explained(lines: [List<u8>], unparsed: [UnparsedLine]) -> Bool {
 }
 
 pub fn parse(contents: [u8]) -> Batch {
-  claim are_legs_of(lines_of(contents), result.legs)
-  claim are_unparsed_of(lines_of(contents), result.unparsed)
-  claim are_explained(lines_of(contents), result.unparsed)
-  claim are_unparsed_by_name(lines_of(contents), result.unparsed_by_name)
+  claim are_legs_of(body_of(contents), result.legs)
+  claim are_unparsed_of(body_of(contents), result.unparsed)
+  claim are_explained(body_of(contents), result.unparsed)
+  claim are_unparsed_by_name(body_of(contents), result.unparsed_by_name)
 
-  lines = contents.split('\n').list()
-  spec all = lines_of(contents)
+  lines = body(contents)
+  spec all = body_of(contents)
   var legs = List<Leg>(), unparsed = List<UnparsedLine>(), unparsed_by_name = LinesByName()
-  for at, marked in lines {
+  for at, line in lines {
     invariant are_legs_of(all[..at], legs)
     invariant are_unparsed_of(all[..at], unparsed)
     invariant are_explained(all, unparsed)
     invariant are_unparsed_by_name(all[..at], unparsed_by_name)
 
     number = at + 1
-    line = skip_marks(marked)
     prove line == all[at]
     proof one_more_line(all, at)
     prove every name: [u8] {
       unparsed_naming(all[..number], name)
-        == unparsed_naming(all[..at], name) + only_if(is_naming(number, line, name), number)
+        == unparsed_naming(all[..at], name) + only_if(is_naming(line, name), number)
     } by {
       one_more_naming(all, at, name)
     }
 
-    if is_skipped(number, line) { continue }
+    if is_skipped(line) { continue }
     leg = parse_leg(number, line) catch reason {
       unparsed.push(UnparsedLine { line: number, text: line.trim().utf8_lossy(), reason })
       if line.cut(',') is (name, some(_)) {
@@ -219,7 +231,7 @@ spec fn only_if(condition: Bool, number: Int) -> [Int] {
 proof fn one_more_line(lines: [List<u8>], at: Int) {
   require 0 <= at < lines.size
 
-  spec is_read = not is_filler(at + 1, lines[at])
+  spec is_read = not is_blank(lines[at])
   claim leg_numbers(lines[..at + 1])
     == leg_numbers(lines[..at]) + only_if(is_read and is_leg(lines[at]), at + 1)
   claim unparsed_numbers(lines[..at + 1])
@@ -229,21 +241,47 @@ proof fn one_more_line(lines: [List<u8>], at: Int) {
 proof fn one_more_naming(lines: [List<u8>], at: Int, name: [u8]) {
   require 0 <= at < lines.size
   claim unparsed_naming(lines[..at + 1], name)
-    == unparsed_naming(lines[..at], name) + only_if(is_naming(at + 1, lines[at], name), at + 1)
+    == unparsed_naming(lines[..at], name) + only_if(is_naming(lines[at], name), at + 1)
 
   prove range_list(1, at + 2) == range_list(1, at + 1) + [at + 1]
 
   filter_same(
     range_list(1, at + 1),
-    number => is_naming(number, lines[..at + 1][number - 1], name),
-    number => is_naming(number, lines[..at][number - 1], name),
+    number => is_naming(lines[..at + 1][number - 1], name),
+    number => is_naming(lines[..at][number - 1], name),
   )
 }
 
-fn is_skipped(number: Int, line: [u8]) -> Bool {
-  claim result == is_filler(number, line)
+fn body(contents: [u8]) -> List<[u8]> {
+  claim result.size == body_of(contents).size
+  claim every at, line in result { line == body_of(contents)[at] }
 
-  line.trim().is_empty() or (number == 1 and header.names_columns(line))
+  var lines: List<[u8]> = contents.split('\n').map(line => skip_marks(line))
+  if lines.first() is some(first)
+      and header.names_columns(first)
+      and not has_leg_of(lines, first.cut(',').0.trim()) {
+    lines[0] = ""
+  }
+
+  lines
+}
+
+fn has_leg_of(lines: [[u8]], group: [u8]) -> Bool {
+  claim result == any line in lines { is_leg(line) and group_field(line) == group }
+
+  for at, line in lines {
+    if line.cut(',').0.trim() != group { continue }
+    _ = parse_leg(at + 1, line) catch _ { continue }
+    return true
+  }
+
+  false
+}
+
+fn is_skipped(line: [u8]) -> Bool {
+  claim result == is_blank(line)
+
+  line.trim().is_empty()
 }
 
 // Where files were joined, each one's byte order mark starts a line, and an empty one's adds to it.

@@ -106,6 +106,19 @@ test "a first line that may be a mistyped leg is reported, just as it is further
   expect on_first == UnparsedLine { ..on_second, line: 1 }
 }
 
+test "a first line that names a group with a leg is reported, and listed under that name" {
+  first = each("rent,#REF!", "\u{feff} rent\t,Amount\r")
+  contents = "{first}\nfees,1\nrent,x\n{each("rent,0", "\u{feff}rent ,-5\r")}"
+  batch = parse(contents)
+  expect batch.unparsed.map(each => each.line) == [1, 3]
+  expect batch.unparsed_by_name == Map.of_pairs([("rent".bytes, [1, 3])])
+}
+
+test "only a leg of exactly that name keeps a first line from being the header" {
+  contents = "rent,#REF!\n{each("Rent,5", "rent 2,5", "rent,1.005", "rent,5,", "rent")}"
+  expect parse(contents).unparsed.all(each => each.line == 2)
+}
+
 test "a first line without exactly one comma is reported" {
   text = each("Batch,Value,Reference", "Batch,Value,", "Batch;Value", "Batch")
   expect parse(text).unparsed == [UnparsedLine { line: 1, text, reason: :not_two_fields }]

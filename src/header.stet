@@ -6,7 +6,7 @@ import unicode
 // A currency's code or symbol may come before a figure, as in `USD 500`. A longer word is a name.
 const longest_currency = 3
 
-pub spec fn is_header(line: [u8]) -> Bool {
+pub spec fn looks_like_header(line: [u8]) -> Bool {
   opaque
 
   line.cut(',').1 is some(rest)
@@ -36,9 +36,9 @@ spec fn char_of(code: Int) -> Char? { Char.of(try u32.of(code)) }
 spec fn is_digit(code: Int) -> Bool { char_of(code) is some(c) and unicode.is_digit(c) }
 spec fn is_letter(code: Int) -> Bool { char_of(code) is some(c) and unicode.is_letter(c) }
 
-// Whether a file's first line names its two columns.
+// Whether a file's first line, taken by itself, names its two columns.
 pub fn names_columns(line: [u8]) -> Bool {
-  claim result == is_header(line)
+  claim result == looks_like_header(line)
 
   rest = line.cut(',').1 else return false
   not rest.has(',') and not has_point_between_digits(line) and reads_as_name(rest)

@@ -92,7 +92,7 @@ fn Fault.spoil(self, name: Str, amount: Amount, accent: [u8]) -> List<u8> {
   }
 }
 
-table Header | text: Str                       | reason_after_line_1: LineError {
+table Header | text: Str                       | reason_if_reported: LineError {
   usual      | "group,amount"                  | :bad_amount(:not_a_number)
   padded     | "group , amount"                | :bad_amount(:not_a_number)
   spaced     | "Settlement Group,Amount (USD)" | :bad_amount(:not_a_number)
@@ -140,8 +140,12 @@ test "a batch reads back as it was written" (lines: Lines, has_last_end: Bool) {
       }
       :header(header, capitals) => {
         text = header.in_case(capitals).into_text() else panic("it's UTF-8")
-        if line > 1 {
-          unparsed.push(UnparsedLine { line, text, reason: header.reason_after_line_1 })
+        names_a_group = lines.any(other => {
+          other.content is :leg(name, _, _, _) and name.text == text.cut(',').0.trim()
+        })
+
+        if line > 1 or names_a_group {
+          unparsed.push(UnparsedLine { line, text, reason: header.reason_if_reported })
         }
 
         header.in_case(capitals)

@@ -82,8 +82,8 @@ fn a_mistyped_first_leg_is_reported_and_listed_with_its_group() {
 fn every_call_gives_the_report_that_it_does_for_the_usual_header() {
     let usual = block_on(find_imbalances(EXAMPLE)).unwrap();
 
-    // Its first column is named like an unbalanced group, which mustn't list it as unparsed.
-    let path = example_with_header("every-call", "cards,Value");
+    // Its first column is named much like an unbalanced group, which mustn't list it as unparsed.
+    let path = example_with_header("every-call", "Cards,Value");
     let file = block_on(BatchFile::read(&path)).unwrap();
     assert_eq!(block_on(find_imbalances(&path)).unwrap(), usual);
     assert_eq!(file.find_imbalances_within(Duration::from_secs(60).into()).unwrap(), usual);
