@@ -4,14 +4,6 @@ mod common;
 use common::*;
 use std::time::{Duration, Instant};
 
-fn decimal(cents: i64) -> String {
-    format!("{}{}.{:02}", if cents < 0 { "-" } else { "" }, cents.abs() / 100, cents.abs() % 100)
-}
-
-fn group(name: &str, legs: &[i64]) -> String {
-    legs.iter().map(|&cents| format!("{name},{}\n", decimal(cents))).collect()
-}
-
 /// Leg k is 7^(k+20) mod 100000000000031 cents, as a debit where k is odd.
 fn hard_legs() -> Vec<i64> {
     let power = |n| (0..n).fold(1, |product, _| product * 7 % 100_000_000_000_031);

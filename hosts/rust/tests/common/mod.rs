@@ -1,12 +1,27 @@
 #![allow(dead_code)] // Each test file compiles this module, and none of them calls all of it.
 
-use std::{fs, process::Command};
+use std::process::{Command, Stdio};
+use std::{fs, io, sync::mpsc, thread, time::Duration};
 
 pub const EXAMPLE: &str = "../../examples/nightly.csv";
 
 /// Returns the exit code, the standard output and the standard error.
 pub fn reconcile(args: &[&str]) -> (i32, String, String) {
     outcome(command().args(args))
+}
+
+/// Returns what's printed, having checked that the command exits with 1 within ten seconds.
+pub fn report_soon(args: &[&str]) -> String {
+    let mut child = command().args(args).stdout(Stdio::piped()).spawn().unwrap();
+    let stdout = child.stdout.take().unwrap();
+    let (sender, receiver) = mpsc::channel();
+    thread::spawn(move || sender.send(io::read_to_string(stdout).unwrap()));
+    let Ok(report) = receiver.recv_timeout(Duration::from_secs(10)) else {
+        child.kill().unwrap();
+        panic!("no answer to {args:?} in ten seconds");
+    };
+    assert_eq!(child.wait().unwrap().code(), Some(1));
+    report
 }
 
 pub fn command() -> Command {
@@ -24,6 +39,14 @@ pub fn batch_file(name: &str, contents: impl AsRef<[u8]>) -> String {
     let path = format!("{}/{name}.csv", env!("CARGO_TARGET_TMPDIR"));
     fs::write(&path, contents).unwrap();
     path
+}
+
+pub fn decimal(cents: i64) -> String {
+    format!("{}{}.{:02}", if cents < 0 { "-" } else { "" }, cents.abs() / 100, cents.abs() % 100)
+}
+
+pub fn group(name: &str, legs: &[i64]) -> String {
+    legs.iter().map(|&cents| format!("{name},{}\n", decimal(cents))).collect()
 }
 
 /// Repeatable amounts, in cents from `low` up to but not including `high`.
