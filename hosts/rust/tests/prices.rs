@@ -2,6 +2,7 @@
 mod common;
 
 use common::*;
+use std::collections::HashMap;
 
 const PRICES: [i64; 3] = [999, 1999, 4999];
 const STUCK: &str = "can't balance without removing a cleared line";
@@ -20,4 +21,70 @@ fn clearing_the_stray_among_three_hundred_pairs_leaves_them_stuck() {
         report_soon(&["--clear", "601", &path]),
         format!("group \"subs\" nets to 12.34: {STUCK}\n")
     );
+}
+
+/// Calls `visit` with each way to make `target` from `most` or fewer legs at each price, as a count
+/// for each. A count is negative for reversals, since a smallest set never has both.
+fn each_mix(prices: &[i64], most: i64, target: i64, mix: &[i64], visit: &mut impl FnMut(&[i64])) {
+    let price = prices[mix.len()];
+    if mix.len() + 1 < prices.len() {
+        for count in -most..=most {
+            each_mix(prices, most, target - count * price, &[mix, &[count]].concat(), visit);
+        }
+    } else if target % price == 0 {
+        visit(&[mix, &[target / price]].concat());
+    }
+}
+
+/// Returns every smallest set that has the earliest lines for its mix of prices, earliest first.
+fn smallest_sets(legs: &[i64], prices: &[i64], most: i64) -> Vec<Vec<usize>> {
+    let mut lines_of = HashMap::<i64, Vec<usize>>::new();
+    for (at, &cents) in legs.iter().enumerate() {
+        lines_of.entry(cents).or_default().push(at + 1);
+    }
+
+    let mut sets = vec![];
+    each_mix(prices, most, legs.iter().sum(), &[], &mut |mix| {
+        let mut set = vec![];
+        for (price, &count) in prices.iter().zip(mix) {
+            let lines = &lines_of[&if count < 0 { -price } else { *price }];
+            let Some(earliest) = lines.get(..count.unsigned_abs() as usize) else { return };
+            set.extend(earliest);
+        }
+        set.sort();
+        sets.push(set);
+    });
+    let least = sets.iter().map(Vec::len).min();
+    sets.retain(|set| Some(set.len()) == least);
+    sets.sort();
+    sets
+}
+
+fn expected_report(legs: &[i64], prices: &[i64], most: i64) -> String {
+    let remedy = match smallest_sets(legs, prices, most).first() {
+        Some(set) => format!("remove lines {}", listed(set)),
+        None => STUCK.into(),
+    };
+    format!("group \"subs\" nets to {}: {remedy}\n", decimal(legs.iter().sum()))
+}
+
+const PRICE_LISTS: [&[i64]; 4] =
+    [&PRICES, &[1237, 2741, 6113], &[9900, 49_900, 199_900], &[499, 999, 1499, 2999]];
+
+#[test]
+fn any_cleared_stray_among_a_few_prices_gets_the_right_answer_soon() {
+    for prices in PRICE_LISTS {
+        for (round, stray) in amounts(6 + prices.len(), -3000, 3000).into_iter().enumerate() {
+            let mut legs = pairs(300, prices);
+            match round % 3 {
+                0 => legs.sort(),
+                1 => legs = shuffled(&legs),
+                _ => {}
+            }
+            legs.push(stray);
+            let path = batch_file("any-stray", group("subs", &legs));
+            let expected = expected_report(&legs, prices, 300 / prices.len() as i64);
+            assert_eq!(report_soon(&["--clear", "601", &path]), expected, "{prices:?}");
+        }
+    }
 }

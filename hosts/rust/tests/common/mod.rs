@@ -63,3 +63,14 @@ pub fn with_balancing_debit(mut credits: Vec<i64>) -> Vec<i64> {
     credits.push(-credits.iter().sum::<i64>());
     credits
 }
+
+pub fn shuffled(legs: &[i64]) -> Vec<i64> {
+    let mut keyed: Vec<_> = amounts(legs.len(), 0, 1 << 40).into_iter().zip(legs).collect();
+    keyed.sort();
+    keyed.into_iter().map(|(_, &cents)| cents).collect()
+}
+
+/// Returns "3, 6".
+pub fn listed(lines: &[usize]) -> String {
+    lines.iter().map(usize::to_string).collect::<Vec<_>>().join(", ")
+}
