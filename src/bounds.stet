@@ -9,7 +9,7 @@ pub type Bounds {
   pub readonly amounts: [Cents],
   unit: Unit,
   odd_choices: List<Choice>,
-  // These two see only the round amounts. A ceiling on the negated ones is a floor under them.
+  // These see only the round amounts, in units. A ceiling on their negatives is a floor under them.
   ceiling: Ceiling,
   floor: Ceiling,
 }
@@ -21,7 +21,7 @@ pub fn Bounds.new(amounts: [Cents]) -> Bounds {
   claim result.amounts == amounts
 
   unit = round.unit_of(amounts)
-  round_part: List<Cents> = amounts.map(cents => if cents % unit == 0 { cents } else { 0 })
+  round_part: List<Cents> = amounts.map(cents => if cents % unit == 0 { cents / unit } else { 0 })
   Bounds {
     amounts,
     unit,
@@ -44,11 +44,21 @@ pub fn Bounds.rules_out(self, start: Size, count: Size, target: i128, may_scan: 
     @amounts, @unit, round_part, @odd_choices, start, count, target,
   )
   for odd in @odd_choices {
-    if odd.first < start or odd.count > count { continue }
-    if not @rules_out_round(start, count - odd.count, target - odd.sum, may_scan) { return false }
+    rest = @rest_after(odd, start, count, target) else continue
+    if not @rules_out_round(start, count - odd.count, rest, may_scan) { return false }
   }
 
   true
+}
+
+// The units that the round amounts have to make up, or none if these odd ones can't be the choice.
+fn Bounds.rest_after(self, odd: Choice, start: Size, count: Size, target: i128) -> i128? {
+  proved require -(1 << 119) <= target <= 1 << 119, subsets.is_small(odd.sum, odd.count)
+
+  if odd.first < start or odd.count > count { return none }
+  rest = target - odd.sum
+  if rest % @unit != 0 { return none }
+  rest / @unit
 }
 
 fn Bounds.rules_out_round(self, start: Size, count: Size, target: i128, may_scan: Bool) -> Bool {
@@ -59,10 +69,8 @@ fn Bounds.rules_out_round(self, start: Size, count: Size, target: i128, may_scan
   claim if result { not can_reach(round_part, start, count, target) }
 
   if count == 0 { return target != 0 }
-  proof round.round_sums_are_round(round_part, @unit, start, count, target)
   proof negated_reach(round_part, @floor.ranking.amounts, start, count, target)
-  target % @unit != 0
-    or @ceiling.rules_out(start, count, target, may_scan)
+  @ceiling.rules_out(start, count, target, may_scan)
     or @floor.rules_out(start, count, -target, may_scan)
 }
 

@@ -49,10 +49,10 @@ pub fn unit_of(amounts: [Cents]) -> Unit {
   largest
 }
 
-// Whether `round` is the amounts, with a zero in place of each odd one.
+// Whether `round` is the amounts in units, with a zero in place of each odd one.
 pub spec fn is_round_part(amounts: [Cents], unit: Unit, round: [Cents]) -> Bool {
   round.size == amounts.size and every at, cents in amounts {
-    round[at] == if cents % unit == 0 { cents } else { 0 }
+    round[at] == if cents % unit == 0 { cents / unit } else { 0 }
   }
 }
 
@@ -93,10 +93,18 @@ pub fn odd_choices(amounts: [Cents], unit: Unit) -> List<Choice> {
 }
 
 // Whether round amounts can make up what this choice of odd ones leaves of the target.
-spec fn leads_to(round: [Cents], choice: Choice, start: Int, count: Int, target: Int) -> Bool {
+spec fn leads_to(
+  round: [Cents],
+  unit: Unit,
+  choice: Choice,
+  start: Int,
+  count: Int,
+  target: Int,
+) -> Bool {
   start <= choice.first
     and choice.count <= count
-    and can_reach(round, start, count - choice.count, target - choice.sum)
+    and (target - choice.sum) % unit == 0
+    and can_reach(round, start, count - choice.count, (target - choice.sum) / unit)
 }
 
 pub proof fn some_choice_leads_there(
@@ -112,21 +120,11 @@ pub proof fn some_choice_leads_there(
   require 0 <= start <= amounts.size, count >= 0
   decreases amounts.size - start
   claim if can_reach(amounts, start, count, target) {
-    any choice in choices { leads_to(round, choice, start, count, target) }
+    any choice in choices { leads_to(round, unit, choice, start, count, target) }
   }
 
   if start == amounts.size or count == 0 { return }
   rest = target - amounts[start]
   some_choice_leads_there(amounts, unit, round, choices, start + 1, count - 1, rest)
   some_choice_leads_there(amounts, unit, round, choices, start + 1, count, target)
-}
-
-pub proof fn round_sums_are_round(round: [Cents], unit: Unit, start: Int, count: Int, sum: Int) {
-  require 0 <= start <= round.size, every cents in round { cents % unit == 0 }
-  decreases round.size - start
-  claim if can_reach(round, start, count, sum) { sum % unit == 0 }
-
-  if start == round.size { return }
-  round_sums_are_round(round, unit, start + 1, count - 1, sum - round[start])
-  round_sums_are_round(round, unit, start + 1, count, sum)
 }
