@@ -1,0 +1,99 @@
+// Lists the sums that a search for one target may still need at each position. Those are few and
+// close together if the amounts are small, as a few prices are, or if the target takes nearly all
+// of them. The search then goes almost straight to its answer.
+
+import ./amount { Cents }
+import ./layer { Layer, Span, max_width, misses_nothing }
+import ./subsets { can_reach }
+import ./turn { Turn }
+
+// A search crosses a short gap between layers sooner than fresh memory for them could be had.
+const max_layers = 64
+
+// A window to build, and about how many cells that fills.
+pub data Plan { target: i128, cells: Size } where -(1 << 120) <= target <= 1 << 120
+
+// The layers come latest start first. There isn't room for one at every position, so a layer stands
+// in for the missing ones after it, and rules out less than they would.
+pub type Window { plan: Plan, layers: List<Layer> }
+
+pub spec fn is_window_of(amounts: [Cents], window: Window) -> Bool {
+  every each in window.layers { misses_nothing(amounts, each) }
+}
+
+// Plans a window, or returns none if it would be too wide.
+pub fn plan(amounts: [Cents], target: i128) -> Plan? {
+  proved require -(1 << 120) <= target <= 1 << 120
+
+  // No layer is wider than the target is far from the most or the least that the amounts can make.
+  needed = needed_at_end(amounts, target)
+  width = max(min(1 - needed.low, needed.high), 0)
+  if width > max_width { return none }
+
+  Plan { target, cells: try Size.of(width * amounts.size) }
+}
+
+// What may be left of the target once some of the amounts are taken.
+fn needed_at_end(amounts: [Cents], target: i128) -> Span {
+  proved require -(1 << 120) <= target <= 1 << 120
+  claim -(1 << 121) <= result.low <= 1 << 121 and -(1 << 121) <= result.high <= 1 << 121
+
+  Span {
+    low: target - amounts.sum(cents => i128(max(cents, 0))),
+    high: target - amounts.sum(cents => i128(min(cents, 0))) + 1,
+  }
+}
+
+// Builds a window that keeps about `room` cells, or returns none if the turn ends first.
+pub fn Window.new(amounts: [Cents], plan: Plan, room: Size, edit turn: Turn) -> Window? {
+  claim if result is some(window) { is_window_of(amounts, window) }
+  claim turn.end == (old turn).end
+
+  var needed = needed_at_end(amounts, plan.target)
+  var front = Layer.at_end(amounts, needed), layers = List<Layer>()
+  for at, cents in reverse amounts {
+    invariant front.start == at and misses_nothing(amounts, front)
+    invariant every each in layers { misses_nothing(amounts, each) }
+    invariant front.needed.low <= needed.low and needed.high <= front.needed.high
+    invariant needed.low <= (1 << 121) + ((amounts.size - at) << 63)
+    invariant needed.high >= -(1 << 121) - ((amounts.size - at) << 63)
+
+    needed = Span { low: needed.low + max(cents, 0), high: needed.high + min(cents, 0) }
+    turn.expect_slow_work()
+    if turn.is_over() { return none }
+    next = try front.next(amounts, needed)
+    layers.push(replace(edit front, next))
+    thin(edit layers, amounts.size + 1, room)
+  }
+
+  layers.push(front)
+  Window { plan, layers }
+}
+
+pub fn Window.is_for(self, target: i128) -> Bool { target == @plan.target }
+
+// Whether it's certain that no `count` or fewer amounts from `start` on add up to `target`.
+pub fn Window.rules_out(self, amounts: [Cents], start: Size, count: Size, target: i128) -> Bool {
+  proved require is_window_of(amounts, self)
+  claim if result { not can_reach(amounts, start, count, target) }
+
+  nearest = @layers.first_where(each => each.start <= start) else return false
+  proof subsets.more_can_reach(amounts, start, count, target, nearest.start, count)
+  nearest.rules_out(count, target)
+}
+
+// Makes room by dropping the layers that serve the fewest of the positions before `end`.
+fn thin(edit layers: List<Layer>, end: Int, room: Size) {
+  proved require end >= 0
+  claim every each in layers { (old layers).has(each) }
+
+  while layers.size > max_layers or layers.sum(each => i128(each.fewest.size)) > room {
+    decreases layers.size
+
+    served = List.filled_by(layers.size, at => {
+      (if at == 0 { end } else { layers[at - 1].start }) - layers[at].start
+    })
+
+    _ = layers.remove(served.find_min_by(positions => positions) else return)
+  }
+}
