@@ -4,18 +4,38 @@ import ./amount { Cents }
 import ./ceiling { Ceiling }
 import ./round { Choice, Unit }
 import ./subsets { can_reach }
+import ./turn { Turn }
+import ./window { Plan, Window }
+
+// The windows keep about this many cells among them, which take 128 MB.
+const max_cells = 1 << 26
+
+// A step of the search takes about as long as filling this many cells, and its scans add some more
+// for each amount that it may take.
+const cells_per_step = 1024
+const cells_per_amount = 16
+
+// Even planning a window would slow a batch of many small groups, so these steps earn nothing.
+const unpaid_steps = 1 << 14
 
 pub type Bounds {
   pub readonly amounts: [Cents],
   unit: Unit,
   odd_choices: List<Choice>,
-  // These see only the round amounts, in units. A ceiling on their negatives is a floor under them.
+  // These see only the round amounts, in units. A ceiling on their negatives is a floor under
+  // them.
   ceiling: Ceiling,
   floor: Ceiling,
+  windows: List<Window>,
+  // The windows that the search is paying for.
+  plans: List<Plan>,
+  // How many more steps it takes before they're planned or built, or none if it gets no more.
+  steps_until_growth: Int?,
 }
   claim round.are_choices(@amounts, @unit, 0, @odd_choices)
   claim round.is_round_part(@amounts, @unit, @ceiling.ranking.amounts)
   claim are_negated(@ceiling.ranking.amounts, @floor.ranking.amounts)
+  claim every each in @windows { window.is_window_of(@ceiling.ranking.amounts, each) }
 
 pub fn Bounds.new(amounts: [Cents]) -> Bounds {
   claim result.amounts == amounts
@@ -28,6 +48,9 @@ pub fn Bounds.new(amounts: [Cents]) -> Bounds {
     odd_choices: round.odd_choices(amounts, unit),
     floor: Ceiling(round_part.map(cents => -cents)),
     ceiling: Ceiling(round_part),
+    windows: [],
+    plans: [],
+    steps_until_growth: none,
   }
 }
 
@@ -45,10 +68,71 @@ pub fn Bounds.rules_out(self, start: Size, count: Size, target: i128, may_scan: 
   )
   for odd in @odd_choices {
     rest = @rest_after(odd, start, count, target) else continue
-    if not @rules_out_round(start, count - odd.count, rest, may_scan) { return false }
+    left = count - odd.count
+    if @has_window_against(start, left, rest) { continue }
+    if not @rules_out_round(start, left, rest, may_scan) { return false }
   }
 
   true
+}
+
+fn Bounds.has_window_against(self, start: Size, count: Size, target: i128) -> Bool {
+  claim if result {
+    not can_reach(@ceiling.ranking.amounts, start, count, target)
+  }
+
+  for each in @windows {
+    if each.rules_out(@ceiling.ranking.amounts, start, count, target) { return true }
+  }
+
+  false
+}
+
+// Call this before each search. One that passes over the amounts only once gets no windows.
+pub fn Bounds.start_search(edit self) {
+  claim @amounts == old @amounts
+
+  @plans.clear()
+  @steps_until_growth = @amounts.size + unpaid_steps
+}
+
+// Counts a step of a search for `count` or fewer amounts that add up to `target`. Its windows are
+// built only once it has taken about as long as they would, so an easy group never pays for them.
+pub fn Bounds.count_step(edit self, count: Size, target: i128, edit turn: Turn) {
+  proved require -(1 << 119) <= target <= 1 << 119
+  claim @amounts == old @amounts and turn.end == (old turn).end
+
+  steps = @steps_until_growth.take() else return
+  if steps > 0 {
+    @steps_until_growth = steps - 1
+  } else if @plans.is_empty() {
+    @plans = @plans_for(count, target) else return
+    cells = @plans.sum(plan => i128(plan.cells))
+    @steps_until_growth = Int.of(cells / (cells_per_step + cells_per_amount * count))
+  } else {
+    @windows.clear()
+    room = max_cells / @plans.size
+    for plan in @plans {
+      @windows.push(Window(@ceiling.ranking.amounts, plan, room, edit turn) else return)
+    }
+  }
+}
+
+// Plans a window for each choice of odd amounts that may lead to the target. It returns none if
+// those are built already, or if one would be too wide, since the search would be as slow with the
+// rest.
+fn Bounds.plans_for(self, count: Size, target: i128) -> List<Plan>? {
+  proved require -(1 << 119) <= target <= 1 << 119
+
+  var plans = List<Plan>()
+  for odd in @odd_choices {
+    rest = @rest_after(odd, 0, count, target) else continue
+    if @rules_out_round(0, count - odd.count, rest, true) { continue }
+    plans.push(try window.plan(@ceiling.ranking.amounts, rest))
+  }
+
+  if plans.all(plan => @windows.any(each => each.is_for(plan.target))) { return none }
+  plans
 }
 
 // The units that the round amounts have to make up, or none if these odd ones can't be the choice.

@@ -49,11 +49,20 @@ pub fn Pruner.rules_out(self, start: Size, count: Size, target: i128, may_scan: 
     or @bounds.rules_out(start, count, target, scans)
 }
 
-pub fn Pruner.count_step(edit self, edit turn: Turn) {
+pub fn Pruner.start_search(edit self) {
+  claim @amounts == old @amounts
+
+  @bounds.start_search()
+}
+
+// Counts a step of a search for `count` or fewer amounts that add up to `target`.
+pub fn Pruner.count_step(edit self, count: Size, target: i128, edit turn: Turn) {
+  proved require -(1 << 119) <= target <= 1 << 119
   claim @amounts == old @amounts and turn.end == (old turn).end
 
   @sums.count_step(edit turn)
   @tails.count_step(edit turn)
+  @bounds.count_step(count, target, edit turn)
 }
 
 pub fn Pruner.add_dead_end(edit self, start: Size, count: Size, target: i128) {

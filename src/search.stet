@@ -149,13 +149,14 @@ pub fn first_subset(
       turn.end is not none and is_on_track(amounts, count, target, at.taken, at.next, at.rest)
   }
 
+  pruner.start_search()
   var taken = take from.taken, next = from.next, rest = from.rest, may_scan = true
   while rest != 0 {
     invariant is_on_track(amounts, count, target, taken, next, rest)
     decreases steps_from(amounts.size - next) + taken.sum(at => steps_from(amounts.size - at - 1))
 
     if turn.is_over() { return :paused(Branch { taken, next, rest }) }
-    pruner.count_step(edit turn)
+    pruner.count_step(count, target, edit turn)
     if next < amounts.size
         and taken.size < count
         and not pruner.rules_out(next, count - taken.size, rest, may_scan) {

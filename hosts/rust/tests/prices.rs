@@ -88,3 +88,13 @@ fn any_cleared_stray_among_a_few_prices_gets_the_right_answer_soon() {
         }
     }
 }
+
+#[test]
+fn charges_whose_debit_is_a_third_short_all_go() {
+    let legs = [PRICES.repeat(333), vec![-1_700_000]].concat();
+    let all: Vec<usize> = (1..=1000).collect();
+    assert_eq!(
+        report_soon(&[&batch_file("short-debit", group("subs", &legs))]),
+        format!("group \"subs\" nets to 9630.01: remove lines {}\n", listed(&all))
+    );
+}

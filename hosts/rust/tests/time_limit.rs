@@ -46,9 +46,10 @@ fn a_hard_group_is_undecided_and_the_rest_is_reported() {
 }
 
 #[test]
-fn subscriptions_with_a_short_debit_are_undecided() {
-    let contents = group("subs", &[999, 1999, 4999].repeat(333)) + "subs,-17000.00\nfees,1\n";
-    let expected = "group \"subs\" nets to 9630.01: undecided at the time limit\n\
+fn dear_subscriptions_with_a_short_debit_are_undecided() {
+    let charges = [99_999, 199_999, 499_999].repeat(333);
+    let contents = group("subs", &charges) + "subs,-1700000.00\nfees,1\n";
+    let expected = "group \"subs\" nets to 963990.01: undecided at the time limit\n\
                     group \"fees\" nets to 1.00: remove line 1001\n";
     assert_eq!(report_at_limit("subs", contents, 1), expected);
 }
