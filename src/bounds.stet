@@ -2,7 +2,7 @@
 
 import ./amount { Cents }
 import ./ceiling { Ceiling }
-import ./round { Choice, Unit }
+import ./round { Choice, Scale }
 import ./subsets { can_reach }
 import ./turn { Turn }
 import ./window { Plan, Window }
@@ -20,10 +20,9 @@ const unpaid_steps = 1 << 14
 
 pub type Bounds {
   pub readonly amounts: [Cents],
-  unit: Unit,
+  scale: Scale,
   odd_choices: List<Choice>,
-  // These see only the round amounts, in units. A ceiling on their negatives is a floor under
-  // them.
+  // These see only the round amounts, in units. The floor is a ceiling on their negatives.
   ceiling: Ceiling,
   floor: Ceiling,
   windows: List<Window>,
@@ -32,20 +31,21 @@ pub type Bounds {
   // How many more steps it takes before they're planned or built, or none if it gets no more.
   steps_until_growth: Int?,
 }
-  claim round.are_choices(@amounts, @unit, 0, @odd_choices)
-  claim round.is_round_part(@amounts, @unit, @ceiling.ranking.amounts)
+  claim round.are_choices(@amounts, @scale, 0, @odd_choices)
+  claim round.is_round_part(@amounts, @scale, @ceiling.ranking.amounts)
   claim are_negated(@ceiling.ranking.amounts, @floor.ranking.amounts)
   claim every each in @windows { window.is_window_of(@ceiling.ranking.amounts, each) }
 
 pub fn Bounds.new(amounts: [Cents]) -> Bounds {
   claim result.amounts == amounts
 
-  unit = round.unit_of(amounts)
-  round_part: List<Cents> = amounts.map(cents => if cents % unit == 0 { cents / unit } else { 0 })
+  scale = round.scale_of(amounts)
+  round_part: List<Cents> =
+    amounts.map(cents => if scale.is_round(cents) { cents / scale.unit } else { 0 })
   Bounds {
     amounts,
-    unit,
-    odd_choices: round.odd_choices(amounts, unit),
+    scale,
+    odd_choices: round.odd_choices(amounts, scale),
     floor: Ceiling(round_part.map(cents => -cents)),
     ceiling: Ceiling(round_part),
     windows: [],
@@ -64,7 +64,7 @@ pub fn Bounds.rules_out(self, start: Size, count: Size, target: i128, may_scan: 
   claim if result { not can_reach(@amounts, start, count, target) }
 
   proof round.some_choice_leads_there(
-    @amounts, @unit, round_part, @odd_choices, start, count, target,
+    @amounts, @scale, round_part, @odd_choices, start, count, target,
   )
   for odd in @odd_choices {
     rest = @rest_after(odd, start, count, target) else continue
@@ -141,8 +141,8 @@ fn Bounds.rest_after(self, odd: Choice, start: Size, count: Size, target: i128) 
 
   if odd.first < start or odd.count > count { return none }
   rest = target - odd.sum
-  if rest % @unit != 0 { return none }
-  rest / @unit
+  if rest % @scale.unit != 0 { return none }
+  rest / @scale.unit
 }
 
 fn Bounds.rules_out_round(self, start: Size, count: Size, target: i128, may_scan: Bool) -> Bool {

@@ -86,6 +86,10 @@ pub fn Ceiling.rules_out(self, start: Size, count: Size, target: i128, may_scan:
     gains_only = @ranking.largest(start, count, cap)
     if target <= gains_only.total { return false }
     spec capped_level = gains_only.level
+
+    // A second scan isn't needed if not even all of the gains could make up a loss.
+    proof capped_ceiling_holds(amounts, start, count, target, cap, capped_level, 0, suffix)
+    if with_loss > suffix.total_gain { return true }
   }
 
   others = @ranking.largest(start, count - 1, no_cap)

@@ -1,5 +1,6 @@
 // Splits a group into its round amounts, which are multiples of one unit such as a dollar, and the
-// few odd ones that aren't. Only the odd ones can make up the odd cents of a target.
+// few odd ones that aren't. Only the odd ones can make up the odd cents of a target. An amount that
+// dwarfs the others, as a payroll's debit does, is odd too. Bounds are far tighter without it.
 
 import ./amount { Cents }
 import ./subsets { can_reach, is_small }
@@ -7,13 +8,39 @@ import ./subsets { can_reach, is_small }
 // Each odd amount doubles the choices that a step of the search goes through.
 const max_odd = 4
 
+// An amount dwarfs another if it's more than this many times as large.
+const dwarfing_factor = 16
+
 pub type Unit = Int where it > 0
+
+// A round amount is a multiple of `unit`, and is no further from zero than `largest`.
+pub data Scale { unit: Unit, largest: i128 }
 
 // Some of the odd amounts. `first` is the position of the earliest, or the end if there are none.
 pub data Choice { first: Size, count: Size, sum: i128 }
 
+pub fn Scale.is_round(self, cents: Cents) -> Bool { cents % @unit == 0 and cents.abs() <= @largest }
+
+// Leaves only a few amounts odd. The unit has the first call on those, and then the largest do.
+pub fn scale_of(amounts: [Cents]) -> Scale {
+  unit = unit_of(amounts)
+  spare = max_odd - amounts.count(cents => cents % unit != 0)
+
+  // These are the largest multiples of the unit, smallest first. All but the first may be odd.
+  var sizes = List<Int>()
+  for cents in amounts {
+    if sizes.size > spare and sizes.first() is some(least) and cents.abs() <= least { continue }
+    if cents % unit != 0 { continue }
+    sizes.push(cents.abs())
+    sizes.sort()
+    if sizes.size > spare + 1 { sizes.remove_range(0, 1) }
+  }
+
+  Scale { unit, largest: dwarfing_factor * i128(sizes.first() else 0) }
+}
+
 // The largest unit that all but a few of the amounts are multiples of.
-pub fn unit_of(amounts: [Cents]) -> Unit {
+fn unit_of(amounts: [Cents]) -> Unit {
   // For each unit that's still possible, the fewest odd amounts that it has met. The unit 0 hasn't
   // been given a round amount yet.
   var units = Map<Cents, Int>()
@@ -50,20 +77,21 @@ pub fn unit_of(amounts: [Cents]) -> Unit {
 }
 
 // Whether `round` is the amounts in units, with a zero in place of each odd one.
-pub spec fn is_round_part(amounts: [Cents], unit: Unit, round: [Cents]) -> Bool {
+pub spec fn is_round_part(amounts: [Cents], scale: Scale, round: [Cents]) -> Bool {
   round.size == amounts.size and every at, cents in amounts {
-    round[at] == if cents % unit == 0 { cents / unit } else { 0 }
+    round[at] == if scale.is_round(cents) { cents / scale.unit } else { 0 }
   }
 }
 
 // Whether the choices hold every subset of the odd amounts from `start` on.
-pub spec fn are_choices(amounts: [Cents], unit: Unit, start: Int, choices: [Choice]) -> Bool {
+pub spec fn are_choices(amounts: [Cents], scale: Scale, start: Int, choices: [Choice]) -> Bool {
   lists(choices, amounts.size, 0, 0) and every choice in choices {
     0 <= start <= choice.first <= amounts.size
       and choice.count <= amounts.size - choice.first
       and is_small(choice.sum, choice.count)
       and every at in start..choice.first {
-        amounts[at] % unit == 0 or lists(choices, at, choice.count + 1, choice.sum + amounts[at])
+        scale.is_round(amounts[at])
+          or lists(choices, at, choice.count + 1, choice.sum + amounts[at])
       }
   }
 }
@@ -74,14 +102,14 @@ spec fn lists(choices: [Choice], first: Int, count: Int, sum: Int) -> Bool {
   }
 }
 
-pub fn odd_choices(amounts: [Cents], unit: Unit) -> List<Choice> {
-  claim are_choices(amounts, unit, 0, result)
+pub fn odd_choices(amounts: [Cents], scale: Scale) -> List<Choice> {
+  claim are_choices(amounts, scale, 0, result)
 
   var choices: List<Choice> = [Choice { first: amounts.size, count: 0, sum: 0 }]
   for at, cents in reverse amounts {
-    invariant are_choices(amounts, unit, at, choices)
+    invariant are_choices(amounts, scale, at, choices)
 
-    if cents % unit == 0 { continue }
+    if scale.is_round(cents) { continue }
     choices.append(choices.map(each => Choice {
       first: at,
       count: each.count + 1,
@@ -109,22 +137,22 @@ spec fn leads_to(
 
 pub proof fn some_choice_leads_there(
   amounts: [Cents],
-  unit: Unit,
+  scale: Scale,
   round: [Cents],
   choices: [Choice],
   start: Int,
   count: Int,
   target: Int,
 ) {
-  require is_round_part(amounts, unit, round), are_choices(amounts, unit, 0, choices)
+  require is_round_part(amounts, scale, round), are_choices(amounts, scale, 0, choices)
   require 0 <= start <= amounts.size, count >= 0
   decreases amounts.size - start
   claim if can_reach(amounts, start, count, target) {
-    any choice in choices { leads_to(round, unit, choice, start, count, target) }
+    any choice in choices { leads_to(round, scale.unit, choice, start, count, target) }
   }
 
   if start == amounts.size or count == 0 { return }
   rest = target - amounts[start]
-  some_choice_leads_there(amounts, unit, round, choices, start + 1, count - 1, rest)
-  some_choice_leads_there(amounts, unit, round, choices, start + 1, count, target)
+  some_choice_leads_there(amounts, scale, round, choices, start + 1, count - 1, rest)
+  some_choice_leads_there(amounts, scale, round, choices, start + 1, count, target)
 }

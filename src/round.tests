@@ -8,8 +8,21 @@ test unit_of {
   [1, 2, 3, 4, 25, 300, -500, 700, 1100, 1300] => 25
 }
 
+fn odd_ones(amounts: [Cents]) -> List<Cents> {
+  amounts.filter(cents => not scale_of(amounts).is_round(cents))
+}
+
+test odd_ones {
+  []                                     => []
+  [3, 5, 7, 11, 13, 17, 19, -112]        => []
+  [3, 5, 7, 11, 13, 17, 19, -1009]       => [-1009]
+  [-1009, 3, 5, 7, 11, 13, 17, 19, 2003] => [-1009, 2003]
+  [1, 300, -500, 700, 1100, 1300, 1700, -90_000] => [1, -90_000]
+  [1, 2, 3, 4, 300, -500, 700, 1100, 1300, -90_000] => [1, 2, 3, 4]
+}
+
 test "the choices are the subsets of the odd amounts" {
-  expect odd_choices([100, 7, 0, -250, 300], 100) == [
+  expect odd_choices([100, 7, 0, -250, 300], Scale { unit: 100, largest: 300 }) == [
     Choice { first: 5, count: 0, sum: 0 },
     Choice { first: 3, count: 1, sum: -250 },
     Choice { first: 1, count: 1, sum: 7 },
@@ -20,5 +33,5 @@ test "the choices are the subsets of the odd amounts" {
 type Amounts = List<Cents> where it.size <= 30
 
 test "whatever the amounts, there are few choices" (amounts: Amounts) {
-  expect odd_choices(amounts, unit_of(amounts)).size <= 1 << max_odd
+  expect odd_choices(amounts, scale_of(amounts)).size <= 1 << max_odd
 }
