@@ -98,3 +98,21 @@ fn charges_whose_debit_is_a_third_short_all_go() {
         format!("group \"subs\" nets to 9630.01: remove lines {}\n", listed(&all))
     );
 }
+
+fn with_charges_sent_again(count: usize, again: usize, prices: &[i64]) -> Vec<i64> {
+    pairs(count, prices).into_iter().chain(prices.iter().copied().cycle().take(again)).collect()
+}
+
+#[test]
+fn the_first_of_the_charges_that_were_sent_twice_go() {
+    for (count, again, net) in
+        [(1000, 50, "1309.50"), (10_000, 50, "1309.50"), (50_000, 10, "249.90")]
+    {
+        let legs = with_charges_sent_again(count, again, &PRICES);
+        let odd_lines: Vec<usize> = (1..2 * again).step_by(2).collect();
+        assert_eq!(
+            report_soon(&[&batch_file("sent-again", group("subs", &legs))]),
+            format!("group \"subs\" nets to {net}: remove lines {}\n", listed(&odd_lines))
+        );
+    }
+}
