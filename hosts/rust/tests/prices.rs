@@ -2,7 +2,7 @@
 mod common;
 
 use common::*;
-use std::collections::HashMap;
+use std::collections::{HashMap, HashSet};
 
 const PRICES: [i64; 3] = [999, 1999, 4999];
 const STUCK: &str = "can't balance without removing a cleared line";
@@ -114,5 +114,38 @@ fn the_first_of_the_charges_that_were_sent_twice_go() {
             report_soon(&[&batch_file("sent-again", group("subs", &legs))]),
             format!("group \"subs\" nets to {net}: remove lines {}\n", listed(&odd_lines))
         );
+    }
+}
+
+#[test]
+fn any_few_duplicates_at_a_few_prices_get_the_right_answer_soon() {
+    for prices in PRICE_LISTS {
+        for (count, again) in [(1000, 50), (10_000, 50), (10_000, 23), (50_000, 10), (50_000, 6)] {
+            let legs = with_charges_sent_again(count, again, prices);
+            let mut sorted = legs.clone();
+            sorted.sort();
+            let reversed = legs.iter().rev().map(|cents| -cents).collect();
+            for legs in [shuffled(&legs), sorted, reversed] {
+                let path = batch_file("any-again", group("subs", &legs));
+                let expected = expected_report(&legs, prices, again as i64);
+                assert_eq!(report_soon(&[&path]), expected, "{again} of {count} at {prices:?}");
+            }
+        }
+    }
+}
+
+#[test]
+fn the_suspects_for_duplicates_are_the_legs_like_those_in_a_smallest_set() {
+    for prices in PRICE_LISTS {
+        let legs = shuffled(&with_charges_sent_again(10_000, 50, prices));
+        let sets = smallest_sets(&legs, prices, 50);
+        let in_a_set: HashSet<i64> = sets.iter().flatten().map(|line| legs[line - 1]).collect();
+        let others: Vec<usize> = (1..=legs.len())
+            .filter(|line| in_a_set.contains(&legs[line - 1]) && !sets[0].contains(line))
+            .collect();
+
+        let report = report_soon(&["--suspects", &batch_file("like", group("subs", &legs))]);
+        let ending = format!("{} (other suspects: lines {})\n", listed(&sets[0]), listed(&others));
+        assert!(report.ends_with(&format!("remove lines {ending}")), "{report:.400}");
     }
 }
