@@ -128,10 +128,10 @@ fn Bounds.plans_for(self, count: Size, target: i128) -> List<Plan>? {
   for odd in @odd_choices {
     rest = @rest_after(odd, 0, count, target) else continue
     if @rules_out_round(0, count - odd.count, rest, true) { continue }
-    plans.push(try window.plan(@ceiling.ranking.amounts, rest))
+    plans.push(try window.plan(@ceiling.ranking.amounts, count, rest))
   }
 
-  if plans.all(plan => @windows.any(each => each.is_for(plan.target))) { return none }
+  if plans.all(plan => @windows.any(each => each.is_for(count, plan.target))) { return none }
   plans
 }
 

@@ -13,12 +13,12 @@ pub type Sum = i128 where -(1 << 124) <= it <= 1 << 124
 pub data Span { low: Sum, high: Sum }
 
 // What the amounts from `start` on can make of the needed sums. `fewest` has a cell for each sum
-// from `first` on, and a needed sum that has no cell is out of reach.
+// from `first` on, and a needed sum that has no cell takes more amounts than the layer's limit.
 pub data Layer { start: Size, needed: Span, first: Sum, fewest: List<u16> }
 
-pub spec fn misses_nothing(amounts: [Cents], layer: Layer) -> Bool {
+pub spec fn misses_nothing(amounts: [Cents], limit: Int, layer: Layer) -> Bool {
   every sum: i128 {
-    every count: Size {
+    every count in 0..=limit {
       if layer.needed.low <= sum < layer.needed.high
           and can_reach(amounts, layer.start, count, sum) {
         lists(layer, sum, count)
@@ -46,12 +46,12 @@ pub fn Layer.rules_out(self, count: Size, target: i128) -> Bool {
 }
 
 // Puts one more amount in front of this layer's, or returns none if that makes it too wide.
-pub fn Layer.next(self, amounts: [Cents], needed: Span) -> Layer? {
-  proved require 0 < @start <= amounts.size, misses_nothing(amounts, self)
+pub fn Layer.next(self, amounts: [Cents], limit: Size, needed: Span) -> Layer? {
+  proved require 0 < @start <= amounts.size, misses_nothing(amounts, limit, self)
   proved require @needed.low + max(amounts[@start - 1], 0) <= needed.low
   proved require needed.high <= @needed.high + min(amounts[@start - 1], 0)
   claim if result is some(next) {
-    next.start == @start - 1 and next.needed == needed and misses_nothing(amounts, next)
+    next.start == @start - 1 and next.needed == needed and misses_nothing(amounts, limit, next)
   }
 
   cents = amounts[@start - 1]
@@ -64,7 +64,7 @@ pub fn Layer.next(self, amounts: [Cents], needed: Span) -> Layer? {
   next.merge(self, 0, 0)
   next.merge(self, cents, 1)
   prove every sum: i128 {
-    every count: Size {
+    every count in 0..=limit {
       if needed.low <= sum < needed.high and can_reach(amounts, next.start, count, sum) {
         lists(next, sum, count)
       }
@@ -75,6 +75,7 @@ pub fn Layer.next(self, amounts: [Cents], needed: Span) -> Layer? {
     }
   }
 
+  next.trim(limit)
   next
 }
 
@@ -102,4 +103,21 @@ simd fn lower(edit cells: [u16], others: [u16], count: u16) {
   claim every at, cell in cells { cell <= (old cells)[at] and cell <= others[at] + count }
 
   for at in 0..cells.size { cells[at] = min(cells[at], others[at].saturating_add(count)) }
+}
+
+// Drops the cells at either end that take more than `limit` amounts.
+fn Layer.trim(edit self, limit: Size) {
+  proved require @fewest.size == 0 or @first + @fewest.size <= @needed.high
+  claim @start == old @start and @needed == old @needed
+  claim every sum: i128 {
+    every count in 0..=limit {
+      if lists(old self, sum, count) { lists(self, sum, count) }
+    }
+  }
+
+  begin = @fewest.find_where(cell => cell <= limit) else @fewest.size
+  end = @fewest.find_last_where(cell => cell <= limit).map(last => last + 1) else begin
+  @fewest.truncate(end)
+  @fewest.remove_range(0, begin)
+  @first += begin
 }

@@ -28,6 +28,9 @@ pub fn Ranking.new(take amounts: List<Cents>) -> Ranking {
   claim result.amounts == old amounts
 
   var entries = List.filled_by(amounts.size, at => Entry { at, cents: amounts[at] })
+
+  // Equal amounts go latest first, so that a scan doesn't pass over the copies before its start.
+  entries.reverse()
   entries.sort_by_int(entry => -entry.cents)
   Ranking { amounts, entries }
 }

@@ -1,8 +1,8 @@
 import random
 
-fn built(amounts: [Cents], target: i128, room: Size) -> Window {
+fn built(amounts: [Cents], count: Size, target: i128, room: Size) -> Window {
   var turn = Turn.endless()
-  planned = plan(amounts, target) else panic("it's narrow")
+  planned = plan(amounts, count, target) else panic("it's narrow")
   Window(amounts, planned, room, edit turn) else panic("the turn is endless")
 }
 
@@ -23,8 +23,8 @@ test "a window is exact wherever a search can get to, and never wrong if it's cr
   target = rng.below(6 * spread + 1) - 3 * spread
   count = rng.below(amounts.size + 1)
 
-  roomy = built(amounts, target, 1 << 20)
-  cramped = built(amounts, target, rng.below(8 * spread))
+  roomy = built(amounts, count, target, 1 << 20)
+  cramped = built(amounts, count, target, rng.below(8 * spread))
   for start in 0..=amounts.size {
     later = subsets_of(amounts[start..])
     for (_, taken) in subsets_of(amounts[..start]) {
@@ -38,13 +38,21 @@ test "a window is exact wherever a search can get to, and never wrong if it's cr
 
 test "a target near the most or the least that large amounts can make has a narrow window" {
   amounts = List<Cents>.filled_by(100, at => 1_000_000 + at)
-  expect plan(amounts, each(99, amounts.sum() - 99))?.cells == 100 * 100
-  expect plan(amounts, amounts.sum() / 2) is none
+  expect plan(amounts, 100, each(99, amounts.sum() - 99))?.cells == 100 * 100
+  expect plan(amounts, 100, amounts.sum() / 2) is none
+}
+
+test "many copies of a few amounts need few layers, and a larger count gets no answer" {
+  amounts = List<Cents>.filled_by(3000, at => [10, -10, 7][at % 3])
+  window = built(amounts, 2, 24, 1 << 20)
+  expect window.plan.limit == 4 and window.layers.size == 1 + 3 * 4
+  expect window.rules_out(amounts, 0, 2, 24) and not window.rules_out(amounts, 0, 3, 24)
+  expect window.rules_out(amounts, 100, 4, 50) and not window.rules_out(amounts, 100, 5, 50)
 }
 
 test "the layers that are kept are spread over the positions" {
   amounts = List<Cents>.filled_by(1000, at => 1 + at % 7)
-  starts = built(amounts, 100, each(1 << 20, 4000)).layers.map(each => each.start)
+  starts = built(amounts, 1000, 100, each(1 << 20, 4000)).layers.map(each => each.start)
   expect 30 < starts.size <= max_layers + 1 and starts.last() == 0
   for at in 1..starts.size {
     expect starts[at - 1] - starts[at] < 3 * amounts.size / starts.size
@@ -54,5 +62,5 @@ test "the layers that are kept are spread over the positions" {
 test "a window is dropped if the turn ends while it's being built" {
   amounts: List<Cents> = [5, -2, 9]
   var turn = Turn(MonotonicTime.distant_past(), amounts.size)
-  expect Window(amounts, plan(amounts, 7) else panic("it's narrow"), 1000, edit turn) is none
+  expect Window(amounts, plan(amounts, 3, 7) else panic("it's narrow"), 1000, edit turn) is none
 }
