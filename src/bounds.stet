@@ -10,11 +10,6 @@ import ./window { Plan, Window }
 // The windows keep about this many cells among them, which take 128 MB.
 const max_cells = 1 << 26
 
-// A step of the search takes about as long as filling this many cells, and its scans add some more
-// for each amount that it may take.
-const cells_per_step = 1024
-const cells_per_amount = 16
-
 // Even planning a window would slow a batch of many small groups, so these steps earn nothing.
 const unpaid_steps = 1 << 14
 
@@ -93,7 +88,7 @@ pub fn Bounds.start_search(edit self) {
   claim @amounts == old @amounts
 
   @plans.clear()
-  @steps_until_growth = @amounts.size + unpaid_steps
+  @steps_until_growth = 2 * @amounts.size + unpaid_steps
 }
 
 // Counts a step of a search for `count` or fewer amounts that add up to `target`. Its windows are
@@ -108,7 +103,7 @@ pub fn Bounds.count_step(edit self, count: Size, target: i128, edit turn: Turn) 
   } else if @plans.is_empty() {
     @plans = @plans_for(count, target) else return
     cells = @plans.sum(plan => i128(plan.cells))
-    @steps_until_growth = Int.of(cells / (cells_per_step + cells_per_amount * count))
+    @steps_until_growth = Int.of(cells / cells_per_step(count))
   } else {
     @windows.clear()
     room = max_cells / @plans.size
@@ -117,6 +112,10 @@ pub fn Bounds.count_step(edit self, count: Size, target: i128, edit turn: Turn) 
     }
   }
 }
+
+// How many cells can be filled in about the time of a step. A scan passes over as many amounts as
+// may be taken, but many searches need no scans, so a long one is never counted in full.
+fn cells_per_step(count: Size) -> Int { 1024 + 16 * min(count, 4096) }
 
 // Plans a window for each choice of odd amounts that may lead to the target. It returns none if
 // those are built already, or if one would be too wide, since the search would be as slow with the
