@@ -15,3 +15,44 @@ fn hindi_and_thai_are_printed_as_they_are_written() {
     );
     assert_eq!(reconcile(&[&path]), (1, expected, "".into()));
 }
+
+/// Checks what's printed between the quotation marks for each text, both as an unparsed line and,
+/// where it can be one, as a group's name.
+fn assert_printed(name: &str, texts: &[String], expected: impl Fn(&str) -> String) {
+    let names = texts.iter().filter(|text| !text.contains(['"', '\t']));
+    let lines = texts.iter().map(|text| format!("{text}\n"));
+    let contents: String = lines.chain(names.clone().map(|text| format!("{text},5\n"))).collect();
+    let (_, report, _) = reconcile(&[&batch_file(name, contents)]);
+
+    let mut printed = report.lines();
+    for text in texts.iter().chain(names) {
+        let line = printed.next().unwrap();
+        let between = &line[line.find('"').unwrap() + 1..line.rfind('"').unwrap()];
+        assert_eq!(between, expected(text));
+    }
+    assert_eq!(printed.next(), None);
+}
+
+#[test]
+fn every_letter_and_the_marks_on_it_are_printed_as_they_are_written() {
+    // Unicode counts most vowel signs as letters, but not accents, tone marks or viramas.
+    let letters = ('\0'..=char::MAX).filter(|c| c.is_alphabetic());
+    let mut texts: Vec<String> = letters.map(|c| format!("a{c}{c}'s")).collect();
+    texts.extend(('\u{300}'..='\u{36f}').map(|accent| format!("e{accent}\u{301} 7")));
+    let words = "வாடகை கட்டணம் हिंदी ज़्यादा ভাড়া అద్దె ಬಾಡಿಗೆ ശമ്പളം ਤਨਖ਼ਾਹ කුලිය ที่ดิน น้ำ ຄ່າເຊົ່າ ប្រាក់ខែ \
+                 ငွေကြေး སྒྲོལ་མ إِيجَارٌ שָׂכָ֑ר ｶﾞｽ か\u{3099}す 葛\u{e0100}飾";
+    texts.extend(words.split(' ').map(String::from));
+    assert_printed("letters", &texts, |text| text.into());
+}
+
+#[test]
+fn what_cannot_be_seen_or_could_be_misread_stays_escaped() {
+    let hidden = ('\0'..=char::MAX).filter(|&c| c.is_control() || c.is_whitespace());
+    let zero_width = ('\u{200b}'..='\u{200f}').chain("\u{ad}\u{202e}\u{2060}\u{feff}".chars());
+    let chars = hidden.chain(zero_width).chain(['"', '\\']).filter(|&c| c != '\n');
+
+    // So does a mark that has no letter to go on.
+    let mut texts: Vec<String> = chars.map(|c| format!("a{c}\u{e48}\u{947}b")).collect();
+    texts.push("\u{947}\u{94d}a".into());
+    assert_printed("hidden", &texts, |text| text.chars().flat_map(char::escape_debug).collect());
+}
