@@ -61,4 +61,7 @@ None.
 - A line with several faults is reported for the first of these: it hasn't exactly one comma, its
   name has another separator, is otherwise bad or ends in a debit, its amount isn't a plain decimal,
   has more than two places, or is too large.
+- The command prints letters and the marks on them as they're written, variation selectors too. It
+  escapes quotation marks, backslashes, what can't be seen (such as a zero-width joiner), and any mark
+  that isn't on a letter. A bad argument is quoted in the same way.
 - An empty file gives an empty report.

@@ -1,4 +1,5 @@
 //! Reads the command's arguments.
+use crate::quoted::Quoted;
 use std::time::Duration;
 
 const USAGE: &str =
@@ -33,7 +34,7 @@ impl<'a> Arguments<'a> {
                     return Err("--clear needs a list of line numbers".into())
                 }
                 [option, ..] if option.starts_with("--") => {
-                    return Err(format!("{option:?} isn't an option"))
+                    return Err(format!("{} isn't an option", Quoted(option)))
                 }
                 _ => break,
             }
@@ -69,7 +70,7 @@ fn numbers_in(list: &str) -> Result<Vec<&str>, String> {
     list.split(',')
         .map(|digits| {
             if digits.is_empty() || !digits.bytes().all(|byte| byte.is_ascii_digit()) {
-                return Err(format!("{list:?} isn't a list of line numbers, such as 6,11"));
+                return Err(format!("{} isn't a list of line numbers, such as 6,11", Quoted(list)));
             }
             let significant = digits.trim_start_matches('0');
             Ok(if significant.is_empty() { "0" } else { significant })
@@ -78,7 +79,8 @@ fn numbers_in(list: &str) -> Result<Vec<&str>, String> {
 }
 
 fn time_limit(seconds: &str) -> Result<Duration, String> {
-    let seconds =
-        seconds.parse().map_err(|_| format!("{seconds:?} isn't a time limit in whole seconds"))?;
+    let seconds = seconds
+        .parse()
+        .map_err(|_| format!("{} isn't a time limit in whole seconds", Quoted(seconds)))?;
     Ok(Duration::from_secs(seconds).min(LONGEST_LIMIT))
 }

@@ -2,8 +2,10 @@
 //!
 //! Exits with 0 if the batch is clean, 1 if there's something to mend, and 2 if there's no answer.
 mod arguments;
+mod quoted;
 
 use arguments::Arguments;
+use quoted::Quoted;
 use std::io::{self, BufWriter, Write};
 use std::sync::mpsc::{self, RecvTimeoutError};
 use std::time::{Duration, Instant};
@@ -71,11 +73,11 @@ fn read_within(path: String, limit: Duration) -> Result<BatchFile, Box<dyn Error
 fn print_report(report: &Report) -> io::Result<()> {
     let mut out = BufWriter::new(io::stdout().lock());
     for bad in &report.unparsed {
-        writeln!(out, "line {} {:?}: {}", bad.line, bad.text, bad.reason)?;
+        writeln!(out, "line {} {}: {}", bad.line, Quoted(&bad.text), bad.reason)?;
     }
     for imbalance in &report.imbalances {
         let net = decimal(imbalance.net_cents);
-        write!(out, "group {:?} nets to {net}: ", imbalance.group)?;
+        write!(out, "group {} nets to {net}: ", Quoted(&imbalance.group))?;
         match &imbalance.remedy {
             Remedy::Remove(lines) => {
                 write!(out, "remove {}", numbered(lines))?;

@@ -56,3 +56,12 @@ fn what_cannot_be_seen_or_could_be_misread_stays_escaped() {
     texts.push("\u{947}\u{94d}a".into());
     assert_printed("hidden", &texts, |text| text.chars().flat_map(char::escape_debug).collect());
 }
+
+#[test]
+fn a_bad_argument_is_quoted_in_the_same_way() {
+    for args in [&["--ค่าเช่า"][..], &["--clear", "ค่าเช่า"], &["batch.csv", "ค่าเช่า"], &["ค่าเช่า"]]
+    {
+        let (code, _, errors) = reconcile(args);
+        assert!(code == 2 && errors.contains("ค่าเช่า\""), "{errors}");
+    }
+}
