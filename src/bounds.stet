@@ -7,8 +7,8 @@ import ./subsets { can_reach }
 import ./turn { Turn }
 import ./window { Plan, Window }
 
-// The windows keep about this many cells among them, which take 128 MB.
-const max_cells = 1 << 26
+// The windows keep about this many cells among them, which take 256 MB.
+const max_cells = 1 << 27
 
 // Even planning a window would slow a batch of many small groups, so these steps earn nothing.
 const unpaid_steps = 1 << 14
