@@ -99,6 +99,8 @@ That call fails with `NotALeg` if a cleared number isn't a leg's line, and names
 **Mend the unparsed lines first.** They count toward no group, so a group may be reported only
 because one of its legs couldn't be read. A group's `unparsed_lines` are those that have its name
 before their first comma, and the command ends its line with ` (mend unparsed lines 3, 6 first)`.
+A name in quotation marks isn't the group's name, so `"b",-1` is reported but isn't listed against `b`.
+Read all of the unparsed lines before you remove anything.
 
 `parse_cents("-0.05")` reads one amount by itself.
 
@@ -124,8 +126,8 @@ exactly one comma is taken as the header, unless it may be a leg,** even a misty
 | What comes before its comma is the name of a group that has a leg in the file | `rent,#REF!`, with `rent,5` on another line |
 
 Those are counted or reported like any other line. So `Column1,Column2` and `Batch,Amount 2027` are
-headers, but `col1,col2` and `Batch,2027 total` are reported as unparsed. So is `Batch,Value`, if a
-group is called `Batch`.
+headers, but `col1,col2`, `Group,Q1 Amount` and `Batch v2.1,Amount` are reported as unparsed, so that
+even a balanced batch isn't clean. So is `Batch,Value`, if a group is called `Batch`.
 
 These can't be detected, so they get no warning:
 
@@ -133,11 +135,13 @@ These can't be detected, so they get no warning:
   taken for one, and skipped. So is `rent,N/A` or `rent,—`, if `rent` has no other leg.
 - **A file that holds only an error message.** `Service unavailable, try again later` passes for a
   header, and a file with nothing else in it is clean.
-- **The credits of a file that's separated by spaces.** Names may have spaces, so `rent 700,00` is
-  still misread, as 0.00 for a group named `rent 700`. So is a debit whose last word doesn't begin
-  with a minus sign and a digit, such as `rent -1 200,00`.
+- **A file with decimal commas that's separated by spaces or colons.** Names may have those, so
+  `rent 700,00` is misread, as 0.00 for a group named `rent 700`, and the file can pass as clean. So is
+  a debit whose last word doesn't begin with a minus sign and a digit, such as `rent -1 200,00` or
+  `rent:-7,00`.
 - **Names that only look alike.** Names are compared byte for byte. A no-break or zero-width space, or
   an accent that's encoded another way, makes a second group, and good lines of both may be listed.
+  The command escapes such a space, but prints both forms of an accent alike.
 - **A file that's cut short.** It's judged as it stands. A last line of `rent,50.00` that's cut to
   `rent,5` is read as 5.00, and an empty file is clean.
 
@@ -149,13 +153,19 @@ settles for a worse answer. **Give the call a time limit,** and keep it off a bu
 it reads and searches on the caller's thread.
 
 With a limit, the unbalanced groups take turns, and any that aren't solved in time are undecided.
-None is given up while time remains, and for up to a million lines the report comes within two
-seconds after the limit. Half of the time is shared equally and half by size, so an easy group is
-solved wherever it stands. One that takes half a second alone may be undecided among twenty hard ones
-with a limit of ten seconds, so try an undecided group by itself, or for longer.
+None is given up while time remains, and for up to a million lines the library returns its report
+within two seconds after the limit. The command then has to print it, which took up to six seconds for
+a million lines of Thai or Japanese.
+
+Half of the time is shared equally and half by size, so an easy group is solved wherever it stands.
+One that takes half a second alone may be undecided among twenty hard ones with a limit of ten
+seconds. And a limit that's a little short can leave every group undecided: twenty that take 8 s in
+all got no answer in 6 s. So try an undecided group by itself, or for longer.
 
 The library can't interrupt a read that's blocked, as on a stalled pipe. `read_within` in
 hosts/rust/src/main.rs shows how to stop waiting for one.
+
+Each row below is one batch on one machine, and another that looks much like it may be far slower.
 
 | A batch that we timed | Time |
 |-|-|
@@ -165,10 +175,28 @@ hosts/rust/src/main.rs shows how to stop waiting for one.
 | One debit and 20,000 whole-dollar credits, with an odd cent in any leg | under a second |
 | 36 unrelated legs, which all have to go | under a second |
 | Half a million charges at one price, sent twice | under a second |
+| One debit and 2,000 credits, with a wrong sign on one, or with a refund and the debit a cent out | under a second |
+| The same, where that credit or refund is 10,000.00 | about 4 s |
+| 300 charges at 9.99, 19.99 or 49.99, their reversals, and a stray that's cleared | under a second |
+| 100,000 legs at those prices, with up to 50 charges sent twice | under a second |
+| 1,000 charges at those prices, whose debit is a third short | under a second |
+| 500,000 legs at those prices, with six charges sent twice | about 6 s |
+| One debit and 10,000 credits, with a wrong sign on one | about 5 s |
+| One debit and 100,000 credits, with a slip in one and a leg of 0.00 | about 12 s |
 | Two debits and 10,000 credits, of which some 3,000 have to go | about 10 s |
 | One debit and 1,000 varied credits, with the credits sent twice | about 45 s |
-| 1,000 charges at 9.99, 19.99 or 49.99, whose debit is a third short | about two minutes |
+| 20,000 legs at 999.99, 1999.99 or 4999.99, with 50 charges sent twice | about 90 s |
+| 300 charges at those prices, their reversals, and a stray that's cleared | stopped after two minutes |
+| One debit and 100,000 credits, with a wrong sign on one | stopped after two minutes |
 | A slip among 60 huge amounts | stopped after two minutes |
+
+Three things can make an ordinary group slow:
+
+- **Large amounts with odd cents.** The time for a wrong sign or a refund grows with its amount, and
+  among 2,000 credits one of more than about 15,000.00 can take minutes. So can duplicates or a cleared
+  stray at prices of more than about 500.00, unless they're round.
+- **A leg of 0.00 in a very large payroll.** With 500,000 credits and a slip, it took four minutes.
+- **Clearing a line.** The next answer may be far larger, and so far slower to find.
 
 Suspects add little time to a group that loses one or two lines. Where it loses more, each different
 amount takes a search, so they can take far longer than the set did. They're sought in the group's
@@ -179,10 +207,10 @@ share of a time limit.
 | A million legs, of which one or two have to go | under a second | under a second |
 | 200 legs, of which six are strays | under a second | under a second |
 | Two debits and 500 credits, of which some 200 have to go | under a second | about 8 s |
-| 207 legs, of which seven are strays | under a second | about 12 s |
+| 207 legs, of which seven are strays | about a second | 12 to 40 s |
 | 100,000 varied credits, of which 17 have to go | under a second | stopped after two minutes |
 
-The file is held in memory, and the tables for a hard group took up to 600 MB more. Only one group
+The file is held in memory, and the tables for a hard group may take some 900 MB more. Only one group
 has tables at a time.
 
 ## What's proved
@@ -234,13 +262,15 @@ These are only tested:
   stops one.
 - How the time is shared: that easy groups get their sets and suspects behind hard ones, that
   nothing is given up early, and that the report comes soon after the limit.
-- The Rust command's output, arguments and exit codes.
-- That the batches in hosts/rust/tests/large.rs finish within a minute, and those in suspects.rs
-  within ten seconds. The times and the memory above were measured by hand.
+- The Rust command's output, arguments and exit codes, and that it prints letters and their marks as
+  they're written.
+- That the batches in hosts/rust/tests/large.rs finish within a minute, and those in payroll.rs,
+  prices.rs and suspects.rs within ten seconds. The times and the memory above were measured by hand.
 
 In case a claim is itself wrong, the tests also compare the search, the suspects and rounds of
 clearing with brute force, and read back drawn batches that are written in every allowed form, with
-bad lines among them. test/hosts.sh runs the Rust tests.
+bad lines among them. Large payrolls and groups at a few prices are compared with plain models.
+test/hosts.sh runs the Rust tests.
 
 ## Where things are
 
