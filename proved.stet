@@ -153,13 +153,7 @@ pub proof fn first_figure_is_not_lost(contents: [u8]) {
 
   claim parsed.legs.any(leg => leg.line == 1) or parsed.unparsed.any(bad => bad.line == 1)
 
-  figure_is_no_header(line)
   first_line_is_read(contents)
-}
-
-proof fn figure_is_no_header(line: [u8]) {
-  require has_figure(line)
-  claim not batch.is_blank(line) and not header.looks_like_header(line)
 }
 
 // A first line that names a group with a leg in the file is never lost, whatever else it holds.

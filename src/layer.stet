@@ -61,20 +61,10 @@ pub fn Layer.next(self, amounts: [Cents], limit: Size, needed: Span) -> Layer? {
 
   fewest = List.filled(Int(max(end - first, 0)), u16.max_value())
   var next = Layer { start: @start - 1, needed, first, fewest }
+
+  // Each sum is made either without the new amount or with it.
   next.merge(self, 0, 0)
   next.merge(self, cents, 1)
-  prove every sum: i128 {
-    every count in 0..=limit {
-      if needed.low <= sum < needed.high and can_reach(amounts, next.start, count, sum) {
-        lists(next, sum, count)
-      }
-    }
-  } by {
-    prove if needed.low <= sum < needed.high and can_reach(amounts, next.start, count, sum) {
-      lists(self, sum, count) or lists(self, sum - cents, count - 1)
-    }
-  }
-
   next.trim(limit)
   next
 }

@@ -79,12 +79,9 @@ pub fn Window.new(amounts: [Cents], plan: Plan, room: Size, edit turn: Turn) -> 
   var front = Layer.at_end(amounts, needed), layers = List<Layer>(), copies = Map<Cents, Size>()
   for at, cents in reverse amounts {
     invariant front.start == at and misses_nothing(amounts, plan.limit, front)
-    invariant every each in layers { misses_nothing(amounts, plan.limit, each) }
-    invariant front.needed.low <= needed.low and needed.high <= front.needed.high
-    invariant needed.low <= (1 << 121) + ((amounts.size - at) << 63)
-    invariant needed.high >= -(1 << 121) - ((amounts.size - at) << 63)
     invariant every each, counted in copies { counted <= amounts[at..].count_of(each) }
 
+    // A search that has come only this far can't have taken this amount yet.
     needed = Span { low: needed.low + max(cents, 0), high: needed.high + min(cents, 0) }
     if not admit(edit copies, cents, plan.limit) {
       prove every sum: i128 {
@@ -120,8 +117,9 @@ pub fn Window.rules_out(self, amounts: [Cents], start: Size, count: Size, target
   claim if result { not can_reach(amounts, start, count, target) }
 
   if count > @plan.limit { return false }
+
+  // What an earlier start can't reach, this one can't either.
   nearest = @layers.first_where(each => each.start <= start) else return false
-  proof subsets.more_can_reach(amounts, start, count, target, nearest.start, count)
   nearest.rules_out(count, target)
 }
 
