@@ -181,7 +181,7 @@ Each row below is one batch on one machine, and another that looks much like it 
 | 100,000 legs at those prices, with up to 50 charges sent twice | under a second |
 | 1,000 charges at those prices, whose debit is a third short | under a second |
 | 500,000 legs at those prices, with six charges sent twice | about 6 s |
-| One debit and 10,000 credits, with a wrong sign on one | about 5 s |
+| One debit and 10,000 credits, with a wrong sign on one | about 7 s |
 | One debit and 100,000 credits, with a slip in one and a leg of 0.00 | about 12 s |
 | Two debits and 10,000 credits, of which some 3,000 have to go | about 10 s |
 | One debit and 1,000 varied credits, with the credits sent twice | about 45 s |
