@@ -1,25 +1,15 @@
 //! Runs the command with lines cleared.
 mod common;
 
-use common::{batch_file, reconcile, EXAMPLE};
+use common::*;
 use std::time::{Duration, Instant};
-
-const STUCK: &str = "can't balance without removing a cleared line";
-
-fn refusal(message: &str) -> (i32, String, String) {
-    (2, "".into(), format!("reconcile: {message}\n"))
-}
 
 #[test]
 fn clearing_a_line_gives_the_next_answer() {
-    let expected = "line 14 \"fx,1.005\": the amount has more than two decimal places\n\
-                    group \"cards\" nets to 10.00: remove line 9\n\
-                    group \"wires\" nets to -18.00: remove lines 11, 13\n";
-    assert_eq!(reconcile(&["--clear", "6", EXAMPLE]), (1, expected.into(), "".into()));
-    assert_eq!(reconcile(&["--clear", "006", EXAMPLE, "60"]), (1, expected.into(), "".into()));
-
-    let stuck = expected.replace("remove line 9", STUCK);
-    assert_eq!(reconcile(&["--clear", "9,2", "--clear", "6", EXAMPLE]), (1, stuck, "".into()));
+    let next = example_outcome("remove line 9", "");
+    assert_eq!(reconcile(&["--clear", "6", EXAMPLE]), next);
+    assert_eq!(reconcile(&["--clear", "006", EXAMPLE, "60"]), next);
+    assert_eq!(reconcile(&["--clear", "9,2", "--clear", "6", EXAMPLE]), example_outcome(STUCK, ""));
 }
 
 #[test]
@@ -58,7 +48,7 @@ fn an_unknown_option_exits_with_two() {
 fn a_group_whose_only_leg_is_cleared_is_stuck() {
     let expected = format!("group \"a\" nets to 1.00: {STUCK}\n");
     let path = batch_file("one-cleared", "a,1.00\n");
-    assert_eq!(reconcile(&["--clear", "1", &path]), (1, expected, "".into()));
+    assert_eq!(reconcile(&["--clear", "1", &path]), to_mend(&expected));
 }
 
 #[test]
@@ -67,6 +57,6 @@ fn a_group_whose_only_odd_cents_are_cleared_is_stuck_and_not_undecided() {
     let path = batch_file("odd-cleared", format!("w,0.37\n{pairs}"));
     let expected = format!("group \"w\" nets to 0.37: {STUCK}\n");
     let start = Instant::now();
-    assert_eq!(reconcile(&["--clear", "1", &path, "10"]), (1, expected, "".into()));
+    assert_eq!(reconcile(&["--clear", "1", &path, "10"]), to_mend(&expected));
     assert!(start.elapsed() < Duration::from_secs(10));
 }

@@ -1,17 +1,9 @@
 //! Runs the command and the library on files with different first lines.
 mod common;
 
-use common::{batch_file, reconcile, EXAMPLE};
+use common::*;
 use std::{fs, time::Duration};
 use stet_imbalance::{find_imbalances, stet::block_on, BatchFile, Options};
-
-fn clean() -> (i32, String, String) {
-    (0, "every group balances\n".into(), "".into())
-}
-
-fn to_mend(report: &str) -> (i32, String, String) {
-    (1, report.into(), "".into())
-}
 
 fn example_with_header(name: &str, header: &str) -> String {
     batch_file(name, fs::read_to_string(EXAMPLE).unwrap().replacen("group,amount", header, 1))
@@ -39,13 +31,14 @@ fn a_file_with_only_a_header_is_clean() {
 #[test]
 fn a_header_counts_as_line_1_and_cannot_be_cleared() {
     let path = example_with_header("renamed", "Batch,Value");
-    let expected = "line 14 \"fx,1.005\": the amount has more than two decimal places\n\
-                    group \"cards\" nets to 10.00: remove line 9 (no other suspects)\n\
-                    group \"wires\" nets to -18.00: remove lines 11, 13 (no other suspects)\n";
-    assert_eq!(reconcile(&["--suspects", "--clear", "6", &path]), to_mend(expected));
-
-    let refusal = "reconcile: line 1 can't be cleared, since it isn't a leg\n";
-    assert_eq!(reconcile(&["--suspects", "--clear", "1", &path]), (2, "".into(), refusal.into()));
+    assert_eq!(
+        reconcile(&["--suspects", "--clear", "6", &path]),
+        example_outcome("remove line 9 (no other suspects)", " (no other suspects)")
+    );
+    assert_eq!(
+        reconcile(&["--suspects", "--clear", "1", &path]),
+        refusal("line 1 can't be cleared, since it isn't a leg")
+    );
 }
 
 #[test]
@@ -65,8 +58,10 @@ fn a_second_header_is_reported() {
 fn a_first_line_without_exactly_one_comma_is_reported() {
     for first in ["Batch,Value,Reference", "Batch;Value"] {
         let path = batch_file("not-two-columns", format!("{first}\na,1.00\na,-1.00\n"));
-        let reason = "the line isn't a group and an amount with one comma between them";
-        assert_eq!(reconcile(&[&path]), to_mend(&format!("line 1 \"{first}\": {reason}\n")));
+        assert_eq!(
+            reconcile(&[&path]),
+            to_mend(&format!("line 1 \"{first}\": {NOT_TWO_FIELDS}\n"))
+        );
     }
 }
 
@@ -89,8 +84,6 @@ fn every_call_gives_the_report_that_it_does_for_the_usual_header() {
     assert_eq!(file.find_imbalances_within(Duration::from_secs(60).into()).unwrap(), usual);
     assert_eq!(file.find_imbalances_with(&Options::with_defaults()).unwrap(), usual);
 }
-
-const NOT_A_NUMBER: &str = "the amount isn't a plain decimal number";
 
 #[test]
 fn a_first_leg_with_a_word_for_its_amount_is_reported() {

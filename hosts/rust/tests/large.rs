@@ -1,7 +1,7 @@
 //! Large batches, and the shapes of group that a plain search would never finish.
 mod common;
 
-use common::{amounts, batch_file, with_balancing_debit};
+use common::*;
 use std::time::Duration;
 use stet_imbalance::{find_imbalances, stet, Imbalance, Remedy};
 

@@ -1,7 +1,7 @@
 //! Calls the library as the reconciliation tool would, on real files.
 mod common;
 
-use common::{amounts, batch_file};
+use common::*;
 use std::{thread, time::Duration};
 use stet_imbalance::stet::{block_on, Error};
 use stet_imbalance::*;

@@ -5,7 +5,6 @@ use common::*;
 use std::collections::{HashMap, HashSet};
 
 const PRICES: [i64; 3] = [999, 1999, 4999];
-const STUCK: &str = "can't balance without removing a cleared line";
 
 /// Charges at these prices in turn, each followed by its reversal.
 fn pairs(count: usize, prices: &[i64]) -> Vec<i64> {

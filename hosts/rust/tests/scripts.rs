@@ -1,9 +1,7 @@
 //! Runs the command on names in many scripts.
 mod common;
 
-use common::{batch_file, reconcile};
-
-const NOT_TWO_FIELDS: &str = "the line isn't a group and an amount with one comma between them";
+use common::*;
 
 #[test]
 fn hindi_and_thai_are_printed_as_they_are_written() {
@@ -13,7 +11,7 @@ fn hindi_and_thai_are_printed_as_they_are_written() {
          group \"ค่าเช่า\" nets to 5.00: remove line 2\n\
          group \"a\\u{{200b}}b\" nets to 5.00: remove line 3\n"
     );
-    assert_eq!(reconcile(&[&path]), (1, expected, "".into()));
+    assert_eq!(reconcile(&[&path]), to_mend(&expected));
 }
 
 /// Checks what's printed between the quotation marks for each text, both as an unparsed line and,

@@ -1,25 +1,21 @@
 //! Runs the command with `--suspects`.
 mod common;
 
-use common::{amounts, batch_file, reconcile, EXAMPLE};
+use common::*;
 use std::time::{Duration, Instant};
 
 #[test]
 fn prints_the_other_suspects_in_the_example() {
-    let expected = "line 14 \"fx,1.005\": the amount has more than two decimal places\n\
-                    group \"cards\" nets to 10.00: remove line 6 (other suspects: line 9)\n\
-                    group \"wires\" nets to -18.00: remove lines 11, 13 (no other suspects)\n";
-    assert_eq!(reconcile(&["--suspects", EXAMPLE]), (1, expected.into(), "".into()));
-    assert_eq!(reconcile(&["--suspects", EXAMPLE, "60"]), (1, expected.into(), "".into()));
+    let expected =
+        example_outcome("remove line 6 (other suspects: line 9)", " (no other suspects)");
+    assert_eq!(reconcile(&["--suspects", EXAMPLE]), expected);
+    assert_eq!(reconcile(&["--suspects", EXAMPLE, "60"]), expected);
 }
 
 #[test]
 fn a_stuck_group_is_printed_without_suspects() {
-    let expected = "line 14 \"fx,1.005\": the amount has more than two decimal places\n\
-                    group \"cards\" nets to 10.00: can't balance without removing a cleared line\n\
-                    group \"wires\" nets to -18.00: remove lines 11, 13 (no other suspects)\n";
     let args = ["--clear", "9,6,6", "--suspects", "--clear", "2", EXAMPLE];
-    assert_eq!(reconcile(&args), (1, expected.into(), "".into()));
+    assert_eq!(reconcile(&args), example_outcome(STUCK, " (no other suspects)"));
 }
 
 #[test]
@@ -30,24 +26,20 @@ fn each_round_of_clearing_gives_the_next_answer() {
         (&[][..], "remove lines 2, 5 (other suspects: lines 3, 4)"),
         (&["--clear", "2"], "remove lines 3, 4 (no other suspects)"),
         (&["--clear", "2,3"], "remove lines 4, 9, 10 (no other suspects)"),
-        (&["--clear", "2,4"], "can't balance without removing a cleared line"),
+        (&["--clear", "2,4"], STUCK),
     ] {
         let expected = format!(
             "line 11 \"a,x\": the amount isn't a plain decimal number\n\
              group \"a\" nets to 0.09: {between} (mend unparsed line 11 first)\n"
         );
-        assert_eq!(
-            reconcile(&[&["--suspects"], clear, &[&path]].concat()),
-            (1, expected, "".into())
-        );
+        assert_eq!(reconcile(&[&["--suspects"], clear, &[&path]].concat()), to_mend(&expected));
     }
 }
 
 #[test]
 fn a_balanced_group_is_clean_whatever_is_asked() {
     let path = batch_file("clean-cleared", "a,1.00\na,-1.00\n");
-    let expected = (0, "every group balances\n".into(), "".into());
-    assert_eq!(reconcile(&["--suspects", "--clear", "1", &path]), expected);
+    assert_eq!(reconcile(&["--suspects", "--clear", "1", &path]), clean());
 }
 
 /// Checks what's printed for one group of these whole amounts, and that it takes under ten seconds.
@@ -63,7 +55,7 @@ fn assert_quick(name: &str, legs: &[i64], options: &[&str], removed: &str, other
     let start = Instant::now();
     let outcome = reconcile(&[&["--suspects"], options, &[&path]].concat());
     assert!(start.elapsed() < Duration::from_secs(10), "{name} took {:?}", start.elapsed());
-    assert!(outcome == (1, expected, "".into()), "{name} printed {:.200}", outcome.1);
+    assert!(outcome == to_mend(&expected), "{name} printed {:.200}", outcome.1);
 }
 
 /// Pairs of legs from 101 on, of which the last is one too large.

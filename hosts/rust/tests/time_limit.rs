@@ -77,7 +77,7 @@ fn an_easy_group_gets_its_suspects_behind_twenty_hard_ones() {
 fn a_hard_group_that_balances_is_clean_at_once() {
     let path = batch_file("hard-clean", group("hard", &hard_legs()) + "hard,-2771288820667.40\n");
     let start = Instant::now();
-    assert_eq!(reconcile(&[&path, "2"]), (0, "every group balances\n".into(), "".into()));
+    assert_eq!(reconcile(&[&path, "2"]), clean());
     assert!(start.elapsed() < Duration::from_secs(2));
 }
 

@@ -5,8 +5,35 @@ use std::{fs, io, sync::mpsc, thread, time::Duration};
 
 pub const EXAMPLE: &str = "../../examples/nightly.csv";
 
-/// Returns the exit code, the standard output and the standard error.
-pub fn reconcile(args: &[&str]) -> (i32, String, String) {
+pub const STUCK: &str = "can't balance without removing a cleared line";
+pub const NOT_A_NUMBER: &str = "the amount isn't a plain decimal number";
+pub const NOT_TWO_FIELDS: &str = "the line isn't a group and an amount with one comma between them";
+
+/// The command's exit code, standard output and standard error.
+pub type Outcome = (i32, String, String);
+
+pub fn clean() -> Outcome {
+    (0, "every group balances\n".into(), "".into())
+}
+
+pub fn to_mend(report: &str) -> Outcome {
+    (1, report.into(), "".into())
+}
+
+pub fn refusal(message: &str) -> Outcome {
+    (2, "".into(), format!("reconcile: {message}\n"))
+}
+
+/// The outcome for the example, with this remedy for cards and this note after the one for wires.
+pub fn example_outcome(cards_remedy: &str, wires_note: &str) -> Outcome {
+    to_mend(&format!(
+        "line 14 \"fx,1.005\": the amount has more than two decimal places\n\
+         group \"cards\" nets to 10.00: {cards_remedy}\n\
+         group \"wires\" nets to -18.00: remove lines 11, 13{wires_note}\n"
+    ))
+}
+
+pub fn reconcile(args: &[&str]) -> Outcome {
     outcome(command().args(args))
 }
 
@@ -28,7 +55,7 @@ pub fn command() -> Command {
     Command::new(env!("CARGO_BIN_EXE_reconcile"))
 }
 
-pub fn outcome(command: &mut Command) -> (i32, String, String) {
+pub fn outcome(command: &mut Command) -> Outcome {
     let output = command.output().unwrap();
     let text = |bytes| String::from_utf8(bytes).unwrap();
     (output.status.code().unwrap(), text(output.stdout), text(output.stderr))
