@@ -2,7 +2,6 @@
 mod common;
 
 use common::*;
-use std::time::{Duration, Instant};
 
 #[test]
 fn clearing_a_line_gives_the_next_answer() {
@@ -56,7 +55,5 @@ fn a_group_whose_only_odd_cents_are_cleared_is_stuck_and_not_undecided() {
     let pairs: String = (1..=1000).map(|k| format!("w,-{k}\nw,{k}\n")).collect();
     let path = batch_file("odd-cleared", format!("w,0.37\n{pairs}"));
     let expected = format!("group \"w\" nets to 0.37: {STUCK}\n");
-    let start = Instant::now();
-    assert_eq!(reconcile(&["--clear", "1", &path, "10"]), to_mend(&expected));
-    assert!(start.elapsed() < Duration::from_secs(10));
+    assert_eq!(report_soon(&["--clear", "1", &path, "10"]), expected);
 }

@@ -2,9 +2,6 @@
 mod common;
 
 use common::*;
-use std::process::{Command, Stdio};
-use std::time::{Duration, Instant};
-use std::{io::Write, thread};
 
 #[test]
 fn prints_what_to_mend_in_the_example() {
@@ -99,65 +96,6 @@ fn the_wrong_number_of_arguments_exits_with_two() {
     let usage = "usage: reconcile [--suspects] [--clear LINES] BATCH_FILE [TIME_LIMIT_IN_SECONDS]";
     assert_eq!(reconcile(&[]), refusal(usage));
     assert_eq!(reconcile(&[EXAMPLE, "60", "more"]), refusal(usage));
-}
-
-/// Checks that a one-second limit ends the command, whose input is a pipe that's sent `sent` and
-/// then left open.
-#[cfg(unix)]
-fn assert_times_out(path: &str, sent: &str) {
-    let mut command = command();
-    command.args([path, "1"]).stdin(Stdio::piped()).stdout(Stdio::piped()).stderr(Stdio::piped());
-    let mut child = command.spawn().unwrap();
-    child.stdin.as_ref().unwrap().write_all(sent.as_bytes()).unwrap();
-
-    let start = Instant::now();
-    while child.try_wait().unwrap().is_none() {
-        if start.elapsed().as_secs() >= 20 {
-            child.kill().unwrap();
-            panic!("still reading {path} after 20 s");
-        }
-        thread::sleep(Duration::from_millis(20));
-    }
-
-    let output = child.wait_with_output().unwrap();
-    assert_eq!((output.status.code(), output.stdout), (Some(2), vec![]));
-    assert_eq!(output.stderr, b"reconcile: the call was stopped at its limit of time\n");
-}
-
-#[cfg(unix)]
-#[test]
-fn the_time_limit_ends_a_read_that_has_stalled() {
-    assert_times_out("/dev/stdin", "a,1\n");
-}
-
-#[cfg(unix)]
-#[test]
-fn the_time_limit_holds_at_every_stage_of_a_read() {
-    let unopened = format!("{}/unopened.fifo", env!("CARGO_TARGET_TMPDIR"));
-    let _ = std::fs::remove_file(&unopened);
-    assert!(Command::new("mkfifo").arg(&unopened).status().unwrap().success());
-
-    // Opening, the first byte, the middle of a line, and the end of the file.
-    let pipe = "/dev/stdin";
-    let stages = [(&*unopened, ""), (pipe, ""), (pipe, "a,1\na,-"), (pipe, "a,0\n")];
-    thread::scope(|scope| {
-        for (path, sent) in stages {
-            scope.spawn(move || assert_times_out(path, sent));
-        }
-    });
-}
-
-#[test]
-fn a_bad_time_limit_exits_with_two() {
-    for seconds in ["", "soon", "-1", "1.5", "60s", "18446744073709551616"] {
-        let expected = refusal(&format!("{seconds:?} isn't a time limit in whole seconds"));
-        assert_eq!(reconcile(&[EXAMPLE, seconds]), expected);
-    }
-}
-
-#[test]
-fn the_longest_time_limit_is_as_good_as_none() {
-    assert_eq!(reconcile(&[EXAMPLE, &u64::MAX.to_string()]), reconcile(&[EXAMPLE]));
 }
 
 #[cfg(unix)]

@@ -5,11 +5,6 @@ use common::*;
 use std::time::Duration;
 use stet_imbalance::{find_imbalances, stet, Imbalance, Remedy};
 
-fn line(group: usize, cents: i64) -> String {
-    let sign = if cents < 0 { "-" } else { "" };
-    format!("g{group},{sign}{}.{:02}\n", cents.abs() / 100, cents.abs() % 100)
-}
-
 fn imbalances(name: &str, contents: String) -> Vec<Imbalance> {
     let path = batch_file(name, contents);
     let limits = stet::Limits::new().time(Duration::from_secs(60));
@@ -25,8 +20,7 @@ fn lines_to_remove(imbalance: Imbalance) -> Vec<i64> {
 
 /// Returns the lines to remove from a batch of one group, having checked that they balance it.
 fn removed(name: &str, legs: &[i64]) -> Vec<i64> {
-    let contents = legs.iter().map(|&cents| line(0, cents)).collect();
-    let lines = lines_to_remove(imbalances(name, contents).remove(0));
+    let lines = lines_to_remove(imbalances(name, group("g", legs)).remove(0));
     let sum: i64 = lines.iter().map(|&line| legs[line as usize - 1]).sum();
     assert_eq!(sum, legs.iter().sum());
     lines
@@ -35,9 +29,9 @@ fn removed(name: &str, legs: &[i64]) -> Vec<i64> {
 #[test]
 fn a_million_lines_in_small_groups() {
     let mut contents = String::new();
-    for (group, &cents) in amounts(250_000, 100, 1_000_000).iter().enumerate() {
-        let stray = if group % 10 == 0 { 7 } else { 0 };
-        contents.extend([cents, 25, stray, -cents - 25].map(|leg| line(group, leg)));
+    for (at, &cents) in amounts(250_000, 100, 1_000_000).iter().enumerate() {
+        let stray = if at % 10 == 0 { 7 } else { 0 };
+        contents += &group(&format!("g{at}"), &[cents, 25, stray, -cents - 25]);
     }
 
     let found: Vec<_> =
@@ -173,8 +167,7 @@ fn thirty_six_unrelated_legs_with_a_slip() {
 
 #[test]
 fn a_time_limit_stops_a_group_that_is_too_hard() {
-    let legs = amounts(200, -(1 << 46), 1 << 46).into_iter();
-    let path = batch_file("too-hard", legs.map(|cents| line(0, cents)).collect::<String>());
+    let path = batch_file("too-hard", group("hard", &hard_legs()));
     let limits = stet::Limits::new().time(Duration::from_millis(200));
     let result = stet::block_on(limits.over(find_imbalances(&path)));
     assert!(

@@ -70,9 +70,8 @@ fn threads_reconcile_their_own_batches_at_the_same_time() {
 
 #[test]
 fn threads_search_one_file_at_the_same_time_with_their_own_limits() {
-    let legs = amounts(200, -(1 << 46), 1 << 46).into_iter();
-    let hard: String = legs.map(|units| format!("hard,{units}\n")).collect();
-    let file = block_on(BatchFile::read(&batch_file("shared", hard + "easy,1"))).unwrap();
+    let path = batch_file("shared", group("hard", &hard_legs()) + "easy,1");
+    let file = block_on(BatchFile::read(&path)).unwrap();
     thread::scope(|scope| {
         for limit in [0, 50, 100, 200].map(Duration::from_millis) {
             let file = &file;

@@ -2,7 +2,6 @@
 mod common;
 
 use common::*;
-use std::time::{Duration, Instant};
 
 #[test]
 fn prints_the_other_suspects_in_the_example() {
@@ -42,20 +41,17 @@ fn a_balanced_group_is_clean_whatever_is_asked() {
     assert_eq!(reconcile(&["--suspects", "--clear", "1", &path]), clean());
 }
 
-/// Checks what's printed for one group of these whole amounts, and that it takes under ten seconds.
-fn assert_quick(name: &str, legs: &[i64], options: &[&str], removed: &str, others: &[usize]) {
+/// Checks the lines to remove and the other suspects for one group of these whole amounts.
+fn assert_suspects(name: &str, legs: &[i64], options: &[&str], removed: &str, others: &[usize]) {
     let path = batch_file(name, legs.iter().map(|leg| format!("p,{leg}\n")).collect::<String>());
-    let others: Vec<String> = others.iter().map(usize::to_string).collect();
     let net: i64 = legs.iter().sum();
     let expected = format!(
         "group \"p\" nets to {net}.00: remove {removed} (other suspects: lines {})\n",
-        others.join(", ")
+        listed(others)
     );
 
-    let start = Instant::now();
-    let outcome = reconcile(&[&["--suspects"], options, &[&path]].concat());
-    assert!(start.elapsed() < Duration::from_secs(10), "{name} took {:?}", start.elapsed());
-    assert!(outcome == to_mend(&expected), "{name} printed {:.200}", outcome.1);
+    let report = report_soon(&[&["--suspects"], options, &[&path]].concat());
+    assert!(report == expected, "{name} printed {report:.200}");
 }
 
 /// Pairs of legs from 101 on, of which the last is one too large.
@@ -70,7 +66,7 @@ fn nearly_every_leg_is_a_suspect_where_any_pair_of_neighbors_would_do() {
     for count in [10_000, 1_000_000] {
         let others: Vec<_> =
             (1..=count).filter(|line| ![1, 4, 2, count - 3].contains(line)).collect();
-        assert_quick("neighbors", &pairs_with_a_slip(count as i64), &[], "lines 1, 4", &others);
+        assert_suspects("neighbors", &pairs_with_a_slip(count as i64), &[], "lines 1, 4", &others);
     }
 }
 
@@ -79,9 +75,9 @@ fn a_million_legs_that_lose_one_line() {
     let mut legs = vec![5; 999_999];
     legs.push(-5 * 999_998);
     let others: Vec<_> = (3..1_000_000).collect();
-    assert_quick("one-of-many", &legs, &["--clear", "1"], "line 2", &others);
+    assert_suspects("one-of-many", &legs, &["--clear", "1"], "line 2", &others);
 
     let mut legs: Vec<_> = amounts(499_998, 8, 1 << 40).iter().flat_map(|&k| [k, -k]).collect();
     legs.extend([7, 7, -7, 7, -7]);
-    assert_quick("one-of-few", &legs, &[], "line 999997", &[999_998, 1_000_000]);
+    assert_suspects("one-of-few", &legs, &[], "line 999997", &[999_998, 1_000_000]);
 }

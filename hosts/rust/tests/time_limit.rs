@@ -1,14 +1,10 @@
-//! Runs the command with a time limit, on batches that have groups too hard to solve.
+//! Runs the command with a time limit, on groups that are too hard to solve and on reads that stall.
 mod common;
 
 use common::*;
+use std::process::{Command, Stdio};
 use std::time::{Duration, Instant};
-
-/// Leg k is 7^(k+20) mod 100000000000031 cents, as a debit where k is odd.
-fn hard_legs() -> Vec<i64> {
-    let power = |n| (0..n).fold(1, |product, _| product * 7 % 100_000_000_000_031);
-    (1..=200).map(|k| if k % 2 == 1 { -power(k + 20) } else { power(k + 20) }).collect()
-}
+use std::{io::Write, thread};
 
 fn undecided(name: &str, legs: &[i64]) -> String {
     format!("group {name:?} nets to {}: undecided at the time limit\n", decimal(legs.iter().sum()))
@@ -76,9 +72,7 @@ fn an_easy_group_gets_its_suspects_behind_twenty_hard_ones() {
 #[test]
 fn a_hard_group_that_balances_is_clean_at_once() {
     let path = batch_file("hard-clean", group("hard", &hard_legs()) + "hard,-2771288820667.40\n");
-    let start = Instant::now();
-    assert_eq!(reconcile(&[&path, "2"]), clean());
-    assert!(start.elapsed() < Duration::from_secs(2));
+    assert_eq!(reconcile_within(2, &[&path, "2"], ""), clean());
 }
 
 #[test]
@@ -93,9 +87,7 @@ fn an_undecided_group_is_printed_with_its_unparsed_line() {
 
 #[test]
 fn an_easy_batch_does_not_wait_for_the_limit() {
-    let start = Instant::now();
-    assert_eq!(reconcile(&[EXAMPLE, "60"]), reconcile(&[EXAMPLE]));
-    assert!(start.elapsed() < Duration::from_secs(3));
+    assert_eq!(reconcile_within(3, &[EXAMPLE, "60"], ""), reconcile(&[EXAMPLE]));
 }
 
 /// A group that's solved at once, or that balances.
@@ -121,10 +113,9 @@ fn hard_groups_change_nothing_for_the_others_however_they_are_mixed() {
             lines.extend(legs.iter().map(|&cents| (group(&format!("g{at}"), &[cents]), is_hard)));
             hard.extend(is_hard.then(|| undecided(&format!("g{at}"), &legs)));
         }
-        let mut mixed: Vec<_> = amounts(lines.len(), 0, 1 << 40).into_iter().zip(lines).collect();
-        mixed.sort();
-        let all: String = mixed.iter().map(|(_, (line, _))| &**line).collect();
-        let easy = mixed.iter().map(|(_, (line, is_hard))| if *is_hard { "\n" } else { line });
+        let mixed = shuffled(&lines);
+        let all: String = mixed.iter().map(|(line, _)| &**line).collect();
+        let easy = mixed.iter().map(|(line, is_hard)| if *is_hard { "\n" } else { line });
 
         let (_, alone, _) = reconcile(&[&batch_file("mixed-easy", easy.collect::<String>())]);
         let mut expected: Vec<&str> = alone.split_inclusive('\n').collect();
@@ -134,23 +125,6 @@ fn hard_groups_change_nothing_for_the_others_however_they_are_mixed() {
         });
         assert_eq!(report_at_limit("mixed-all", all, 2), expected.concat());
     }
-}
-
-#[cfg(unix)]
-#[test]
-fn the_time_that_a_read_takes_counts_toward_the_limit() {
-    use std::{io::Write, process::Stdio, thread};
-
-    let (hard, expected) = hard_groups(1);
-    let start = Instant::now();
-    let mut command = command();
-    command.args(["/dev/stdin", "5"]).stdin(Stdio::piped()).stdout(Stdio::piped());
-    let mut child = command.spawn().unwrap();
-    thread::sleep(Duration::from_secs(3));
-    child.stdin.take().unwrap().write_all(hard.as_bytes()).unwrap();
-
-    assert_eq!(child.wait_with_output().unwrap().stdout, expected.as_bytes());
-    assert!((5..7).contains(&start.elapsed().as_secs()));
 }
 
 #[test]
@@ -246,4 +220,64 @@ fn the_suspects_of_a_million_legs_are_given_up_in_time() {
     let contents = group("a", &legs_with_slow_suspects(499_998));
     let report = report_at_limit_with(&["--suspects"], "million-suspects", contents, 4);
     assert_eq!(report, undecided_suspects("a", 1));
+}
+
+const TIMED_OUT: &str = "the call was stopped at its limit of time";
+
+/// Checks that a one-second limit ends the command, whose input is a pipe that's sent `sent` and
+/// then left open.
+#[cfg(unix)]
+fn assert_times_out(path: &str, sent: &str) {
+    assert_eq!(reconcile_within(20, &[path, "1"], sent), refusal(TIMED_OUT));
+}
+
+#[cfg(unix)]
+#[test]
+fn the_time_limit_ends_a_read_that_has_stalled() {
+    assert_times_out("/dev/stdin", "a,1\n");
+}
+
+#[cfg(unix)]
+#[test]
+fn the_time_limit_holds_at_every_stage_of_a_read() {
+    let unopened = format!("{}/unopened.fifo", env!("CARGO_TARGET_TMPDIR"));
+    let _ = std::fs::remove_file(&unopened);
+    assert!(Command::new("mkfifo").arg(&unopened).status().unwrap().success());
+
+    // Opening, the first byte, the middle of a line, and the end of the file.
+    let pipe = "/dev/stdin";
+    let stages = [(&*unopened, ""), (pipe, ""), (pipe, "a,1\na,-"), (pipe, "a,0\n")];
+    thread::scope(|scope| {
+        for (path, sent) in stages {
+            scope.spawn(move || assert_times_out(path, sent));
+        }
+    });
+}
+
+#[cfg(unix)]
+#[test]
+fn the_time_that_a_read_takes_counts_toward_the_limit() {
+    let (hard, expected) = hard_groups(1);
+    let start = Instant::now();
+    let mut command = command();
+    command.args(["/dev/stdin", "5"]).stdin(Stdio::piped()).stdout(Stdio::piped());
+    let mut child = command.spawn().unwrap();
+    thread::sleep(Duration::from_secs(3));
+    child.stdin.take().unwrap().write_all(hard.as_bytes()).unwrap();
+
+    assert_eq!(child.wait_with_output().unwrap().stdout, expected.as_bytes());
+    assert!((5..7).contains(&start.elapsed().as_secs()));
+}
+
+#[test]
+fn a_bad_time_limit_exits_with_two() {
+    for seconds in ["", "soon", "-1", "1.5", "60s", "18446744073709551616"] {
+        let expected = refusal(&format!("{seconds:?} isn't a time limit in whole seconds"));
+        assert_eq!(reconcile(&[EXAMPLE, seconds]), expected);
+    }
+}
+
+#[test]
+fn the_longest_time_limit_is_as_good_as_none() {
+    assert_eq!(reconcile(&[EXAMPLE, &u64::MAX.to_string()]), reconcile(&[EXAMPLE]));
 }

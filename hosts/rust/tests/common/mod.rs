@@ -1,7 +1,8 @@
 #![allow(dead_code)] // Each test file compiles this module, and none of them calls all of it.
 
 use std::process::{Command, Stdio};
-use std::{fs, io, sync::mpsc, thread, time::Duration};
+use std::time::{Duration, Instant};
+use std::{fs, io, io::Write, thread};
 
 pub const EXAMPLE: &str = "../../examples/nightly.csv";
 
@@ -39,16 +40,33 @@ pub fn reconcile(args: &[&str]) -> Outcome {
 
 /// Returns what's printed, having checked that the command exits with 1 within ten seconds.
 pub fn report_soon(args: &[&str]) -> String {
-    let mut child = command().args(args).stdout(Stdio::piped()).spawn().unwrap();
-    let stdout = child.stdout.take().unwrap();
-    let (sender, receiver) = mpsc::channel();
-    thread::spawn(move || sender.send(io::read_to_string(stdout).unwrap()));
-    let Ok(report) = receiver.recv_timeout(Duration::from_secs(10)) else {
-        child.kill().unwrap();
-        panic!("no answer to {args:?} in ten seconds");
-    };
-    assert_eq!(child.wait().unwrap().code(), Some(1));
+    let (code, report, errors) = reconcile_within(10, args, "");
+    assert_eq!((code, &*errors), (1, ""));
     report
+}
+
+/// Runs the command, and fails the test if it hasn't ended in time. Its standard input is a pipe
+/// that's sent `input` and then left open.
+pub fn reconcile_within(seconds: u64, args: &[&str], input: &str) -> Outcome {
+    let deadline = Instant::now() + Duration::from_secs(seconds);
+    let mut command = command();
+    command.args(args).stdin(Stdio::piped()).stdout(Stdio::piped()).stderr(Stdio::piped());
+    let mut child = command.spawn().unwrap();
+    child.stdin.as_ref().unwrap().write_all(input.as_bytes()).unwrap();
+
+    // A long report would fill its pipe and block the command, so it's read as it comes.
+    let (stdout, stderr) = (child.stdout.take().unwrap(), child.stderr.take().unwrap());
+    let report = thread::spawn(|| io::read_to_string(stdout).unwrap());
+    let errors = thread::spawn(|| io::read_to_string(stderr).unwrap());
+    while Instant::now() < deadline {
+        if let Some(status) = child.try_wait().unwrap() {
+            return (status.code().unwrap(), report.join().unwrap(), errors.join().unwrap());
+        }
+        thread::sleep(Duration::from_millis(2));
+    }
+    child.kill().unwrap();
+    child.wait().unwrap();
+    panic!("no answer to {args:?} in {seconds} seconds");
 }
 
 pub fn command() -> Command {
@@ -91,10 +109,17 @@ pub fn with_balancing_debit(mut credits: Vec<i64>) -> Vec<i64> {
     credits
 }
 
-pub fn shuffled(legs: &[i64]) -> Vec<i64> {
-    let mut keyed: Vec<_> = amounts(legs.len(), 0, 1 << 40).into_iter().zip(legs).collect();
+/// A group of 200 legs that no search will finish.
+/// Leg k is 7^(k+20) mod 100000000000031 cents, as a debit where k is odd.
+pub fn hard_legs() -> Vec<i64> {
+    let power = |n| (0..n).fold(1, |product, _| product * 7 % 100_000_000_000_031);
+    (1..=200).map(|k| if k % 2 == 1 { -power(k + 20) } else { power(k + 20) }).collect()
+}
+
+pub fn shuffled<T: Clone + Ord>(items: &[T]) -> Vec<T> {
+    let mut keyed: Vec<_> = amounts(items.len(), 0, 1 << 40).into_iter().zip(items).collect();
     keyed.sort();
-    keyed.into_iter().map(|(_, &cents)| cents).collect()
+    keyed.into_iter().map(|(_, item)| item.clone()).collect()
 }
 
 /// Returns "3, 6".
