@@ -15,6 +15,13 @@ fn a_clean_batch_exits_with_zero() {
 }
 
 #[test]
+fn a_file_of_no_bytes_is_clean() {
+    let path = batch_file("no-bytes", "");
+    assert_eq!(reconcile(&[&path]), clean());
+    assert_eq!(reconcile(&["--suspects", &path, "5"]), clean());
+}
+
+#[test]
 fn a_missing_file_exits_with_two() {
     assert_eq!(reconcile(&["absent.csv"]), refusal("\"absent.csv\": no such file or folder"));
 }
@@ -63,6 +70,15 @@ fn only_the_unparsed_lines_that_name_a_group_are_printed_with_it() {
         group \"a\" nets to -40.00: remove lines 1, 2 (mend unparsed lines 3, 6 first)\n\
         group \"b\" nets to 1.00: remove line 4\n";
     assert_eq!(reconcile(&[&batch_file("mend-two", contents)]), to_mend(expected));
+}
+
+#[test]
+fn a_name_in_quotation_marks_is_not_listed_with_the_group() {
+    let path = batch_file("quoted-name", "b,1\n\"b\",-1\n");
+    let expected = r#"line 2 "\"b\",-1": the group is empty, has a quotation mark or isn't UTF-8
+group "b" nets to 1.00: remove line 1
+"#;
+    assert_eq!(reconcile(&[&path]), to_mend(expected));
 }
 
 #[test]

@@ -105,6 +105,21 @@ fn a_good_line_is_not_blamed_without_a_word_about_the_first() {
 }
 
 #[test]
+fn a_first_line_that_names_a_group_cannot_be_cleared_and_is_listed_when_the_group_is_stuck() {
+    let path = batch_file("named-cleared", "rent,#REF!\nrent,1200.00\n");
+    assert_eq!(
+        reconcile(&["--clear", "1", &path]),
+        refusal("line 1 can't be cleared, since it isn't a leg")
+    );
+
+    let expected = format!(
+        "line 1 \"rent,#REF!\": {NOT_A_NUMBER}\n\
+         group \"rent\" nets to 1200.00: {STUCK} (mend unparsed line 1 first)\n"
+    );
+    assert_eq!(reconcile(&["--suspects", "--clear", "2", &path]), to_mend(&expected));
+}
+
+#[test]
 fn a_header_is_reported_only_if_a_group_has_exactly_its_name() {
     let path = batch_file("other-case", "Batch,Value\nbatch,1.00\nbatch,-1.00\n");
     assert_eq!(reconcile(&[&path]), clean());

@@ -14,6 +14,14 @@ fn hindi_and_thai_are_printed_as_they_are_written() {
     assert_eq!(reconcile(&[&path]), to_mend(&expected));
 }
 
+#[test]
+fn two_encodings_of_an_accent_are_two_groups_and_each_is_printed_with_its_own_bytes() {
+    let path = batch_file("accents", "caf\u{e9},5\ncafe\u{301},-5\n");
+    let expected = "group \"caf\u{e9}\" nets to 5.00: remove line 1\n\
+                    group \"cafe\u{301}\" nets to -5.00: remove line 2\n";
+    assert_eq!(reconcile(&[&path]), to_mend(expected));
+}
+
 /// Checks what's printed between the quotation marks for each text, both as an unparsed line and,
 /// where it can be one, as a group's name.
 fn assert_printed(name: &str, texts: &[String], expected: impl Fn(&str) -> String) {

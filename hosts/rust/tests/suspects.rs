@@ -41,6 +41,19 @@ fn a_balanced_group_is_clean_whatever_is_asked() {
     assert_eq!(reconcile(&["--suspects", "--clear", "1", &path]), clean());
 }
 
+#[test]
+fn the_option_may_be_repeated_but_is_not_recognized_after_the_file() {
+    let path = batch_file("repeated-option", "a,1.00\n");
+    assert_eq!(
+        reconcile(&["--suspects", "--suspects", &path]),
+        to_mend("group \"a\" nets to 1.00: remove line 1 (no other suspects)\n")
+    );
+    assert_eq!(
+        reconcile(&[&path, "--suspects"]),
+        refusal("\"--suspects\" isn't a time limit in whole seconds")
+    );
+}
+
 /// Checks the lines to remove and the other suspects for one group of these whole amounts.
 fn assert_suspects(name: &str, legs: &[i64], options: &[&str], removed: &str, others: &[usize]) {
     let path = batch_file(name, legs.iter().map(|leg| format!("p,{leg}\n")).collect::<String>());
