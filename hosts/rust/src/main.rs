@@ -58,6 +58,13 @@ fn reconcile(args: &Arguments) -> Result<Report, Box<dyn Error>> {
 /// `stet::Limits` stops a read that never ends, but not one that's blocked. So the call gets a
 /// thread of its own, which is left behind if it's late.
 fn read_within(path: String, limit: Duration) -> Result<BatchFile, Box<dyn Error>> {
+    const TIMED_OUT: &str = "the call was stopped at its limit of time";
+
+    // A small file could otherwise be read before this thread starts to wait for it.
+    if limit.is_zero() {
+        return Err(TIMED_OUT.into());
+    }
+
     let (sender, receiver) = mpsc::channel();
     thread::Builder::new().spawn(move || {
         let limits = stet::Limits::new().time(limit);
@@ -65,7 +72,7 @@ fn read_within(path: String, limit: Duration) -> Result<BatchFile, Box<dyn Error
     })?;
     match receiver.recv_timeout(limit) {
         Ok(file) => Ok(file?),
-        Err(RecvTimeoutError::Timeout) => Err("the call was stopped at its limit of time".into()),
+        Err(RecvTimeoutError::Timeout) => Err(TIMED_OUT.into()),
         Err(RecvTimeoutError::Disconnected) => Err("the call ended without an answer".into()),
     }
 }

@@ -224,6 +224,14 @@ fn the_suspects_of_a_million_legs_are_given_up_in_time() {
 
 const TIMED_OUT: &str = "the call was stopped at its limit of time";
 
+/// It's run many times, since a read that was started could win a race with the limit.
+#[test]
+fn a_limit_of_zero_gives_no_report() {
+    for _ in 0..200 {
+        assert_eq!(reconcile(&[EXAMPLE, "0"]), refusal(TIMED_OUT));
+    }
+}
+
 /// Checks that a one-second limit ends the command, whose input is a pipe that's sent `sent` and
 /// then left open.
 #[cfg(unix)]
