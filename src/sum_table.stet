@@ -7,54 +7,54 @@ import ./subsets { can_reach, is_small }
 import ./turn { Turn }
 
 // For each sum, the last position from which the amounts can still make it.
-type Layer = Map<i128, Size>
+type LastStarts = Map<i128, Size>
 
 // A table this large takes a few hundred megabytes. Past it the search is slower, but as exact.
 const max_entries = 1 << 23
 
 pub type SumTable {
   pub readonly amounts: [Cents],
-  // The layer at index k has the sums of k or fewer amounts.
-  layers: List<Layer>,
-  // How many more steps the search takes before a layer is added, or none if the table is full.
+  // The row at index k has the sums of k or fewer amounts.
+  rows: List<LastStarts>,
+  // How many more steps the search takes before a row is added, or none if the table is full.
   steps_until_growth: Int?,
 }
-  claim @layers.size > 0
-  claim every count, layer in @layers { misses_nothing(@amounts, count, layer) }
+  claim @rows.size > 0
+  claim every count, row in @rows { misses_nothing(@amounts, count, row) }
 
-spec fn misses_nothing(amounts: [Cents], count: Int, layer: Layer) -> Bool {
-  fits(amounts, layer) and every sum: i128 {
+spec fn misses_nothing(amounts: [Cents], count: Int, row: LastStarts) -> Bool {
+  fits(amounts, row) and every sum: i128 {
     every start in 0..=amounts.size {
-      if can_reach(amounts, start, count, sum) { lists(layer, sum, start) }
+      if can_reach(amounts, start, count, sum) { lists(row, sum, start) }
     }
   }
 }
 
-spec fn lists(layer: Layer, sum: Int, start: Int) -> Bool {
-  -(1 << 120) <= sum <= 1 << 120 and layer.get(i128(sum)) is some(last) and start <= last
+spec fn lists(row: LastStarts, sum: Int, start: Int) -> Bool {
+  -(1 << 120) <= sum <= 1 << 120 and row.get(i128(sum)) is some(last) and start <= last
 }
 
 pub fn SumTable.new(amounts: [Cents]) -> SumTable {
   claim result.amounts == amounts
 
-  SumTable { amounts, layers: [only_zero(amounts)], steps_until_growth: amounts.size }
+  SumTable { amounts, rows: [only_zero(amounts)], steps_until_growth: amounts.size }
 }
 
 // The most amounts whose sums the table has.
-pub fn SumTable.depth(self) -> Int { @layers.size - 1 }
+pub fn SumTable.depth(self) -> Int { @rows.size - 1 }
 
 // Whether it's certain that no `count` or fewer amounts from `start` on add up to `target`.
 pub fn SumTable.rules_out(self, start: Size, count: Size, target: i128) -> Bool {
   require start <= @amounts.size
   claim if result { not can_reach(@amounts, start, count, target) }
 
-  layer = @layers.get(count) else return false
-  last = layer.get(target) else return true
+  row = @rows.get(count) else return false
+  last = row.get(target) else return true
   last < start
 }
 
-// Counts a step of the search. A layer is added only once the search has taken as many steps as
-// the layer costs to build, so an easy group never pays for a large table.
+// Counts a step of the search. A row is added only once the search has taken as many steps as
+// the row costs to build, so an easy group never pays for a large table.
 pub fn SumTable.count_step(edit self, edit turn: Turn) {
   claim @amounts == old @amounts and turn.end == (old turn).end
 
@@ -64,32 +64,32 @@ pub fn SumTable.count_step(edit self, edit turn: Turn) {
     return
   }
 
-  layer = next_layer(@amounts, @depth(), @layers[@depth()], edit turn) else return
-  cost = layer.values().sum(last => i128(last))
-  @layers.push(layer)
-  has_room = @layers.sum(each => i128(each.size)) + cost <= max_entries
+  row = next_row(@amounts, @depth(), @rows[@depth()], edit turn) else return
+  cost = row.values().sum(last => i128(last))
+  @rows.push(row)
+  has_room = @rows.sum(each => i128(each.size)) + cost <= max_entries
   @steps_until_growth = if has_room { Int(cost) } else { none }
 }
 
-fn only_zero(amounts: [Cents]) -> Layer {
+fn only_zero(amounts: [Cents]) -> LastStarts {
   claim misses_nothing(amounts, 0, result)
 
-  var layer = Layer()
-  layer[0] = amounts.size
-  layer
+  var row = LastStarts()
+  row[0] = amounts.size
+  row
 }
 
-// Puts each amount in front of each sum that the amounts after it can make. A large layer takes
+// Puts each amount in front of each sum that the amounts after it can make. A large row takes
 // a long time, so it returns none if the turn ends first.
-fn next_layer(amounts: [Cents], count: Int, layer: Layer, edit turn: Turn) -> Layer? {
-  proved require count >= 0 and misses_nothing(amounts, count, layer)
+fn next_row(amounts: [Cents], count: Int, row: LastStarts, edit turn: Turn) -> LastStarts? {
+  proved require count >= 0 and misses_nothing(amounts, count, row)
   claim if result is some(built) { misses_nothing(amounts, count + 1, built) }
   claim turn.end == (old turn).end
 
   var next = only_zero(amounts)
-  for sum, last in layer {
+  for sum, last in row {
     invariant fits(amounts, next) and lists(next, 0, amounts.size)
-    invariant every done, end in layer { _rest.has(done) or extends(amounts, next, done, end) }
+    invariant every done, end in row { _rest.has(done) or extends(amounts, next, done, end) }
 
     if turn.is_over() { return none }
     spec before = next
@@ -107,30 +107,30 @@ fn next_layer(amounts: [Cents], count: Int, layer: Layer, edit turn: Turn) -> La
       if can_reach(amounts, start, count + 1, sum) { lists(next, sum, start) }
     }
   } by {
-    extended_sum_is_listed(amounts, count, layer, next, start, sum)
+    extended_sum_is_listed(amounts, count, row, next, start, sum)
   }
 
   next
 }
 
-spec fn fits(amounts: [Cents], layer: Layer) -> Bool {
-  every sum, last in layer { last <= amounts.size and is_small(sum, amounts.size - last) }
+spec fn fits(amounts: [Cents], row: LastStarts) -> Bool {
+  every sum, last in row { last <= amounts.size and is_small(sum, amounts.size - last) }
 }
 
-spec fn extends(amounts: [Cents], next: Layer, sum: Int, end: Int) -> Bool {
+spec fn extends(amounts: [Cents], next: LastStarts, sum: Int, end: Int) -> Bool {
   every at in 0..min(end, amounts.size) { lists(next, sum + amounts[at], at) }
 }
 
 proof fn extended_sum_is_listed(
   amounts: [Cents],
   count: Int,
-  layer: Layer,
-  next: Layer,
+  row: LastStarts,
+  next: LastStarts,
   start: Int,
   sum: Int,
 ) {
-  require misses_nothing(amounts, count, layer), lists(next, 0, amounts.size)
-  require every done, end in layer { extends(amounts, next, done, end) }
+  require misses_nothing(amounts, count, row), lists(next, 0, amounts.size)
+  require every done, end in row { extends(amounts, next, done, end) }
   require 0 <= start <= amounts.size <= 1 << 56
   decreases amounts.size - start
   claim if can_reach(amounts, start, count + 1, sum) { lists(next, sum, start) }
@@ -140,6 +140,6 @@ proof fn extended_sum_is_listed(
   if can_reach(amounts, start + 1, count, rest) {
     subsets.reachable_is_small(amounts, start + 1, count, rest)
   } else {
-    extended_sum_is_listed(amounts, count, layer, next, start + 1, sum)
+    extended_sum_is_listed(amounts, count, row, next, start + 1, sum)
   }
 }

@@ -15,15 +15,15 @@ test "after enough steps it knows each sum, and where it can start" {
   expect sums.rules_out(0, 2, 10)  // No amount is used twice.
 }
 
-test "a layer that wouldn't fit is never built" {
+test "a row that wouldn't fit is never built" {
   amounts = List<Cents>.filled_by(5000, at => at + 1)
   var sums = SumTable(amounts), turn = Turn.endless()
   for _ in 0..=amounts.size { sums.count_step(edit turn) }
 
-  expect sums.layers.size == 2 and sums.steps_until_growth is none
+  expect sums.rows.size == 2 and sums.steps_until_growth is none
 }
 
-test "a layer is dropped if the turn ends while it's being built" {
+test "a row is dropped if the turn ends while it's being built" {
   amounts = List<Cents>.filled_by(100, at => 1000 + at)
   var sums = SumTable(amounts), turn = Turn(MonotonicTime.distant_past(), amounts.size)
   for _ in 0..10_000 { sums.count_step(edit turn) }

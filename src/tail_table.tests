@@ -14,10 +14,10 @@ test "after enough steps it knows the fewest amounts for each sum" {
   expect tails.rules_out(0, 3, 18)  // No amount is used twice.
 }
 
-test "a layer is dropped if the turn ends while it's being built" {
+test "a row is dropped if the turn ends while it's being built" {
   amounts = List<Cents>.filled_by(10, at => 1 << at)
   var tails = TailTable(amounts), turn = Turn(MonotonicTime.distant_past(), amounts.size)
   for _ in 0..10_000 { tails.count_step(edit turn) }
 
-  expect tails.layers.map(layer => layer.size) == [1, 2, 4, 8, 16, 32, 64]
+  expect tails.rows.map(row => row.size) == [1, 2, 4, 8, 16, 32, 64]
 }
