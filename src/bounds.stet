@@ -1,8 +1,8 @@
-// Rules out a target if, whichever odd amounts are taken, the round ones can't make up the rest.
+// Rules out a target if, whichever outliers are taken, the regular ones can't make up the rest.
 
 import ./amount { Cents }
 import ./ceiling { Ceiling }
-import ./round { Choice, Scale }
+import ./outliers { Choice, Scale }
 import ./subsets { can_reach }
 import ./turn { Turn }
 import ./window { Plan, Window }
@@ -16,8 +16,8 @@ const unpaid_steps = 1 << 14
 pub type Bounds {
   pub readonly amounts: [Cents],
   scale: Scale,
-  odd_choices: List<Choice>,
-  // These see only the round amounts, in units. The floor is a ceiling on their negatives.
+  choices: List<Choice>,
+  // These see only the regular amounts, in units. The floor is a ceiling on their negatives.
   ceiling: Ceiling,
   floor: Ceiling,
   windows: List<Window>,
@@ -26,23 +26,23 @@ pub type Bounds {
   // How many more steps it takes before they're planned or built, or none if it gets no more.
   steps_until_growth: Int?,
 }
-  claim round.are_choices(@amounts, @scale, 0, @odd_choices)
-  claim round.is_round_part(@amounts, @scale, @ceiling.ranking.amounts)
+  claim outliers.are_choices(@amounts, @scale, 0, @choices)
+  claim outliers.is_regular_part(@amounts, @scale, @ceiling.ranking.amounts)
   claim are_negated(@ceiling.ranking.amounts, @floor.ranking.amounts)
   claim every each in @windows { window.is_window_of(@ceiling.ranking.amounts, each) }
 
 pub fn Bounds.new(amounts: [Cents]) -> Bounds {
   claim result.amounts == amounts
 
-  scale = round.scale_of(amounts)
-  round_part: List<Cents> =
-    amounts.map(cents => if scale.is_round(cents) { cents / scale.unit } else { 0 })
+  scale = outliers.scale_of(amounts)
+  regular: List<Cents> =
+    amounts.map(cents => if scale.is_regular(cents) { cents / scale.unit } else { 0 })
   Bounds {
     amounts,
     scale,
-    odd_choices: round.odd_choices(amounts, scale),
-    floor: Ceiling(round_part.map(cents => -cents)),
-    ceiling: Ceiling(round_part),
+    choices: outliers.choices_of(amounts, scale),
+    floor: Ceiling(regular.map(cents => -cents)),
+    ceiling: Ceiling(regular),
     windows: [],
     plans: [],
     steps_until_growth: none,
@@ -52,20 +52,18 @@ pub fn Bounds.new(amounts: [Cents]) -> Bounds {
 // Whether it's certain that no `count` or fewer amounts from `start` on add up to `target`. It
 // takes constant time, unless `may_scan` lets it pass over the amounts for a tighter bound.
 pub fn Bounds.rules_out(self, start: Size, count: Size, target: i128, may_scan: Bool) -> Bool {
-  spec round_part = @ceiling.ranking.amounts
+  spec regular = @ceiling.ranking.amounts
 
   require start <= @amounts.size
   proved require -(1 << 119) <= target <= 1 << 119
   claim if result { not can_reach(@amounts, start, count, target) }
 
-  proof round.some_choice_leads_there(
-    @amounts, @scale, round_part, @odd_choices, start, count, target,
-  )
-  for odd in @odd_choices {
-    rest = @rest_after(odd, start, count, target) else continue
-    left = count - odd.count
+  proof outliers.some_choice_leads_there(@amounts, @scale, regular, @choices, start, count, target)
+  for choice in @choices {
+    rest = @rest_after(choice, start, count, target) else continue
+    left = count - choice.count
     if @has_window_against(start, left, rest) { continue }
-    if not @rules_out_round(start, left, rest, may_scan) { return false }
+    if not @rules_out_regular(start, left, rest, may_scan) { return false }
   }
 
   true
@@ -117,16 +115,16 @@ pub fn Bounds.count_step(edit self, count: Size, target: i128, edit turn: Turn) 
 // may be taken, but many searches need no scans, so a long one is never counted in full.
 fn cells_per_step(count: Size) -> Int { 1024 + 16 * min(count, 4096) }
 
-// Plans a window for each choice of odd amounts that may lead to the target. It returns none if
+// Plans a window for each choice of outliers that may lead to the target. It returns none if
 // those are built already, or if one would be too wide, since the search would be as slow with the
 // rest.
 fn Bounds.plans_for(self, count: Size, target: i128) -> List<Plan>? {
   proved require -(1 << 119) <= target <= 1 << 119
 
   var plans = List<Plan>()
-  for odd in @odd_choices {
-    rest = @rest_after(odd, 0, count, target) else continue
-    if @rules_out_round(0, count - odd.count, rest, true) { continue }
+  for choice in @choices {
+    rest = @rest_after(choice, 0, count, target) else continue
+    if @rules_out_regular(0, count - choice.count, rest, true) { continue }
     plans.push(try window.plan(@ceiling.ranking.amounts, count, rest))
   }
 
@@ -134,25 +132,26 @@ fn Bounds.plans_for(self, count: Size, target: i128) -> List<Plan>? {
   plans
 }
 
-// The units that the round amounts have to make up, or none if these odd ones can't be the choice.
-fn Bounds.rest_after(self, odd: Choice, start: Size, count: Size, target: i128) -> i128? {
-  proved require -(1 << 119) <= target <= 1 << 119, subsets.is_small(odd.sum, odd.count)
+// The units that the regular amounts have to make up, or none if these outliers can't be the
+// choice.
+fn Bounds.rest_after(self, choice: Choice, start: Size, count: Size, target: i128) -> i128? {
+  proved require -(1 << 119) <= target <= 1 << 119, subsets.is_small(choice.sum, choice.count)
 
-  if odd.first < start or odd.count > count { return none }
-  rest = target - odd.sum
+  if choice.first < start or choice.count > count { return none }
+  rest = target - choice.sum
   if rest % @scale.unit != 0 { return none }
   rest / @scale.unit
 }
 
-fn Bounds.rules_out_round(self, start: Size, count: Size, target: i128, may_scan: Bool) -> Bool {
-  spec round_part = @ceiling.ranking.amounts
+fn Bounds.rules_out_regular(self, start: Size, count: Size, target: i128, may_scan: Bool) -> Bool {
+  spec regular = @ceiling.ranking.amounts
 
   require start <= @amounts.size
   proved require -(1 << 120) <= target <= 1 << 120
-  claim if result { not can_reach(round_part, start, count, target) }
+  claim if result { not can_reach(regular, start, count, target) }
 
   if count == 0 { return target != 0 }
-  proof negated_reach(round_part, @floor.ranking.amounts, start, count, target)
+  proof negated_reach(regular, @floor.ranking.amounts, start, count, target)
   @ceiling.rules_out(start, count, target, may_scan)
     or @floor.rules_out(start, count, -target, may_scan)
 }

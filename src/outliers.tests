@@ -8,11 +8,17 @@ test unit_of {
   [1, 2, 3, 4, 25, 300, -500, 700, 1100, 1300] => 25
 }
 
-fn odd_ones(amounts: [Cents]) -> List<Cents> {
-  amounts.filter(cents => not scale_of(amounts).is_round(cents))
+test largest_multiples {
+  [], 5, 2                       => []
+  [10, 99, -30, 20, 30, 5], 5, 3 => [30, 30, 20]
+  [10, 99, -30], 5, 3            => [30, 10]
 }
 
-test odd_ones {
+fn outliers_in(amounts: [Cents]) -> List<Cents> {
+  amounts.filter(cents => not scale_of(amounts).is_regular(cents))
+}
+
+test outliers_in {
   []                                     => []
   [3, 5, 7, 11, 13, 17, 19, -112]        => []
   [3, 5, 7, 11, 13, 17, 19, -1009]       => [-1009]
@@ -21,8 +27,8 @@ test odd_ones {
   [1, 2, 3, 4, 300, -500, 700, 1100, 1300, -90_000] => [1, 2, 3, 4]
 }
 
-test "the choices are the subsets of the odd amounts" {
-  expect odd_choices([100, 7, 0, -250, 300], Scale { unit: 100, largest: 300 }) == [
+test "the choices are the subsets of the outliers" {
+  expect choices_of([100, 7, 0, -250, 300], Scale { unit: 100, largest: 300 }) == [
     Choice { first: 5, count: 0, sum: 0 },
     Choice { first: 3, count: 1, sum: -250 },
     Choice { first: 1, count: 1, sum: 7 },
@@ -33,5 +39,5 @@ test "the choices are the subsets of the odd amounts" {
 type Amounts = List<Cents> where it.size <= 30
 
 test "whatever the amounts, there are few choices" (amounts: Amounts) {
-  expect odd_choices(amounts, scale_of(amounts)).size <= 1 << max_odd
+  expect choices_of(amounts, scale_of(amounts)).size <= 1 << max_outliers
 }
