@@ -2,6 +2,7 @@
 
 import ./amount { Cents }
 import ./ceiling { Ceiling }
+import ./headroom { max_regular_rest, max_rest }
 import ./outliers { Choice, Scale }
 import ./subsets { can_reach }
 import ./turn { Turn }
@@ -55,7 +56,7 @@ pub fn Bounds.rules_out(self, start: Size, count: Size, target: i128, may_scan: 
   spec regular = @ceiling.ranking.amounts
 
   require start <= @amounts.size
-  proved require -(1 << 119) <= target <= 1 << 119
+  proved require -max_rest <= target <= max_rest
   claim if result { not can_reach(@amounts, start, count, target) }
 
   proof outliers.some_choice_leads_there(@amounts, @scale, regular, @choices, start, count, target)
@@ -92,7 +93,7 @@ pub fn Bounds.start_search(edit self) {
 // Counts a step of a search for `count` or fewer amounts that add up to `target`. Its windows are
 // built only once it has taken about as long as they would, so an easy group never pays for them.
 pub fn Bounds.count_step(edit self, count: Size, target: i128, edit turn: Turn) {
-  proved require -(1 << 119) <= target <= 1 << 119
+  proved require -max_rest <= target <= max_rest
   claim @amounts == old @amounts and turn.end == (old turn).end
 
   steps = @steps_until_growth.take() else return
@@ -119,7 +120,7 @@ fn cells_per_step(count: Size) -> Int { 1024 + 16 * min(count, 4096) }
 // those are built already, or if one would be too wide, since the search would be as slow with the
 // rest.
 fn Bounds.plans_for(self, count: Size, target: i128) -> List<Plan>? {
-  proved require -(1 << 119) <= target <= 1 << 119
+  proved require -max_rest <= target <= max_rest
 
   var plans = List<Plan>()
   for choice in @choices {
@@ -135,7 +136,7 @@ fn Bounds.plans_for(self, count: Size, target: i128) -> List<Plan>? {
 // The units that the regular amounts have to make up, or none if these outliers can't be the
 // choice.
 fn Bounds.rest_after(self, choice: Choice, start: Size, count: Size, target: i128) -> i128? {
-  proved require -(1 << 119) <= target <= 1 << 119, subsets.is_small(choice.sum, choice.count)
+  proved require -max_rest <= target <= max_rest, subsets.is_small(choice.sum, choice.count)
 
   if choice.first < start or choice.count > count { return none }
   rest = target - choice.sum
@@ -147,7 +148,7 @@ fn Bounds.rules_out_regular(self, start: Size, count: Size, target: i128, may_sc
   spec regular = @ceiling.ranking.amounts
 
   require start <= @amounts.size
-  proved require -(1 << 120) <= target <= 1 << 120
+  proved require -max_regular_rest <= target <= max_regular_rest
   claim if result { not can_reach(regular, start, count, target) }
 
   if count == 0 { return target != 0 }

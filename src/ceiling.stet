@@ -2,6 +2,7 @@
 // one debit can only be removed along with nearly all of its credits.
 
 import ./amount { Cents }
+import ./headroom { max_regular_rest }
 import ./ranking { Ranking, excess }
 import ./subsets { can_reach }
 
@@ -64,7 +65,7 @@ pub fn Ceiling.rules_out(self, start: Size, count: Size, target: i128, may_scan:
   spec amounts = @ranking.amounts
 
   require start <= @ranking.amounts.size, count > 0
-  proved require -(1 << 120) <= target <= 1 << 120
+  proved require -max_regular_rest <= target <= max_regular_rest
   claim if result { not can_reach(amounts, start, count, target) }
 
   suffix = @suffixes[@ranking.amounts.size - start]

@@ -2,12 +2,13 @@
 // to fill than a Map, but only of use where the sums are close together.
 
 import ./amount { Cents }
+import ./headroom { max_span_end }
 import ./subsets { can_reach }
 
 // A layer this wide takes 16 MB.
 pub const max_width = 1 << 23
 
-pub type Sum = i128 where -(1 << 124) <= it <= 1 << 124
+pub type Sum = i128 where -max_span_end <= it <= max_span_end
 
 // The sums from `low` up to but not including `high`.
 pub data Span { low: Sum, high: Sum }

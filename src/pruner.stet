@@ -4,6 +4,7 @@
 import ./amount { Cents }
 import ./bounds { Bounds }
 import ./dead_ends { DeadEnds }
+import ./headroom { max_rest }
 import ./subsets { can_reach }
 import ./sum_table { SumTable }
 import ./tail_table { TailTable }
@@ -37,7 +38,7 @@ pub fn Pruner.new(amounts: [Cents]) -> Pruner {
 // takes constant time, unless `may_scan` lets it pass over the amounts.
 pub fn Pruner.rules_out(self, start: Size, count: Size, target: i128, may_scan: Bool) -> Bool {
   require start <= @amounts.size, count > 0
-  proved require -(1 << 119) <= target <= 1 << 119
+  proved require -max_rest <= target <= max_rest
   claim if result { not can_reach(@amounts, start, count, target) }
 
   // Where the table reaches, it's exact, and a scan could add nothing.
@@ -57,7 +58,7 @@ pub fn Pruner.start_search(edit self) {
 
 // Counts a step of a search for `count` or fewer amounts that add up to `target`.
 pub fn Pruner.count_step(edit self, count: Size, target: i128, edit turn: Turn) {
-  proved require -(1 << 119) <= target <= 1 << 119
+  proved require -max_rest <= target <= max_rest
   claim @amounts == old @amounts and turn.end == (old turn).end
 
   @sums.count_step(edit turn)

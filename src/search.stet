@@ -1,6 +1,7 @@
 // Finds the fewest amounts that add up to a target.
 
 import ./amount { Cents }
+import ./headroom { max_net, max_target }
 import ./pruner { Pruner }
 import ./subsets { can_reach, earliest }
 import ./turn { Turn }
@@ -71,7 +72,7 @@ pub fn smallest_subset(
   edit progress: Progress,
   edit turn: Turn,
 ) -> Outcome {
-  proved require -(1 << 111) <= target <= 1 << 111
+  proved require -max_net <= target <= max_net
   proved require is_progress_on(amounts, target, progress)
   claim match result {
     :smallest(positions) => can_reach(amounts, 0, positions.size, target)
@@ -138,7 +139,7 @@ pub fn first_subset(
   edit turn: Turn,
 ) -> Attempt {
   proved require pruner.amounts == amounts
-  proved require -(1 << 112) <= target <= 1 << 112
+  proved require -max_target <= target <= max_target
   proved require is_on_track(amounts, count, target, from.taken, from.next, from.rest)
   claim pruner.amounts == amounts and turn.end == (old turn).end
   claim match result {

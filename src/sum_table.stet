@@ -31,7 +31,7 @@ spec fn misses_nothing(amounts: [Cents], count: Int, row: LastStarts) -> Bool {
 }
 
 spec fn lists(row: LastStarts, sum: Int, start: Int) -> Bool {
-  -(1 << 120) <= sum <= 1 << 120 and row.get(i128(sum)) is some(last) and start <= last
+  i128.of(sum) is some(key) and row.get(key) is some(last) and start <= last
 }
 
 pub fn SumTable.new(amounts: [Cents]) -> SumTable {

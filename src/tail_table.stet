@@ -34,7 +34,7 @@ spec fn fits(row: FewestAmounts, size: Int) -> Bool {
 }
 
 spec fn lists(row: FewestAmounts, sum: Int, count: Int) -> Bool {
-  -(1 << 120) <= sum <= 1 << 120 and row.get(i128(sum)) is some(fewest) and fewest <= count
+  i128.of(sum) is some(key) and row.get(key) is some(fewest) and fewest <= count
 }
 
 pub fn TailTable.new(amounts: [Cents]) -> TailTable {

@@ -2,6 +2,7 @@
 // asks of each amount whether the others can make up the rest of the target.
 
 import ./amount { Cents }
+import ./headroom { max_net }
 import ./pruner { Pruner }
 import ./search { Branch }
 import ./subsets { can_reach }
@@ -93,7 +94,7 @@ pub fn members_of_sets(
   edit sweep: Sweep,
   edit turn: Turn,
 ) -> List<Bool>? {
-  proved require -(1 << 111) <= target <= 1 << 111
+  proved require -max_net <= target <= max_net
   proved require is_sweep_of(amounts, count, target, sweep)
   proved require every at in known { is_in_a_set(amounts, count, target, at) }
   claim if result is some(members) { are_members(amounts, count, target, members) }
@@ -131,7 +132,7 @@ pub spec fn are_members(amounts: [Cents], count: Int, target: Int, members: [Boo
 
 // A search would pass over the amounts to find each partner, where this looks it up.
 fn members_of_pairs(amounts: [Cents], target: i128) -> List<Bool> {
-  proved require -(1 << 111) <= target <= 1 << 111
+  proved require -max_net <= target <= max_net
   claim are_members(amounts, 2, target, result)
 
   var last_at = Map<i128, Int>()
@@ -172,7 +173,7 @@ fn judge(
 ) -> Bool? {
   from amounts
 
-  proved require -(1 << 111) <= target <= 1 << 111, count > 0, at < amounts.size
+  proved require -max_net <= target <= max_net, count > 0, at < amounts.size
   proved require can_resume(amounts, count, target, paused_at)
   proved require if shared is some(pruner) { pruner.amounts == amounts }
   claim if result is some(verdict) { verdict == is_in_a_set(amounts, count, target, at) }

@@ -3,6 +3,7 @@
 // of them. The search then goes almost straight to its answer.
 
 import ./amount { Cents }
+import ./headroom { max_needed, max_regular_rest }
 import ./layer { Layer, Span, max_width, misses_nothing }
 import ./subsets { can_reach }
 import ./turn { Turn }
@@ -11,7 +12,8 @@ import ./turn { Turn }
 const max_layers = 64
 
 // A window to build. It answers for `limit` amounts or fewer, and fills about this many cells.
-pub data Plan { target: i128, limit: Size, cells: Size } where -(1 << 120) <= target <= 1 << 120
+pub data Plan { target: i128, limit: Size, cells: Size }
+  where -max_regular_rest <= target <= max_regular_rest
 
 // The layers come latest start first. There isn't room for one at every position, so a layer stands
 // in for the missing ones after it, and rules out less than they would.
@@ -24,7 +26,7 @@ pub spec fn is_window_of(amounts: [Cents], window: Window) -> Bool {
 // Plans a window for a search of `count` amounts, or returns none if it would be too wide. A search
 // that fails goes on to larger counts, so the plan covers some, or all if that costs little more.
 pub fn plan(amounts: [Cents], count: Size, target: i128) -> Plan? {
-  proved require -(1 << 120) <= target <= 1 << 120
+  proved require -max_regular_rest <= target <= max_regular_rest
 
   limited = try plan_within(amounts, min(2 * count, amounts.size), target)
   whole = plan_within(amounts, amounts.size, target) else return limited
@@ -32,7 +34,7 @@ pub fn plan(amounts: [Cents], count: Size, target: i128) -> Plan? {
 }
 
 fn plan_within(amounts: [Cents], limit: Size, target: i128) -> Plan? {
-  proved require -(1 << 120) <= target <= 1 << 120
+  proved require -max_regular_rest <= target <= max_regular_rest
 
   // No layer is wider than the target is far from the most or the least that the amounts can make.
   // Nor is it wider than the sums of `limit` amounts, and of one more before it's trimmed.
@@ -61,8 +63,8 @@ fn admit(edit copies: Map<Cents, Size>, cents: Cents, limit: Size) -> Bool {
 
 // What may be left of the target once some of the amounts are taken.
 fn needed_at_end(amounts: [Cents], target: i128) -> Span {
-  proved require -(1 << 120) <= target <= 1 << 120
-  claim -(1 << 121) <= result.low <= 1 << 121 and -(1 << 121) <= result.high <= 1 << 121
+  proved require -max_regular_rest <= target <= max_regular_rest
+  claim -max_needed <= result.low <= max_needed and -max_needed <= result.high <= max_needed
 
   Span {
     low: target - amounts.sum(cents => i128(max(cents, 0))),
