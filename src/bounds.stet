@@ -18,7 +18,9 @@ pub type Bounds {
   pub readonly amounts: [Cents],
   scale: Scale,
   choices: List<Choice>,
-  // These see only the regular amounts, in units. The floor is a ceiling on their negatives.
+  // The amounts in units, with a zero in place of each outlier.
+  pub readonly regular: List<Cents>,
+  // These see only the regular amounts. The floor is a ceiling on their negatives.
   ceiling: Ceiling,
   floor: Ceiling,
   windows: List<Window>,
@@ -28,9 +30,9 @@ pub type Bounds {
   steps_until_growth: Int?,
 }
   claim outliers.are_choices(@amounts, @scale, 0, @choices)
-  claim outliers.is_regular_part(@amounts, @scale, @ceiling.ranking.amounts)
-  claim are_negated(@ceiling.ranking.amounts, @floor.ranking.amounts)
-  claim every each in @windows { window.is_window_of(@ceiling.ranking.amounts, each) }
+  claim outliers.is_regular_part(@amounts, @scale, @regular)
+  claim @ceiling.amounts == @regular and are_negated(@regular, @floor.amounts)
+  claim every each in @windows { window.is_window_of(@regular, each) }
 
 pub fn Bounds.new(amounts: [Cents]) -> Bounds {
   claim result.amounts == amounts
@@ -44,6 +46,7 @@ pub fn Bounds.new(amounts: [Cents]) -> Bounds {
     choices: outliers.choices_of(amounts, scale),
     floor: Ceiling(regular.map(cents => -cents)),
     ceiling: Ceiling(regular),
+    regular,
     windows: [],
     plans: [],
     steps_until_growth: none,
@@ -53,13 +56,11 @@ pub fn Bounds.new(amounts: [Cents]) -> Bounds {
 // Whether it's certain that no `count` or fewer amounts from `start` on add up to `target`. It
 // takes constant time, unless `may_scan` lets it pass over the amounts for a tighter bound.
 pub fn Bounds.rules_out(self, start: Size, count: Size, target: i128, may_scan: Bool) -> Bool {
-  spec regular = @ceiling.ranking.amounts
-
   require start <= @amounts.size
   proved require -max_rest <= target <= max_rest
   claim if result { not can_reach(@amounts, start, count, target) }
 
-  proof outliers.some_choice_leads_there(@amounts, @scale, regular, @choices, start, count, target)
+  proof outliers.some_choice_leads_there(@amounts, @scale, @regular, @choices, start, count, target)
   for choice in @choices {
     rest = @rest_after(choice, start, count, target) else continue
     left = count - choice.count
@@ -71,12 +72,10 @@ pub fn Bounds.rules_out(self, start: Size, count: Size, target: i128, may_scan: 
 }
 
 fn Bounds.has_window_against(self, start: Size, count: Size, target: i128) -> Bool {
-  claim if result {
-    not can_reach(@ceiling.ranking.amounts, start, count, target)
-  }
+  claim if result { not can_reach(@regular, start, count, target) }
 
   for each in @windows {
-    if each.rules_out(@ceiling.ranking.amounts, start, count, target) { return true }
+    if each.rules_out(@regular, start, count, target) { return true }
   }
 
   false
@@ -107,7 +106,7 @@ pub fn Bounds.count_step(edit self, count: Size, target: i128, edit turn: Turn) 
     @windows.clear()
     room = max_cells / @plans.size
     for plan in @plans {
-      @windows.push(Window(@ceiling.ranking.amounts, plan, room, edit turn) else return)
+      @windows.push(Window(@regular, plan, room, edit turn) else return)
     }
   }
 }
@@ -126,7 +125,7 @@ fn Bounds.plans_for(self, count: Size, target: i128) -> List<Plan>? {
   for choice in @choices {
     rest = @rest_after(choice, 0, count, target) else continue
     if @rules_out_regular(0, count - choice.count, rest, true) { continue }
-    plans.push(try window.plan(@ceiling.ranking.amounts, count, rest))
+    plans.push(try window.plan(@regular, count, rest))
   }
 
   if plans.all(plan => @windows.any(each => each.is_for(count, plan.target))) { return none }
@@ -145,14 +144,12 @@ fn Bounds.rest_after(self, choice: Choice, start: Size, count: Size, target: i12
 }
 
 fn Bounds.rules_out_regular(self, start: Size, count: Size, target: i128, may_scan: Bool) -> Bool {
-  spec regular = @ceiling.ranking.amounts
-
   require start <= @amounts.size
   proved require -max_regular_rest <= target <= max_regular_rest
-  claim if result { not can_reach(regular, start, count, target) }
+  claim if result { not can_reach(@regular, start, count, target) }
 
   if count == 0 { return target != 0 }
-  proof negated_reach(regular, @floor.ranking.amounts, start, count, target)
+  proof negated_reach(@regular, @floor.amounts, start, count, target)
   @ceiling.rules_out(start, count, target, may_scan)
     or @floor.rules_out(start, count, -target, may_scan)
 }

@@ -11,14 +11,13 @@ import ./subsets { can_reach }
 data Suffix { least_gain: Cents, least_loss: Cents, greatest_gain: Cents, total_gain: i128 }
 
 pub type Ceiling {
-  pub readonly ranking: Ranking,
+  pub readonly amounts: ProofOnly<List<Cents>>,
+  ranking: Ranking,
   // One for each position, counted from the end.
   suffixes: List<Suffix>,
 }
-  claim @suffixes.size == @ranking.amounts.size + 1
-  claim every size, suffix in @suffixes {
-    describes(suffix, @ranking.amounts, @ranking.amounts.size - size)
-  }
+  claim @ranking.amounts == @amounts and @suffixes.size == @amounts.size + 1
+  claim every size, suffix in @suffixes { describes(suffix, @amounts, @amounts.size - size) }
 
 const no_cap = 0x7fff_ffff_ffff_ffff
 
@@ -36,8 +35,8 @@ spec fn has_least(suffix: Suffix, amounts: [Cents], start: Int) -> Bool {
   }
 }
 
-pub fn Ceiling.new(take amounts: List<Cents>) -> Ceiling {
-  claim result.ranking.amounts == old amounts
+pub fn Ceiling.new(amounts: [Cents]) -> Ceiling {
+  claim result.amounts == amounts
 
   most = Int.max_value()
   var suffix = Suffix { least_gain: most, least_loss: most, greatest_gain: 0, total_gain: 0 }
@@ -56,19 +55,19 @@ pub fn Ceiling.new(take amounts: List<Cents>) -> Ceiling {
     suffixes.push(suffix)
   }
 
-  Ceiling { ranking: Ranking(amounts), suffixes }
+  Ceiling { amounts: proof_only(amounts), ranking: Ranking(amounts), suffixes }
 }
 
 // Whether it's certain that no `count` or fewer amounts from `start` on add up to `target`. It
 // takes constant time, unless `may_scan` lets it pass over the amounts for a tighter bound.
 pub fn Ceiling.rules_out(self, start: Size, count: Size, target: i128, may_scan: Bool) -> Bool {
-  spec amounts = @ranking.amounts
+  spec amounts = @amounts
 
-  require start <= @ranking.amounts.size, count > 0
-  proved require -max_regular_rest <= target <= max_regular_rest
+  require count > 0
+  proved require start <= @amounts.size, -max_regular_rest <= target <= max_regular_rest
   claim if result { not can_reach(amounts, start, count, target) }
 
-  suffix = @suffixes[@ranking.amounts.size - start]
+  suffix = @suffixes[@suffixes.size - 1 - start]
 
   // Either a loss is taken, and the other amounts make it up, or only gains are, and then none of
   // them is above the target.

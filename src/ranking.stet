@@ -4,8 +4,8 @@ import ./amount { Cents }
 
 data Entry { at: Int, cents: Cents }
 
-pub type Ranking { pub readonly amounts: List<Cents>, entries: List<Entry> }
-  claim is_permutation(@entries, numbered(@amounts))
+pub type Ranking { pub readonly amounts: ProofOnly<List<Cents>>, entries: List<Entry> }
+  claim @entries.size == @amounts.size and is_permutation(@entries, numbered(@amounts))
   claim every later in 0..@entries.size {
     every earlier in 0..later { @entries[earlier].cents >= @entries[later].cents }
   }
@@ -24,20 +24,20 @@ pub spec fn excess(amounts: [Cents], start: Int, level: Int, cap: Int) -> Int {
   own + excess(amounts, start + 1, level, cap)
 }
 
-pub fn Ranking.new(take amounts: List<Cents>) -> Ranking {
-  claim result.amounts == old amounts
+pub fn Ranking.new(amounts: [Cents]) -> Ranking {
+  claim result.amounts == amounts
 
   var entries = List.filled_by(amounts.size, at => Entry { at, cents: amounts[at] })
 
   // Equal amounts go latest first, so that a scan doesn't pass over the copies before its start.
   entries.reverse()
   entries.sort_by_int(entry => -entry.cents)
-  Ranking { amounts, entries }
+  Ranking { amounts: proof_only(amounts), entries }
 }
 
 // Adds up the `count` largest positive amounts from `start` on, leaving out those above `cap`.
 pub fn Ranking.largest(self, start: Size, count: Size, cap: Int) -> Largest {
-  require start <= @amounts.size
+  proved require start <= @amounts.size
   claim result.level >= 0
   claim result.total == count * result.level + excess(@amounts, start, result.level, cap)
 
