@@ -9,18 +9,22 @@ import ./subsets { can_reach }
 import ./sum_table { SumTable }
 import ./tail_table { TailTable }
 import ./turn { Turn }
+import ./window { are_windows_of }
+import ./window_builder { WindowBuilder }
 
 pub type Pruner {
   pub readonly amounts: [Cents],
   sums: SumTable,
   tails: TailTable,
   bounds: Bounds,
+  window_builder: WindowBuilder,
   dead_ends: DeadEnds,
 }
   claim @sums.amounts == @amounts
     and @tails.amounts == @amounts
     and @bounds.amounts == @amounts
     and @dead_ends.amounts == @amounts
+  claim are_windows_of(@bounds.regular, @window_builder.windows)
 
 pub fn Pruner.new(amounts: [Cents]) -> Pruner {
   claim result.amounts == amounts
@@ -30,6 +34,7 @@ pub fn Pruner.new(amounts: [Cents]) -> Pruner {
     sums: SumTable(amounts),
     tails: TailTable(amounts),
     bounds: Bounds(amounts),
+    window_builder: WindowBuilder(),
     dead_ends: DeadEnds(amounts),
   }
 }
@@ -47,13 +52,13 @@ pub fn Pruner.rules_out(self, start: Size, count: Size, target: i128, may_scan: 
   @tails.rules_out(start, count, target)
     or @sums.rules_out(start, count, target)
     or @dead_ends.rules_out(start, count, target)
-    or @bounds.rules_out(start, count, target, scans)
+    or @bounds.rules_out(start, count, target, scans, @window_builder.windows)
 }
 
 pub fn Pruner.start_search(edit self) {
   claim @amounts == old @amounts
 
-  @bounds.start_search()
+  @window_builder.start_search(@amounts.size)
 }
 
 // Counts a step of a search for `count` or fewer amounts that add up to `target`.
@@ -63,7 +68,7 @@ pub fn Pruner.count_step(edit self, count: Size, target: i128, edit turn: Turn) 
 
   @sums.count_step(edit turn)
   @tails.count_step(edit turn)
-  @bounds.count_step(count, target, edit turn)
+  @window_builder.count_step(@bounds, count, target, edit turn)
 }
 
 pub fn Pruner.add_dead_end(edit self, start: Size, count: Size, target: i128) {

@@ -19,8 +19,12 @@ pub data Plan { target: i128, limit: Size, cells: Size }
 // in for the missing ones after it, and rules out less than they would.
 pub type Window { plan: Plan, layers: List<Layer> }
 
-pub spec fn is_window_of(amounts: [Cents], window: Window) -> Bool {
+spec fn is_window_of(amounts: [Cents], window: Window) -> Bool {
   every each in window.layers { misses_nothing(amounts, window.plan.limit, each) }
+}
+
+pub spec fn are_windows_of(amounts: [Cents], windows: [Window]) -> Bool {
+  every each in windows { is_window_of(amounts, each) }
 }
 
 // Plans a window for a search of `count` amounts, or returns none if it would be too wide. A search
@@ -114,7 +118,7 @@ pub fn Window.is_for(self, count: Size, target: i128) -> Bool {
 }
 
 // Whether it's certain that no `count` or fewer amounts from `start` on add up to `target`.
-pub fn Window.rules_out(self, amounts: [Cents], start: Size, count: Size, target: i128) -> Bool {
+fn Window.rules_out(self, amounts: [Cents], start: Size, count: Size, target: i128) -> Bool {
   proved require is_window_of(amounts, self)
   claim if result { not can_reach(amounts, start, count, target) }
 
@@ -123,6 +127,23 @@ pub fn Window.rules_out(self, amounts: [Cents], start: Size, count: Size, target
   // What an earlier start can't reach, this one can't either.
   nearest = @layers.first_where(each => each.start <= start) else return false
   nearest.rules_out(count, target)
+}
+
+pub fn any_rules_out(
+  windows: [Window],
+  amounts: [Cents],
+  start: Size,
+  count: Size,
+  target: i128,
+) -> Bool {
+  proved require are_windows_of(amounts, windows)
+  claim if result { not can_reach(amounts, start, count, target) }
+
+  for each in windows {
+    if each.rules_out(amounts, start, count, target) { return true }
+  }
+
+  false
 }
 
 // Makes room by dropping the layers that serve the fewest of the positions before `end`.
