@@ -20,6 +20,9 @@ pub type Progress {
 // A search has taken these positions, and needs `rest` from `next` on.
 pub data Branch { taken: List<Int>, next: Int, rest: i128 }
 
+// Where a search for `target` begins.
+pub fn Branch.root(target: i128) -> Branch { Branch { taken: [], next: 0, rest: target } }
+
 pub type Attempt = found(List<Int>) | out_of_reach | paused(Branch)
 
 // It's `unfinished` if the turn ended first.
@@ -95,7 +98,7 @@ pub fn smallest_subset(
       and is_progress_on(amounts, target, progress)
 
     count = count_to_try(progress.too_few, enough)
-    from = progress.paused_at.take() else Branch { taken: [], next: 0, rest: target }
+    from = progress.paused_at.take() else Branch.root(target)
     match first_subset(amounts, count, target, from, edit pruner, edit turn) {
       :found(found) => {
         proof subsets.earliest_within(amounts, 0, count, target, found.size)

@@ -41,9 +41,13 @@ pub type Sweep {
   paused_at: Box<Trial>?,
 }
 
-// A search for the rest of a set that has the amount at `at`. It's alone if that amount has been
-// taken out of the list that it searches.
-data Trial { at: Int, is_alone: Bool, branch: Branch }
+// A search for the rest of a set that has the amount at `at`.
+data Trial { at: Int, among: Among, branch: Branch }
+
+// Whether a trial searches all of the amounts, or leaves out the one that it's judging.
+type Among = all | others
+
+type Judgment = verdict(Bool) | paused(Trial)
 
 pub fn Sweep.new() -> Sweep {
   claim is_new(result)
@@ -72,15 +76,32 @@ spec fn are_verdicts_on(
 
 spec fn can_resume(amounts: [Cents], count: Int, target: Int, paused_at: Box<Trial>?) -> Bool {
   trial = paused_at else return true
+  is_trial_of(amounts, count, target, trial.value)
+}
+
+spec fn is_trial_of(amounts: [Cents], count: Int, target: Int, trial: Trial) -> Bool {
   0 <= trial.at < amounts.size
     and search.is_on_track(
-      if trial.is_alone { amounts.with_item_at(trial.at, 0) } else { amounts },
+      if trial.among is :others { amounts.with_item_at(trial.at, 0) } else { amounts },
       count - 1,
       target - amounts[trial.at],
       trial.branch.taken,
       trial.branch.next,
       trial.branch.rest,
     )
+}
+
+spec fn is_judgment_on(
+  amounts: [Cents],
+  count: Int,
+  target: Int,
+  at: Int,
+  judgment: Judgment,
+) -> Bool {
+  match judgment {
+    :verdict(verdict) => verdict == is_in_a_set(amounts, count, target, at)
+    :paused(trial) => is_trial_of(amounts, count, target, trial)
+  }
 }
 
 // Says of each amount whether it's one of some `count` or fewer that add up to `target`. Those at
@@ -160,8 +181,8 @@ fn members_of_pairs(amounts: [Cents], target: i128) -> List<Bool> {
   members
 }
 
-// Whether the amount at `at` is in a set, or none if the turn ends first. All of the amounts are
-// searched first, so that one pruner's tables serve for nearly every amount that's judged.
+// Whether the amount at `at` is in a set. If the turn ends first it returns none, and leaves its
+// trial in `paused_at`.
 fn judge(
   amounts: [Cents],
   count: Size,
@@ -181,44 +202,91 @@ fn judge(
   claim can_resume(amounts, count, target, paused_at)
   claim if shared is some(pruner) { pruner.amounts == amounts }
 
-  rest = target - amounts[at]
-  start = Branch { taken: [], next: 0, rest }
-  var trial = Trial { at, is_alone: false, branch: start }
+  var trial = Trial { at, among: :all, branch: Branch.root(target - amounts[at]) }
   if paused_at.take() is some(paused) and paused.at == at { trial = paused.value }
 
-  if not trial.is_alone {
-    var pruner = shared.take() else Pruner(amounts)
-    attempt = search.first_subset(amounts, count - 1, rest, trial.branch, edit pruner, edit turn)
-    proof reaches_with_or_without(amounts, at, 0, count - 1, rest)
-    proof earliest_does_without(amounts, at, 0, count - 1, rest)
-    match attempt {
-      :paused(branch) => {
-        paused_at = Box.of(Trial { at, is_alone: false, branch })
-        return none
-      }
-      // That set would use the amount twice. The tables are dropped to make room for the next ones.
-      :found(others) if others.has(at) => trial.branch = start
-      :found(_) | :out_of_reach => {
-        shared = pruner
-        return attempt is :found(_)
-      }
-    }
-
-    turn.expect_slow_work()
+  judgment = match trial.among {
+    :all => judge_among_all(amounts, count, target, trial, edit shared, edit turn)
+    :others => judge_among_others(amounts, count, target, trial, edit turn)
   }
 
+  match take judgment {
+    :verdict(verdict) => verdict
+    :paused(unfinished) => {
+      paused_at = Box.of(unfinished)
+      none
+    }
+  }
+}
+
+// Searching all of the amounts lets one pruner's tables serve for nearly every amount that's
+// judged. But the set that's found may use the amount a second time, and then the others have to
+// decide.
+fn judge_among_all(
+  amounts: [Cents],
+  count: Size,
+  target: i128,
+  take trial: Trial,
+  edit shared: Pruner?,
+  edit turn: Turn,
+) -> Judgment {
+  from amounts
+
+  proved require -max_net <= target <= max_net, count > 0
+  proved require trial.among is :all, is_trial_of(amounts, count, target, trial)
+  proved require if shared is some(pruner) { pruner.amounts == amounts }
+  claim is_judgment_on(amounts, count, target, (old trial).at, result)
+  claim turn.end == (old turn).end and if turn.end is none { result is :verdict(_) }
+  claim if shared is some(pruner) { pruner.amounts == amounts }
+
+  at = trial.at
+  rest = target - amounts[at]
+  if shared is none { shared = Pruner(amounts) }
+  edit pruner = shared else never
+  attempt = search.first_subset(amounts, count - 1, rest, take trial.branch, edit pruner, edit turn)
+  proof reaches_with_or_without(amounts, at, 0, count - 1, rest)
+  proof earliest_does_without(amounts, at, 0, count - 1, rest)
+  match take attempt {
+    :found(set) if set.has(at) => {
+      // The shared tables are dropped to make room for those of the next search.
+      shared = none
+      turn.expect_slow_work()
+      retrial = Trial { at, among: :others, branch: Branch.root(rest) }
+      judge_among_others(amounts, count, target, retrial, edit turn)
+    }
+    :found(_) => :verdict(true)
+    :out_of_reach => :verdict(false)
+    :paused(branch) => :paused(Trial { at, among: :all, branch })
+  }
+}
+
+// Searches a copy of the amounts with a zero in place of the one that's judged. That always gives a
+// verdict in the end, but needs a pruner of its own.
+fn judge_among_others(
+  amounts: [Cents],
+  count: Size,
+  target: i128,
+  take trial: Trial,
+  edit turn: Turn,
+) -> Judgment {
+  proved require -max_net <= target <= max_net, count > 0
+  proved require trial.among is :others, is_trial_of(amounts, count, target, trial)
+  claim is_judgment_on(amounts, count, target, (old trial).at, result)
+  claim turn.end == (old turn).end and if turn.end is none { result is :verdict(_) }
+
+  at = trial.at
+  rest = target - amounts[at]
   var others = copy amounts
   others[at] = 0
   var pruner = Pruner(others)
-  attempt = search.first_subset(others, count - 1, rest, trial.branch, edit pruner, edit turn)
+  attempt = search.first_subset(others, count - 1, rest, take trial.branch, edit pruner, edit turn)
   turn.expect_slow_work()
-  if attempt is :paused(branch) {
-    paused_at = Box.of(Trial { at, is_alone: true, branch })
-    return none
-  }
-
   proof zero_is_as_good_as_skipped(amounts, at, 0, count - 1, rest)
-  attempt is :found(_)
+  match take attempt {
+    :found(_) => :verdict(true)
+    :out_of_reach => :verdict(false)
+    :paused(branch) => :paused(Trial { at, among: :others, branch })
+  }
 }
 
 proof fn one_other_reaches(amounts: [Cents], skipped: Int, start: Int, target: Int) {
