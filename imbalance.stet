@@ -7,8 +7,9 @@ must terminate
 import io
 import system
 import ./src/amount { AmountError, Cents }
-import ./src/batch { Leg, UnparsedLine }
+import ./src/batch { UnparsedLine }
 import ./src/groups { Imbalance }
+import ./src/leg_line { Leg }
 import ./src/schedule { Request }
 
 pub data Report {

@@ -1,6 +1,6 @@
 import clock { FakeClock }
 import system { FakeDisk }
-import ./src/batch { LineError }
+import ./src/leg_line { LineError }
 import ./src/removal { Remedy }
 
 with Fs, Disk, FileInfo, FileControl = FakeDisk.new()

@@ -2,8 +2,9 @@
 // cut text up much as the parser does, so a slip could be made in both. These put it together.
 
 import ./src/amount { Cents }
-import ./src/batch { Leg }
+import ./src/batch
 import ./src/header
+import ./src/leg_line { Leg }
 
 spec fn is_padding(text: [u8]) -> Bool {
   every c in text { c == ' ' or c == '\t' or c == '\r' or c == 12 }
@@ -15,7 +16,7 @@ spec fn is_unpadded(text: [u8]) -> Bool {
 
 spec fn is_name(text: Str) -> Bool {
   is_unpadded(text)
-    and not batch.ends_in_debit(text)
+    and not leg_line.ends_in_debit(text)
     and every c in text.bytes { c is not ',' | ';' | '\t' | '|' | '"' | '\n' }
 }
 
@@ -79,8 +80,10 @@ proof fn marks_are_skipped(text: [u8], marks: Int) {
 
 proof fn leg_is_listed(lines: [List<u8>], legs: [Leg], number: Int) {
   require batch.are_legs_of(lines, legs), 1 <= number <= lines.size
-  require batch.is_leg(lines[number - 1]), not batch.is_blank(lines[number - 1])
-  claim any leg in legs { leg.line == number and batch.spells(lines[number - 1], leg) }
+  require leg_line.is_leg(lines[number - 1]), not batch.is_blank(lines[number - 1])
+  claim any leg in legs {
+    leg.line == number and leg_line.spells(lines[number - 1], leg)
+  }
 
   prove range_list(1, lines.size + 1)[number - 1] == number
 }
@@ -106,7 +109,7 @@ proof fn line_reads_back(
   require '0' <= digits[digits.size - 1] <= '9'
   require line == padded(name, name_margins) + "," + padded(digits, amount_margins)
 
-  claim batch.is_leg(line) and not batch.is_blank(line)
+  claim leg_line.is_leg(line) and not batch.is_blank(line)
   claim line.cut(',').0.trim() == name and (line.cut(',').1 else []).trim() == digits
 
   prove line.cut(',').0 == padded(name, name_margins)
@@ -129,9 +132,9 @@ proof fn padding_is_trimmed(text: [u8], margins: Margins) {
 pub proof fn first_leg_is_counted(contents: [u8]) {
   spec lines = batch.lines_of(contents)
 
-  require batch.is_leg(lines[0])
+  require leg_line.is_leg(lines[0])
 
-  claim any leg in batch.parse(contents).legs { leg.line == 1 and batch.spells(lines[0], leg) }
+  claim any leg in batch.parse(contents).legs { leg.line == 1 and leg_line.spells(lines[0], leg) }
 
   leg_is_listed(batch.body_of(contents), batch.parse(contents).legs, 1)
 }
@@ -139,7 +142,7 @@ pub proof fn first_leg_is_counted(contents: [u8]) {
 // Whether a line has a number after its comma, however long, or a point between two digits
 // anywhere.
 spec fn has_figure(line: [u8]) -> Bool {
-  amount.is_decimal(batch.amount_field(line)) or any at in 0..line.size - 2 {
+  amount.is_decimal(leg_line.amount_field(line)) or any at in 0..line.size - 2 {
     line[at].is_digit() and line[at + 1] == '.' and line[at + 2].is_digit()
   }
 }
@@ -177,7 +180,7 @@ proof fn first_line_is_read(contents: [u8]) {
   claim parsed.legs.any(leg => leg.line == 1) or parsed.unparsed.any(bad => bad.line == 1)
 
   prove range_list(1, lines.size + 1)[0] == 1
-  if batch.is_leg(lines[0]) {
+  if leg_line.is_leg(lines[0]) {
     first_leg_is_counted(contents)
   } else {
     prove parsed.unparsed.map(each => each.line).has(1)

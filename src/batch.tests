@@ -1,3 +1,5 @@
+import ./amount { Cents }
+
 fn leg(line: Int, group: Str, cents: Cents) -> Leg { Leg { line, group, cents } }
 
 test "legs keep their line numbers past a header and blank lines" {

@@ -1,6 +1,7 @@
 // Sorts a batch's legs into settlement groups, and finds the imbalance in each.
 
-import ./batch { Leg, LinesByName, are_in_file_order }
+import ./batch { LinesByName, are_in_file_order }
+import ./leg_line { Leg }
 import ./removal { Remedy }
 import ./schedule { Request }
 import ./suspects { Suspects }

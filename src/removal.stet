@@ -1,7 +1,8 @@
 // Chooses the lines to remove from one settlement group.
 
 import ./amount { Cents }
-import ./batch { Leg, are_in_file_order }
+import ./batch { are_in_file_order }
+import ./leg_line { Leg }
 import ./search { Progress }
 import ./subsets { can_reach, earliest }
 import ./turn { Turn }

@@ -1,7 +1,8 @@
 // Shares the time until a deadline among the groups. Only one is searched at a time, and its tables
 // are dropped when its turn ends, so many hard groups take no more memory than one.
 
-import ./batch { Leg, are_in_file_order }
+import ./batch { are_in_file_order }
+import ./leg_line { Leg }
 import ./removal { Remedy }
 import ./search { Progress }
 import ./suspects { Suspects }

@@ -1,7 +1,8 @@
 // Names the lines that could have been removed from a group in place of those that were chosen.
 
 import ./amount { Cents }
-import ./batch { Leg, are_in_file_order }
+import ./batch { are_in_file_order }
+import ./leg_line { Leg }
 import ./removal { Remedy, cents_on, is_best, lines_among, lines_at, uncleared, will_do }
 import ./ties { Sweep, can_reach_without, is_in_a_set }
 import ./turn { Turn }

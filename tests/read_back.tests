@@ -2,7 +2,8 @@
 // from the values that were written, so it shares nothing with the parser or with its claims.
 
 import ../src/amount { Cents }
-import ../src/batch { Leg, LineError, UnparsedLine }
+import ../src/batch { UnparsedLine }
+import ../src/leg_line { Leg, LineError }
 
 table Space       | text: Str {
   space           | " "
