@@ -1,6 +1,6 @@
 // Reads a batch file, which has a leg on each line, as `group,amount`.
 
-import ./header
+import ./header { has_header }
 import ./leg_line { Leg, LineError, group_field, is_fault_of, is_leg, parse_leg, spells }
 
 // A line that couldn't be read as a leg, and so counts toward no group.
@@ -28,14 +28,6 @@ pub spec fn unmarked(line: [u8]) -> [u8] {
   decreases line.size
 
   if line.starts_with(byte_order_mark) { unmarked(line[byte_order_mark.size..]) } else { line }
-}
-
-// Whether the first line is a header. One that names a group isn't, since it may be a leg with a
-// word for its amount.
-pub spec fn has_header(lines: [List<u8>]) -> Bool {
-  lines.first() is some(first)
-    and header.looks_like_header(first)
-    and not any line in lines { is_leg(line) and group_field(line) == group_field(first) }
 }
 
 // The lines, with a blank one in place of the header.
@@ -131,7 +123,7 @@ pub fn parse(contents: [u8]) -> Batch {
       one_more_naming(all, at, name)
     }
 
-    if is_skipped(line) { continue }
+    if is_only_whitespace(line) { continue }
     leg = parse_leg(number, line) catch reason {
       unparsed.push(UnparsedLine { line: number, text: line.trim().utf8_lossy(), reason })
       if line.cut(',') is (name, some(_)) {
@@ -180,28 +172,13 @@ fn body(contents: [u8]) -> List<[u8]> {
   claim every at, line in result { line == body_of(contents)[at] }
 
   var lines: List<[u8]> = contents.split('\n').map(line => skip_marks(line))
-  if lines.first() is some(first)
-      and header.names_columns(first)
-      and not has_leg_of(lines, first.cut(',').0.trim()) {
-    lines[0] = ""
-  }
 
+  // The header is blanked and not removed, so that the lines after it keep their numbers.
+  if header.is_first_in(lines) { lines[0] = "" }
   lines
 }
 
-fn has_leg_of(lines: [[u8]], group: [u8]) -> Bool {
-  claim result == any line in lines { is_leg(line) and group_field(line) == group }
-
-  for at, line in lines {
-    if line.cut(',').0.trim() != group { continue }
-    _ = parse_leg(at + 1, line) catch _ { continue }
-    return true
-  }
-
-  false
-}
-
-fn is_skipped(line: [u8]) -> Bool {
+fn is_only_whitespace(line: [u8]) -> Bool {
   claim result == is_blank(line)
 
   line.trim().is_empty()

@@ -1,12 +1,22 @@
-// Tells a header from a leg. It isn't enough that a line has no valid amount, since a mistyped leg
-// such as `fx,1.005` has none either, and skipping that could pass a bad batch as clean.
+// Decides whether a file's first line is a header. It isn't enough that it has no valid amount,
+// since a mistyped leg such as `fx,1.005` has none either, and skipping that could pass a bad batch
+// as clean.
 
 import unicode
+import ./leg_line { group_field, is_leg, parse_leg }
 
 // A currency's code or symbol may come before a figure, as in `USD 500`. A longer word is a name.
 const longest_currency = 3
 
-pub spec fn looks_like_header(line: [u8]) -> Bool {
+// Whether the first line is a header. One that names a group isn't, since it may be a leg with a
+// word for its amount.
+pub spec fn has_header(lines: [List<u8>]) -> Bool {
+  lines.first() is some(first)
+    and looks_like_header(first)
+    and not any line in lines { is_leg(line) and group_field(line) == group_field(first) }
+}
+
+spec fn looks_like_header(line: [u8]) -> Bool {
   opaque
 
   line.cut(',').1 is some(rest)
@@ -36,8 +46,28 @@ spec fn char_of(code: Int) -> Char? { Char.of(try u32.of(code)) }
 spec fn is_digit(code: Int) -> Bool { char_of(code) is some(c) and unicode.is_digit(c) }
 spec fn is_letter(code: Int) -> Bool { char_of(code) is some(c) and unicode.is_letter(c) }
 
-// Whether a file's first line, taken by itself, names its two columns.
-pub fn names_columns(line: [u8]) -> Bool {
+// Whether the first of a file's lines is a header.
+pub fn is_first_in(lines: [[u8]]) -> Bool {
+  claim result == has_header(lines)
+
+  first = lines.first() else return false
+  names_columns(first) and not has_leg_of(lines, first.cut(',').0.trim())
+}
+
+fn has_leg_of(lines: [[u8]], group: [u8]) -> Bool {
+  claim result == any line in lines { is_leg(line) and group_field(line) == group }
+
+  for at, line in lines {
+    if line.cut(',').0.trim() != group { continue }
+    _ = parse_leg(at + 1, line) catch _ { continue }
+    return true
+  }
+
+  false
+}
+
+// Whether a line, taken by itself, names two columns.
+fn names_columns(line: [u8]) -> Bool {
   claim result == looks_like_header(line)
 
   rest = line.cut(',').1 else return false
