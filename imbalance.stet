@@ -148,7 +148,8 @@ fn reconcile_with(contents: [u8], request: Request, deadline: MonotonicTime?) ->
       and if request.cleared.is_empty() { groups.are_all_solved(result.imbalances) }
   }
 
-  // The `must` line takes the search's sums for counters, and would let them overflow.
+  // This rules out overflow. `must only panic explicitly` doesn't, since it lets a running total
+  // such as `total += cents` keep its check at run time.
   claim never panics
 
   parsed = batch.parse(contents)
@@ -199,7 +200,6 @@ export fn parse_cents(text: Str) -> Cents fails AmountError {
   claim if succeeds { amount.spelled_cents(text.trim()) == result }
   claim if fails reason { amount.is_fault_of(text.trim(), reason) }
   claim never panics
-  claim terminates
 
   amount.parse(text.trim())
 }

@@ -1,5 +1,7 @@
-// Proves that a leg is read back as it was written. The terms in src/batch.stet and src/amount.stet
-// cut text up much as the parser does, so a slip could be made in both. These put it together.
+// Proves two things about the parser, without going by the terms in src/ alone. Those cut text up
+// much as the parser does, so a slip could be made in both.
+// - A leg is read back as it was written. These proofs put its line together from the parts.
+// - Line 1 isn't lost as a header if it's a leg, has a figure or names a group that has a leg.
 
 import ./src/amount { Cents }
 import ./src/batch
@@ -175,7 +177,7 @@ proof fn first_line_is_read(contents: [u8]) {
   spec lines = batch.lines_of(contents)
   spec parsed = batch.parse(contents)
 
-  require not batch.is_blank(lines[0]), not batch.has_header(lines)
+  require not batch.is_blank(lines[0]), not header.has_header(lines)
 
   claim parsed.legs.any(leg => leg.line == 1) or parsed.unparsed.any(bad => bad.line == 1)
 
