@@ -2,6 +2,7 @@
 
 import ./amount { Cents }
 import ./batch { are_in_file_order }
+import ./headroom { max_net }
 import ./leg_line { Leg }
 import ./search { Progress }
 import ./subsets { can_reach, earliest }
@@ -12,6 +13,34 @@ import ./turn { Turn }
 // first line, then the earliest second line, and so on. It's `stuck` if it's certain that the group
 // can't balance without removing a cleared line, and `undecided` if the time limit came first.
 pub type Remedy = remove(List<Int>) | stuck | undecided
+
+// What the searches see of a group. A cleared leg counts toward the net, but isn't a candidate for
+// removal.
+pub type Candidates {
+  pub readonly group: ProofOnly<List<Leg>>,
+  pub readonly cleared: ProofOnly<Set<Int>>,
+  pub readonly net: i128,
+  pub readonly legs: List<Leg>,
+  pub readonly amounts: List<Cents>,
+}
+  claim @group.size <= 1 << 48 and are_in_file_order(@group) and are_in_file_order(@legs)
+  claim @net == @group.sum(leg => leg.cents) and -max_net <= @net <= max_net
+  claim @legs == uncleared(@group, @cleared) and @amounts == @legs.map(leg => leg.cents)
+
+pub fn Candidates.new(group: [Leg], cleared: Set<Int>) -> Candidates {
+  proved require are_in_file_order(group)
+  claim result.group == group and identical(result.cleared, cleared)
+
+  proof net_is_small(group)
+  legs = group.filter(leg => not cleared.has(leg.line))
+  Candidates {
+    group: proof_only(group),
+    cleared: proof_only(cleared),
+    net: group.sum(leg => i128(leg.cents)),
+    amounts: legs.map(leg => leg.cents),
+    legs,
+  }
+}
 
 // Whether the legs sum to zero once those on these lines are removed.
 pub spec fn balances(legs: [Leg], lines: [Int]) -> Bool {
@@ -84,28 +113,22 @@ pub spec fn is_progress_on(legs: [Leg], cleared: Set<Int>, progress: Progress) -
 }
 
 // Goes on from `progress` until the group is decided or the turn is over.
-pub fn find_remedy(
-  legs: [Leg],
-  cleared: Set<Int>,
-  edit progress: Progress,
-  edit turn: Turn,
-) -> Remedy {
-  proved require are_in_file_order(legs), is_progress_on(legs, cleared, progress)
+pub fn find_remedy(candidates: Candidates, edit progress: Progress, edit turn: Turn) -> Remedy {
+  spec legs = candidates.group
+  spec cleared = candidates.cleared
+
+  proved require is_progress_on(legs, cleared, progress)
   claim is_right_if_decided(legs, cleared, result) and is_progress_on(legs, cleared, progress)
   claim turn.end == (old turn).end and if turn.end is none { result is not :undecided }
 
-  // A cleared leg counts toward the net, but the search never sees it.
-  net = legs.sum(leg => i128(leg.cents))
-  open = legs.filter(leg => not cleared.has(leg.line))
-  amounts = open.map(leg => leg.cents)
-  match search.smallest_subset(amounts, net, edit progress, edit turn) {
+  match search.smallest_subset(candidates.amounts, candidates.net, edit progress, edit turn) {
     :smallest(positions) => {
-      lines = positions.map(at => open[at].line)
-      proof smallest_subset_is_best(legs, cleared, amounts, positions.size, lines)
+      lines = positions.map(at => candidates.legs[at].line)
+      proof smallest_subset_is_best(legs, cleared, candidates.amounts, positions.size, lines)
       :remove(lines)
     }
     :no_subset => {
-      proof no_subset_is_stuck(legs, cleared, amounts)
+      proof no_subset_is_stuck(legs, cleared, candidates.amounts)
       :stuck
     }
     :unfinished => :undecided
@@ -205,7 +228,7 @@ pub proof fn only_clearing_makes_stuck(legs: [Leg], cleared: Set<Int>) {
   prove if cleared.is_empty() { will_do(legs, cleared, all) }
 }
 
-pub proof fn net_is_small(legs: [Leg]) {
+proof fn net_is_small(legs: [Leg]) {
   decreases legs.size
   claim subsets.is_small(legs.sum(leg => leg.cents), legs.size)
 

@@ -9,7 +9,7 @@ fn best_lines(legs: [Leg]) -> List<Int> {
 
 fn remedy_with(legs: [Leg], cleared: [Int]) -> Remedy {
   var progress = Progress(), turn = Turn.endless()
-  find_remedy(legs, Set.of(cleared), edit progress, edit turn)
+  find_remedy(Candidates(legs, Set.of(cleared)), edit progress, edit turn)
 }
 
 test "a smaller set is chosen over an earlier one" {

@@ -3,7 +3,7 @@
 
 import ./batch { are_in_file_order }
 import ./leg_line { Leg }
-import ./removal { Remedy }
+import ./removal { Candidates, Remedy }
 import ./search { Progress }
 import ./suspects { Suspects }
 import ./ties { Sweep }
@@ -91,12 +91,13 @@ fn Finding.advance(
   claim (old @remedy) is :undecided or @remedy == old @remedy
   claim if (old turn).end is none { @is_decided() }
 
+  candidates = Candidates(legs, request.cleared)
   if @remedy is :undecided {
-    @remedy = removal.find_remedy(legs, request.cleared, edit progress, edit turn)
+    @remedy = removal.find_remedy(candidates, edit progress, edit turn)
   }
 
   if @other_suspects is :undecided {
-    @other_suspects = suspects.find_others(legs, request.cleared, @remedy, edit sweep, edit turn)
+    @other_suspects = suspects.find_others(candidates, @remedy, edit sweep, edit turn)
   }
 }
 

@@ -3,7 +3,9 @@
 import ./amount { Cents }
 import ./batch { are_in_file_order }
 import ./leg_line { Leg }
-import ./removal { Remedy, cents_on, is_best, lines_among, lines_at, uncleared, will_do }
+import ./removal {
+  Candidates, Remedy, cents_on, is_best, lines_among, lines_at, uncleared, will_do,
+}
 import ./ties { Sweep, can_reach_without, is_in_a_set }
 import ./turn { Turn }
 
@@ -62,13 +64,15 @@ pub spec fn is_sweep_of(legs: [Leg], cleared: Set<Int>, remedy: Remedy, sweep: S
 
 // Goes on from `sweep` until all of the suspects are known or the turn is over.
 pub fn find_others(
-  legs: [Leg],
-  cleared: Set<Int>,
+  candidates: Candidates,
   remedy: Remedy,
   edit sweep: Sweep,
   edit turn: Turn,
 ) -> Suspects {
-  proved require are_in_file_order(legs), removal.is_right_if_decided(legs, cleared, remedy)
+  spec legs = candidates.group
+  spec cleared = candidates.cleared
+
+  proved require removal.is_right_if_decided(legs, cleared, remedy)
   proved require is_sweep_of(legs, cleared, remedy, sweep)
   claim result is not :not_asked and are_right_if_found(legs, cleared, remedy, result)
   claim if (old turn).end is none and remedy is not :undecided { result is :found(_) }
@@ -77,14 +81,11 @@ pub fn find_others(
   if remedy is :stuck { return :found([]) }
   :remove(lines) = remedy else return :undecided
 
-  net = legs.sum(leg => i128(leg.cents))
-  open = legs.filter(leg => not cleared.has(leg.line))
-  amounts = open.map(leg => leg.cents)
+  Candidates { net, amounts, .. } = candidates
   removed = Set.of(lines)
-  proof removal.net_is_small(legs)
   proof members_are_suspects(legs, cleared, amounts, lines)
   var known = List<Int>()
-  for at, leg in open {
+  for at, leg in candidates.legs {
     invariant every each in known { is_in_a_set(amounts, lines.size, net, each) }
 
     if removed.has(leg.line) { known.push(at) }
@@ -92,7 +93,7 @@ pub fn find_others(
 
   members = ties.members_of_sets(amounts, lines.size, net, known, edit sweep, edit turn)
     else return :undecided
-  others = lines_where(open, members, except: removed)
+  others = lines_where(candidates.legs, members, except: removed)
   proof others_complete_the_suspects(legs, cleared, lines, members, others)
   :found(others)
 }
