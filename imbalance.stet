@@ -9,8 +9,8 @@ import system
 import ./src/amount { AmountError, Cents }
 import ./src/batch { UnparsedLine }
 import ./src/groups { Imbalance }
+import ./src/job { Request }
 import ./src/leg_line { Leg }
-import ./src/schedule { Request }
 
 pub data Report {
   // The groups that don't balance, in the order of their first legs.

@@ -1,9 +1,10 @@
 // Sorts a batch's legs into settlement groups, and finds the imbalance in each.
 
 import ./batch { LinesByName, are_in_file_order }
+import ./job { Request }
 import ./leg_line { Leg }
 import ./removal { Remedy }
-import ./schedule { Request }
+import ./schedule
 import ./suspects { Suspects }
 
 // A settlement group whose legs don't sum to zero.
@@ -25,7 +26,7 @@ spec fn net_of(legs: [Leg], group: Str) -> Int { legs_in(legs, group).sum(leg =>
 spec fn is_imbalance_of(legs: [Leg], request: Request, imbalance: Imbalance) -> Bool {
   imbalance.net_cents == net_of(legs, imbalance.group)
     and imbalance.net_cents != 0
-    and schedule.is_right(
+    and job.is_right(
       legs_in(legs, imbalance.group),
       request,
       imbalance.remedy,
