@@ -19,6 +19,9 @@ pub data Imbalance {
   unparsed_lines: List<Int>,
 }
 
+// A group that doesn't balance, before it's searched.
+data Unbalanced { name: Str, legs: List<Leg>, net: i128 }
+
 spec fn legs_in(legs: [Leg], group: Str) -> [Leg] { legs.filter(leg => leg.group == group) }
 
 spec fn net_of(legs: [Leg], group: Str) -> Int { legs_in(legs, group).sum(leg => leg.cents) }
@@ -127,48 +130,18 @@ pub fn imbalances_in(
     imbalance.unparsed_lines == (unparsed.get(imbalance.group) else [])
   }
 
-  var imbalances = List<Imbalance>(), unbalanced = List<[Leg]>()
-  groups = by_group(legs)
-  for group, members in groups {
-    // The report stays in order, because each group that's left begins after all those in it.
-    invariant are_in_order_of_first_legs(legs, imbalances)
-    invariant every imbalance in imbalances {
-      every name, _ in _rest {
-        first_leg_at(legs, imbalance.group) < first_leg_at(legs, name)
-      }
-    }
-
-    invariant every imbalance in imbalances { is_imbalance_of(legs, request, imbalance) }
-    invariant every name, _ in groups {
-      _rest.has(name)
-        or net_of(legs, name) == 0
-        or any imbalance in imbalances { imbalance.group == name }
-    }
-
-    invariant every later in 0..imbalances.size {
-      every earlier in 0..later { imbalances[earlier].group != imbalances[later].group }
-    }
-
-    invariant unbalanced.size == imbalances.size and every at, imbalance in imbalances {
-      unbalanced[at] == legs_in(legs, imbalance.group) and are_in_file_order(unbalanced[at])
-    }
-
-    net_cents = members.sum(leg => i128(leg.cents))
-    if net_cents == 0 { continue }
+  groups = unbalanced_groups(legs)
+  findings = schedule.findings_for(groups.map(group => group.legs[..]), request, deadline)
+  var imbalances = List<Imbalance>()
+  imbalances.reserve(groups.size)
+  for at, finding in take findings {
     imbalances.push(Imbalance {
-      group,
-      net_cents,
-      remedy: :undecided,
-      other_suspects: if request.wants_suspects { :undecided } else { :not_asked },
-      unparsed_lines: unparsed.get(group) else [],
+      group: groups[at].name,
+      net_cents: groups[at].net,
+      remedy: finding.remedy,
+      other_suspects: finding.other_suspects,
+      unparsed_lines: unparsed.get(groups[at].name) else [],
     })
-
-    unbalanced.push(members)
-  }
-
-  for at, finding in take schedule.findings_for(unbalanced, request, deadline) {
-    imbalances[at].remedy = finding.remedy
-    imbalances[at].other_suspects = finding.other_suspects
   }
 
   proof removals_do_no_harm(legs, request, imbalances)
@@ -179,6 +152,46 @@ pub fn imbalances_in(
   }
 
   imbalances
+}
+
+// These come in the order of their first legs.
+fn unbalanced_groups(legs: [Leg]) -> List<Unbalanced> {
+  proved require are_in_file_order(legs)
+  claim every group in result { is_unbalanced_group(legs, group) }
+  claim every leg in legs { is_balanced_or_among(legs, leg.group, result) }
+  claim are_sorted_by_first_leg(legs, result.map(group => group.name))
+
+  var unbalanced = List<Unbalanced>()
+  groups = by_group(legs).into_list()
+  spec all = groups
+  for at, (name, members) in take groups {
+    // The list stays in order, because each group that's left begins after all those in it.
+    invariant are_sorted_by_first_leg(legs, unbalanced.map(group => group.name))
+    invariant every group in unbalanced {
+      every later in at..all.size {
+        first_leg_at(legs, group.name) < first_leg_at(legs, all[later].0)
+      }
+    }
+
+    invariant every group in unbalanced { is_unbalanced_group(legs, group) }
+    invariant every done in 0..at { is_balanced_or_among(legs, all[done].0, unbalanced) }
+
+    net = members.sum(leg => i128(leg.cents))
+    if net != 0 { unbalanced.push(Unbalanced { name, legs: members, net }) }
+  }
+
+  unbalanced
+}
+
+spec fn is_unbalanced_group(legs: [Leg], group: Unbalanced) -> Bool {
+  group.legs == legs_in(legs, group.name)
+    and are_in_file_order(group.legs)
+    and group.net == net_of(legs, group.name)
+    and group.net != 0
+}
+
+spec fn is_balanced_or_among(legs: [Leg], name: Str, unbalanced: [Unbalanced]) -> Bool {
+  net_of(legs, name) == 0 or any group in unbalanced { group.name == name }
 }
 
 // `group_by` gives the same order, but doesn't claim it, so a proof can't rely on that.
