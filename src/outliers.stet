@@ -37,11 +37,12 @@ pub fn scale_of(amounts: [Cents]) -> Scale {
 fn largest_multiples(amounts: [Cents], unit: Unit, count: Int) -> List<Int> {
   var sizes = List<Int>()
   for cents in amounts {
-    rank = sizes.partition_point(size => size >= cents.abs())
-    if rank < count and cents % unit == 0 {
-      sizes.insert(rank, cents.abs())
-      sizes.truncate(count)
-    }
+    size = cents.abs()
+    is_too_small = sizes.size >= count and sizes.last() is some(least) and size <= least
+    if is_too_small or cents % unit != 0 { continue }
+
+    sizes.insert(sizes.partition_point(other => other >= size), size)
+    if sizes.size > count { _ = sizes.pop() }
   }
 
   sizes
