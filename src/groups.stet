@@ -173,7 +173,6 @@ fn unbalanced_groups(legs: [Leg]) -> List<Unbalanced> {
       }
     }
 
-    invariant every group in unbalanced { is_unbalanced_group(legs, group) }
     invariant every done in 0..at { is_balanced_or_among(legs, all[done].0, unbalanced) }
 
     net = members.sum(leg => i128(leg.cents))

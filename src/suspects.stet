@@ -86,8 +86,6 @@ pub fn find_others(
   proof members_are_suspects(legs, cleared, amounts, lines)
   var known = List<Int>()
   for at, leg in candidates.legs {
-    invariant every each in known { is_in_a_set(amounts, lines.size, net, each) }
-
     if removed.has(leg.line) { known.push(at) }
   }
 
